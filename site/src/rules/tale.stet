@@ -1,0 +1,134 @@
+// A tale is one reading of the ring, lap after lap. Its type's claims are the rules of the game, so
+// no handler and no saved file can break them.
+import ../story/lines { Beat, Line, beat_count, listener_at, speaker_at }
+import ../story/people { Role }
+import ./hearing { Exchange }
+import ./script { Script }
+
+// Laps count from zero. The player is the potter first, and changes places at each lap.
+pub fn role_on(lap: Int) -> Role {
+  if lap % 2 == 0 { :potter } else { :apprentice }
+}
+
+// On the first lap the player chooses all five of their lines. After that they may change a few.
+pub fn allowance_on(lap: Int) -> Int {
+  if lap == 0 { 5 } else { 3 }
+}
+
+// Whether a lap may turn one script into another.
+fn is_fair(lap: Int, from: Script, to: Script) -> Bool {
+  to.changes_from(from) <= allowance_on(lap)
+    and to.lines.all(line => speaker_at(line.beat) == role_on(lap) or line == from.lines[line.beat])
+}
+
+pub type Tale {
+  // The script as it stood when each lap began, including the present one.
+  pub readonly drafts: List<Script>,
+  pub readonly script: Script,
+  pub readonly beat: Beat,
+  pub readonly is_closed: Bool,
+  // The exchanges that the player has been on the receiving end of.
+  pub readonly heard: List<Exchange>,
+}
+  claim @drafts.size >= 1
+  claim every lap in 0..@drafts.size - 1 { is_fair(lap, @drafts[lap], @drafts[lap + 1]) }
+  claim is_fair(@drafts.size - 1, @drafts[@drafts.size - 1], @script)
+  claim if @is_closed {
+    @drafts.size >= 3 and every back in 1..=3 { @drafts[@drafts.size - back] == @script }
+  }
+
+pub fn Tale.new() -> Tale {
+  script = Script.opening()
+  Tale { drafts: [script], script, beat: 0, is_closed: false, heard: [script.exchange_at(0)] }
+}
+
+pub fn Tale.lap(self) -> Int { @drafts.size - 1 }
+
+pub fn Tale.role(self) -> Role { role_on(@lap()) }
+
+pub fn Tale.exchange(self) -> Exchange { @script.exchange_at(@beat) }
+
+pub fn Tale.is_speaking(self) -> Bool { speaker_at(@beat) == @role() }
+
+pub fn Tale.is_at_seam(self) -> Bool { @beat == beat_count - 1 }
+
+// The script as this lap found it.
+pub fn Tale.draft(self) -> Script { @drafts[@lap()] }
+
+pub fn Tale.changes(self) -> Int { @script.changes_from(@draft()) }
+
+pub fn Tale.changes_left(self) -> Int { allowance_on(@lap()) - @changes() }
+
+pub fn Tale.was_last_lap_unchanged(self) -> Bool { @lap() >= 1 and @drafts[@lap() - 1] == @draft() }
+
+// Whether finishing this lap with the script as it stands would close the tale.
+pub fn Tale.is_closing(self) -> Bool { @was_last_lap_unchanged() and @script == @draft() }
+
+pub fn Tale.can_say(self, line: Line) -> Bool {
+  not @is_closed
+    and @is_speaking()
+    and line.beat == @beat
+    and @script.saying(line).changes_from(@draft()) <= allowance_on(@lap())
+}
+
+// Does nothing if the line can't be said now.
+pub fn Tale.say(edit self, line: Line) {
+  claim if old @can_say(line) {
+    @script == (old @script).saying(line)
+  } else {
+    @script == old @script
+  }
+
+  claim identical(self, Tale { ..old self, script: @script })
+
+  if @can_say(line) { @script = @script.saying(line) }
+}
+
+pub fn Tale.step_on(edit self) {
+  claim @script == old @script
+  claim @is_closed == (old @is_closed or (old @is_at_seam() and old @is_closing()))
+  claim if old @is_closed {
+    identical(self, old self)
+  } else if old @is_at_seam() {
+    @drafts == old @drafts + [@script] and @beat == 0
+  } else {
+    @drafts == old @drafts and @beat == old @beat + 1
+  }
+
+  if @is_closed { return }
+  if @is_at_seam() {
+    @is_closed = @is_closing()
+    @drafts.push(@script)
+    @beat = 0
+  } else {
+    @beat += 1
+  }
+
+  @listen()
+}
+
+// A lap that's over stays over, so this stops at the seam.
+pub fn Tale.step_back(edit self) {
+  claim @script == old @script and @drafts == old @drafts and @is_closed == old @is_closed
+
+  if @is_closed or @beat == 0 { return }
+  @beat -= 1
+  @listen()
+}
+
+pub fn Tale.reopen(edit self) { @is_closed = false }
+
+fn Tale.listen(edit self) {
+  // The player only finds out what a line does by standing where it lands.
+  claim every exchange in @heard { (old @heard).has(exchange) or exchange.listener() == @role() }
+
+  if listener_at(@beat) == @role() and not @heard.has(@exchange()) { @heard.push(@exchange()) }
+}
+
+// The other speaker's lines are the ones that stood at the end of the lap before, which was the
+// player's latest lap in that role.
+pub proof fn the_other_repeats_you(tale: Tale, beat: Beat) {
+  claim if speaker_at(beat) != tale.role() { tale.script.lines[beat] == tale.draft().lines[beat] }
+  claim tale.role().other() == role_on(tale.lap() + 1)
+  claim if tale.lap() >= 1 { role_on(tale.lap() - 1) == tale.role().other() }
+}

@@ -1,0 +1,123 @@
+import ../story/lines { lines_at }
+
+// Plays one lap from its start, and tries to say each of these lines as its beat comes up.
+pub fn play_lap(edit tale: Tale, lines: [Line] = []) {
+  for beat in 0..beat_count {
+    for line in lines {
+      if line.beat == beat { tale.say(line) }
+    }
+
+    tale.step_on()
+  }
+}
+
+test "the second lap makes you the apprentice, facing what you chose on the first" {
+  var tale = Tale()
+  play_lap(edit tale, [:like_you, :your_age, :take_it, :not_slept, :kiln])
+  expect tale.role() == :apprentice and tale.beat == 0
+  expect tale.script.lines.filter(line => line.beat % 2 == 1)
+    == [:like_you, :your_age, :take_it, :not_slept, :kiln]
+}
+
+test "you can't put words in the other's mouth" {
+  var tale = Tale()
+  play_lap(edit tale, [:wood, :thanks])
+  play_lap(edit tale, [:like_you, :kiln])
+  expect tale.script == Script.opening()
+}
+
+test "a later lap takes three changes and refuses a fourth" {
+  var tale = Tale()
+  play_lap(edit tale, [:kiln])
+  play_lap(edit tale, [:wood, :thanks, :your_blue, :only_clay])
+  expect tale.script.lines.filter(line => line.beat % 2 == 0)
+    == [:wood, :thanks, :your_blue, :shaking, :ferry]
+}
+
+test "putting a line back returns its change" {
+  var tale = Tale()
+  play_lap(edit tale)
+  tale.say(:wood)
+  tale.say(:later_boat)
+  expect tale.changes_left() == 2
+  tale.say(:packed)
+  expect tale.changes_left() == 3 and tale.is_closing()
+}
+
+test "one unchanged lap doesn't close the tale, and nor do two with a change between them" {
+  var tale = Tale()
+  play_lap(edit tale)
+  play_lap(edit tale, [:wood])
+  play_lap(edit tale)
+  expect not tale.is_closed
+  play_lap(edit tale)
+  expect tale.is_closed
+}
+
+test "a closed tale stays as it is until it's reopened" {
+  var tale = Tale()
+  for _ in 0..2 { play_lap(edit tale) }
+  closed = copy tale
+  play_lap(edit tale, [:kiln])
+  expect tale == closed
+  tale.reopen()
+  play_lap(edit tale, [:kiln])
+  expect tale.script.lines[9] == :kiln and not tale.is_closed
+}
+
+test "what your line touched is only heard on the next lap" {
+  var tale = Tale()
+  said = Exchange { before: :packed, line: :nobody_asked }
+  play_lap(edit tale, [:nobody_asked])
+  expect not tale.heard.has(said)
+  tale.step_on()
+  expect tale.heard.has(said)
+}
+
+type Choice = Int where 0 <= it < 3
+type Move = pick(Choice) | on | back | to_seam | reopen
+
+// The model keeps each role's five choices, and counts the unchanged laps in a row.
+test "any play agrees with a plain model" (moves: List<Move>) {
+  var tale = Tale(), latest = [1, 1, 0, 2, 1, 0, 2, 1, 2, 0]
+  var at_start = latest, lap = 0, beat = 0, calm_laps = 0, is_closed = false
+  for move in moves.flat_map(move => if move == :to_seam {
+    List.filled(9, Move.on)
+  } else {
+    [move]
+  }) {
+    match move {
+      :pick(choice) => {
+        tale.say(lines_at(tale.beat)[choice])
+        var wanted = latest
+        wanted[beat] = choice
+        var changes = 0
+        for i in 0..10 {
+          if wanted[i] != at_start[i] { changes += 1 }
+        }
+
+        if not is_closed and beat % 2 != lap % 2 and (lap == 0 or changes <= 3) { latest = wanted }
+      }
+      :on | :to_seam => {
+        tale.step_on()
+        if not is_closed { beat += 1 }
+        if beat == 10 {
+          calm_laps = if latest == at_start { calm_laps + 1 } else { 0 }
+          (at_start, lap, beat, is_closed) = (latest, lap + 1, 0, calm_laps >= 2)
+        }
+      }
+      :back => {
+        tale.step_back()
+        beat = max(beat - 1, 0)
+      }
+      :reopen => {
+        tale.reopen()
+        is_closed = false
+      }
+    }
+
+    expect (tale.lap(), tale.beat, tale.is_closed) == (lap, beat, is_closed)
+    expect tale.script.lines.all(line => line == lines_at(line.beat)[latest[line.beat]])
+    expect tale.is_speaking() or tale.heard.has(tale.exchange())
+  }
+}
