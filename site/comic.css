@@ -1,0 +1,49 @@
+/* The comic's inks. Berit's side of the paper is warm, and Jun's is cool. */
+:root {
+  --ink: #2b2220;
+  --clay: #c2603a;
+  --blue: #2f5f9e;
+  --ochre: #e6ae43;
+  --font-comic: "Iowan Old Style", Charter, Georgia, "Liberation Serif", serif;
+}
+
+.side-potter { --paper: #fbeedb; --wall: #f2d3a8; --shade: #dfae7c; --wood: #a9744a; }
+.side-apprentice { --paper: #e7f2ee; --wall: #b9d8d3; --shade: #8db8b8; --wood: #5f8a91; }
+.potter { --coat: var(--clay); --hair: #dcd8d2; --skin: #f3c5a0; }
+.apprentice { --coat: #3d6f8e; --hair: #33292b; --skin: #dca377; }
+
+.panel, .drawing {
+  fill: none;
+  stroke: var(--ink);
+  stroke-width: 2.5;
+  stroke-linecap: round;
+  stroke-linejoin: round;
+}
+
+.paper { fill: var(--paper); stroke: none; }
+.wall { fill: var(--wall); stroke: none; }
+.frame { stroke-width: 3.5; }
+.fine { stroke-width: 1.5; }
+.ink { fill: var(--ink); }
+.white { fill: #fffdf7; }
+.linen { fill: #f5e9d2; }
+.ochre { fill: var(--ochre); }
+
+.skin { fill: var(--skin); }
+.hair { fill: var(--hair); }
+.coat { fill: var(--coat); }
+.sleeve { stroke: var(--coat); stroke-width: 22; }
+.sleeve-edge { stroke-width: 27; }
+.eyes { stroke-width: 5.5; }
+.blush { fill: #e2674f; opacity: 0.45; stroke: none; }
+.head-hurt { transform: translate(0, 5px) rotate(9deg); }
+.head-eased { transform: rotate(-6deg); }
+
+.lettering {
+  fill: var(--ink);
+  stroke: none;
+  font-family: var(--font-comic);
+  text-rendering: geometricPrecision;
+}
+
+.speech { font-size: 24px; text-anchor: middle; }
