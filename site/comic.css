@@ -28,6 +28,18 @@
 .white { fill: #fffdf7; }
 .linen { fill: #f5e9d2; }
 .ochre { fill: var(--ochre); }
+.clay { fill: var(--clay); }
+.blue { fill: var(--blue); }
+.glaze { fill: #6f9cc4; }
+.sea { fill: #5d93b3; }
+.wood { fill: var(--wood); }
+.shade { fill: var(--shade); }
+.sun { fill: var(--ochre); stroke: none; }
+.glow { fill: var(--paper); stroke: none; }
+.shine { stroke: #fffdf7; }
+.tail { stroke-width: 6; }
+.cat-eyes { stroke: var(--ochre); stroke-width: 3.5; }
+.mirrored { transform: translate(400px, 0) scale(-1, 1); }
 
 .skin { fill: var(--skin); }
 .hair { fill: var(--hair); }

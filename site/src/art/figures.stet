@@ -3,7 +3,7 @@ import ../story/people { Role }
 
 pub table Look | brows: Str                                   | mouth: Str {
   guarded      | "M -4 -14 h 14 M 21 -14 h 11"                | "M 8 23 h 14"
-  plain        | "M -4 -15 q 7 -4 14 -1 M 21 -16 q 6 -3 11 0" | "M 7 22 q 8 3 15 0"
+  plain        | "M -4 -15 q 7 -4 14 -1 M 21 -16 q 6 -3 11 0" | "M 8 23 q 7 1 14 0"
   speaking     | "M -4 -16 q 7 -5 14 -2 M 21 -18 q 6 -3 11 1" | "M 9 25 q 1 -5 7 -5 q 5 0 5 5 q -6 3 -12 0 z"
   hurt         | "M -5 -12 q 9 -1 15 -9 M 21 -21 q 4 7 12 8"  | "M 7 26 q 8 -7 15 -1"
   eased        | "M -4 -16 q 7 -6 14 -3 M 21 -19 q 6 -3 11 2" | "M 4 19 q 9 11 20 0"

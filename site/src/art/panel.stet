@@ -2,31 +2,36 @@
 // speaker lived it, and one as the listener did.
 import ../story/lines { Line, speaker_at }
 import ../story/people { Role }
-import ./figures { Figure }
+import ./figures { Look }
 import ./lettering { rows_of }
+import ./scenes { Scene, mark_of }
 
 pub const panel_size = 400
 
 pub view Panel(side: Role, line: Line) {
-  live is_own = speaker_at(line.beat) == side
+  live speaker = speaker_at(line.beat)
+  live speaker_x = mark_of(@speaker, line.beat).x
+
+  fn look_of(role: Role) -> Look {
+    if role == @speaker { :speaking } else if role == side { :plain } else { :guarded }
+  }
+
+  // Jun's side is the same picture seen from behind, so whoever you are, you stand on the left.
+  live is_mirrored = side == :apprentice
 
   <g class="panel side-{side.name}">
     <rect class="paper" width={panel_size} height={panel_size}/>
     <svg x="12" y="14" width="376" height="372" viewBox="12 14 376 372">
       <rect class="wall" width={panel_size} height={panel_size}/>
-      <g transform="translate(100 190)">
-        <Figure role={side} look={if @is_own { :speaking } else { :plain }} pose={:folded}/>
-      </g>
-      <g transform="translate(300 190) scale(-1 1)">
-        <Figure
-          role={side.other()}
-          look={if @is_own { :guarded } else { :speaking }}
-          pose={:resting}
-        />
+      <g class.mirrored={@is_mirrored}>
+        <Scene beat={line.beat} potter={look_of(:potter)} apprentice={look_of(:apprentice)}/>
       </g>
     </svg>
     <rect class="frame" x="12" y="14" width="376" height="372"/>
-    <Balloon words={line.words} speaker_x={if @is_own { 100 } else { 300 }}/>
+    <Balloon
+      words={line.words}
+      speaker_x={if @is_mirrored { panel_size - @speaker_x } else { @speaker_x }}
+    />
   </g>
 }
 
