@@ -59,3 +59,9 @@
 }
 
 .speech { font-size: 24px; text-anchor: middle; }
+
+.thought text { font-size: 19px; font-style: italic; text-anchor: middle; }
+.caption { fill: var(--paper); stroke-width: 3.5; }
+.thought.eased .caption { fill: #f9dc8a; }
+.thought.hurt .caption { fill: #5a2026; }
+.thought.hurt text { fill: #fff3e6; }

@@ -5,9 +5,9 @@ import ./story/people { Role }
 view Page() {
   <main>
     for side in Role.all {
-      for line in Script.opening().lines {
+      for i, exchange in Script.opening().exchanges() key i {
         <svg viewBox="0 0 400 400" width="310" style.display="inline">
-          <Panel side={side} line={line}/>
+          <Panel side={side} exchange={exchange} is_heard={true}/>
         </svg>
       }
     }

@@ -1,19 +1,34 @@
 // One panel of the comic, which is 400 units square. Each beat has two, back to back: one as the
 // speaker lived it, and one as the listener did.
-import ../story/lines { Line, speaker_at }
-import ../story/people { Role }
+import ../rules/hearing { Exchange }
+import ../story/lines { speaker_at }
+import ../story/people { Effect, Role }
 import ./figures { Look }
+import ./keepsakes { Keepsake }
 import ./lettering { rows_of }
 import ./scenes { Scene, mark_of }
 
 pub const panel_size = 400
 
-pub view Panel(side: Role, line: Line) {
-  live speaker = speaker_at(line.beat)
-  live speaker_x = mark_of(@speaker, line.beat).x
+// These are the most characters in a row.
+const speech_width = 21
+const thought_width = 31
+
+pub table look_after(effect: Effect) -> Look {
+  :hurts(_) => :hurt
+  :eases(_) => :eased
+  :passes   => :plain
+}
+
+// What a line did is only ever drawn on its listener's side, and only once it has been heard there.
+pub view Panel(side: Role, exchange: Exchange, is_heard: Bool) {
+  live shows_thought = is_heard and exchange.listener() == side
+  live speaker = speaker_at(exchange.line.beat)
+  live speaker_x = mark_of(@speaker, exchange.line.beat).x
 
   fn look_of(role: Role) -> Look {
-    if role == @speaker { :speaking } else if role == side { :plain } else { :guarded }
+    if role == @speaker { return :speaking }
+    if @shows_thought { look_after(exchange.effect()) } else { :guarded }
   }
 
   // Jun's side is the same picture seen from behind, so whoever you are, you stand on the left.
@@ -24,19 +39,45 @@ pub view Panel(side: Role, line: Line) {
     <svg x="12" y="14" width="376" height="372" viewBox="12 14 376 372">
       <rect class="wall" width={panel_size} height={panel_size}/>
       <g class.mirrored={@is_mirrored}>
-        <Scene beat={line.beat} potter={look_of(:potter)} apprentice={look_of(:apprentice)}/>
+        <Scene
+          beat={exchange.line.beat}
+          potter={look_of(:potter)}
+          apprentice={look_of(:apprentice)}
+        />
       </g>
     </svg>
     <rect class="frame" x="12" y="14" width="376" height="372"/>
     <Balloon
-      words={line.words}
+      words={exchange.line.words}
       speaker_x={if @is_mirrored { panel_size - @speaker_x } else { @speaker_x }}
     />
+    if @shows_thought { <Thought exchange={exchange}/> }
+  </g>
+}
+
+view Thought(exchange: Exchange) {
+  live memory = exchange.effect().memory()
+  live rows = rows_of(exchange.reading().thought, thought_width)
+
+  <g class="thought {look_after(exchange.effect()).name}">
+    <rect class="caption" x="12" y="308" width="376" height="78"/>
+    if @memory is some(memory) {
+      <g transform="translate(52 347)"><Keepsake memory={memory}/></g>
+    }
+    for i, row in @rows key i {
+      <text
+        class="lettering"
+        x={if @memory is none { 200 } else { 236 }}
+        y={364 - @rows.size * 11 + i * 22}
+      >
+        {row}
+      </text>
+    }
   </g>
 }
 
 view Balloon(words: Str, speaker_x: Int) {
-  live rows = rows_of(words, 21)
+  live rows = rows_of(words, speech_width)
   live width = (@rows.map(row => row.char_count()).max() else 0) * 12 + 44
   live height = @rows.size * 27 + 22
   live left = (speaker_x - @width / 2).clamp(24, 376 - @width)
