@@ -2,3 +2,31 @@
 @import "./comic.css";
 
 @palette { color: #e6ae43; gray: warm }
+
+:root { --font-heading: var(--font-comic); }
+
+/* The whole room takes the color of the side that you're on. */
+.room {
+  --raised: #ffffff0d;
+  --rule: #ffffff24;
+  --soft: #cdc3b8;
+  --hurt: #ffa69c;
+  --eased: #f9dc8a;
+  min-height: 100dvh;
+  padding: 0 clamp(0.75rem, 2vw, 2rem) 3rem;
+  background-color: #2e1d18;
+  color: #f8f0e4;
+  transition: background-color 0.9s;
+}
+
+.room.side-apprentice { background-color: #14282e; }
+.room > :is(header, main) { max-width: 96rem; margin-inline: auto; }
+
+.masthead { display: flex; align-items: center; gap: 0.25rem; height: 4rem; }
+.masthead h1 { margin-right: auto; font-size: clamp(1.2rem, 3vw, 1.7rem); font-weight: 500; }
+
+.table { display: grid; grid-template-columns: minmax(0, 1fr) 23rem; gap: 1.5rem; }
+
+@media (width < 60rem) {
+  .table { grid-template-columns: minmax(0, 1fr); gap: 0.25rem; }
+}

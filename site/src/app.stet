@@ -1,15 +1,15 @@
-import ./art/panel { Panel }
-import ./rules/script { Script }
-import ./story/people { Role }
+import ./page/desk { Desk }
+import ./page/play
+import ./page/stage { Stage }
 
 view Page() {
-  <main>
-    for side in Role.all {
-      for i, exchange in Script.opening().exchanges() key i {
-        <svg viewBox="0 0 400 400" width="310" style.display="inline">
-          <Panel side={side} exchange={exchange} is_heard={true}/>
-        </svg>
-      }
-    }
-  </main>
+  <div class="dark room side-{play.tale.role().name}">
+    <header class="masthead"><h1>"The One-Sided Quarrel"</h1></header>
+    <main>
+      <div class="table">
+        <div><Stage/></div>
+        <Desk/>
+      </div>
+    </main>
+  </div>
 }

@@ -1,14 +1,43 @@
-import test_tabs { css, open_tab }
+import test_tabs { css, open_tab, wait }
+import ./helpers { balloon, open_still, place, step_on, thought }
 
-test "the opening quarrel is drawn from both sides" with test_tabs {
-  tab = open_tab("/")
-  expect tab.count(css(".side-potter")) == 10 and tab.count(css(".side-apprentice")) == 10
-  expect tab.texts(css(".speech"))[..2] == ["I’ve packed", "my things."]
+with test_tabs
+
+test "the tale opens on Berit's side, with what she makes of Jun's first line" {
+  tab = open_still()
+  expect place(tab) == "You are Berit, the potter. Lap 1, panel 1 of 10"
+  expect balloon(tab) == "I’ve packed my things."
+  expect thought(tab)
+    == "He was only waiting to be told. He can’t get out of this shed fast enough."
+  expect tab.count(css(".front .side-potter [data-memory=jug]")) == 1
+  expect tab.count(css(".front .potter[data-look=hurt]")) == 1
+  expect tab.is_disabled("Back")
 }
 
-test "each side shows the thoughts of its own listener alone" with test_tabs {
+test "a line shows nothing from the front, and what it touched from behind" {
+  tab = open_still()
+  tab.click("Next")
+  expect balloon(tab) == "I managed before you came." and thought(tab) == ""
+  expect tab.count(css("#face-apprentice-1 .thought")) == 0
+  step_on(tab, 8)
+  tab.click("Become Jun")
+  expect place(tab) == "You are Jun, the apprentice. Lap 2, panel 1 of 10"
+  expect tab.is_disabled("Back")
+  tab.click("Next")
+  expect balloon(tab) == "I managed before you came."
+  expect thought(tab) == "Seven years, and I won’t even leave a thumbprint."
+  expect tab.count(css(".front .side-apprentice [data-memory=quay]")) == 1
+  expect tab.count(css("#face-apprentice-1 .thought")) == 1
+  expect tab.count(css("#face-potter-1 .thought")) == 0
+}
+
+test "the ring settles on the right panel, though it's hurried and sent back" {
   tab = open_tab("/")
-  expect tab.count(css(".side-potter .thought")) == 5
-  expect tab.count(css(".side-potter [data-memory=ledger]")) == 1
-  expect tab.count(css(".side-apprentice [data-memory=ledger]")) == 0
+  tab.set_frame_rate(10)
+  step_on(tab, 3)
+  wait(300ms)
+  expect tab.count(css(".front")) == 0
+  tab.click("Back")
+  wait(1s)
+  expect balloon(tab) == "I owe you everything."
 }

@@ -98,5 +98,5 @@ fn Place.on_screen(self, height: F64) -> Point {
 
 fn Place.light(self) -> F64 {
   facing = @heading.cos() * @twist.cos()
-  0.62 + 0.38 * facing * facing - 0.07 * @depth
+  0.76 + 0.24 * facing * facing - 0.06 * @depth
 }

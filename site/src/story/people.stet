@@ -2,7 +2,7 @@
 
 pub table Role | person: Str | trade: Str       | them: Str | their: Str {
   potter       | "Berit"     | "the potter"     | "her"     | "her"
-  apprentice   | "Jun"       | "her apprentice" | "him"     | "his"
+  apprentice   | "Jun"       | "the apprentice" | "him"     | "his"
 }
 
 pub table Role.other(self) -> Role {

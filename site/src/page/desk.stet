@@ -1,0 +1,42 @@
+// The column beside the ring, which says who you are and lets you move.
+import icons { Icon }
+import ../art/figures { Head }
+import ../story/lines { beat_count }
+import ./play
+
+pub view Desk() {
+  <section class="desk" aria-label="Your side">
+    <Identity/>
+    <Steps/>
+  </section>
+}
+
+view Identity() {
+  live role = play.tale.role()
+
+  <header>
+    <svg class="drawing {@role.name}" viewBox="-58 -62 116 116" aria-hidden="true">
+      <Head role={@role} look={:plain}/>
+    </svg>
+    <hgroup>
+      <h2>"You are {@role.person}, {@role.trade}"</h2>
+      <p class="place">"Lap {play.tale.lap() + 1}, panel {play.tale.beat + 1} of {beat_count}"</p>
+    </hgroup>
+  </header>
+}
+
+view Steps() {
+  <footer>
+    <button disabled={not play.can_step_back} on.click={play.step_back()}>
+      <Icon name={icons.arrow_left}/>"Back"
+    </button>
+    <button class="primary" on.click={play.step_on()}>
+      {onward_label()}<Icon name={icons.arrow_right}/>
+    </button>
+  </footer>
+}
+
+fn onward_label() -> Text {
+  if not play.tale.is_at_seam() { return "Next" }
+  if play.tale.is_closing() { "Close the ring" } else { "Become {play.tale.role().other().person}" }
+}

@@ -1,0 +1,14 @@
+.stage { container-type: inline-size; overflow: clip; user-select: none; }
+
+/* The font size is the width of a panel, and the ring is about 2.6 by 1.5 panels. */
+.stand {
+  position: relative;
+  height: 1.62em;
+  font-size: min(37.5cqw, max(16rem, (100dvh - 12rem) / 1.62));
+  background: radial-gradient(1.4em 0.34em at 50% 1.27em, #0009 40%, transparent);
+}
+
+/* On a phone the sides of the ring run off the screen, so that the front is large enough to read. */
+@container (width < 44rem) {
+  .stand { font-size: min(70cqw, 17rem); }
+}
