@@ -7,7 +7,8 @@
 
 /* The whole room takes the color of the side that you're on. */
 .room {
-  --raised: #ffffff0d;
+  --surface: #3a2823;
+  --text: #f8f0e4;
   --rule: #ffffff24;
   --soft: #cdc3b8;
   --hurt: #ffa69c;
@@ -15,11 +16,11 @@
   min-height: 100dvh;
   padding: 0 clamp(0.75rem, 2vw, 2rem) 3rem;
   background-color: #2e1d18;
-  color: #f8f0e4;
+  color: var(--text);
   transition: background-color 0.9s;
 }
 
-.room.side-apprentice { background-color: #14282e; }
+.room.side-apprentice { --surface: #1f353b; --soft: #b9cacb; background-color: #14282e; }
 .room > :is(header, main) { max-width: 96rem; margin-inline: auto; }
 
 .masthead { display: flex; align-items: center; gap: 0.25rem; height: 4rem; }

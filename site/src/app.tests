@@ -1,10 +1,10 @@
 import test_tabs { css, open_tab, wait }
-import ./helpers { balloon, open_still, place, step_on, thought }
+import ./helpers { balloon, open_page, place, step_on, thought }
 
 with test_tabs
 
 test "the tale opens on Berit's side, with what she makes of Jun's first line" {
-  tab = open_still()
+  tab = open_page()
   expect place(tab) == "You are Berit, the potter. Lap 1, panel 1 of 10"
   expect balloon(tab) == "I’ve packed my things."
   expect thought(tab)
@@ -15,7 +15,7 @@ test "the tale opens on Berit's side, with what she makes of Jun's first line" {
 }
 
 test "a line shows nothing from the front, and what it touched from behind" {
-  tab = open_still()
+  tab = open_page()
   tab.click("Next")
   expect balloon(tab) == "I managed before you came." and thought(tab) == ""
   expect tab.count(css("#face-apprentice-1 .thought")) == 0
@@ -40,4 +40,11 @@ test "the ring settles on the right panel, though it's hurried and sent back" {
   tab.click("Back")
   wait(1s)
   expect balloon(tab) == "I owe you everything."
+}
+
+test "the ring doesn't swing for someone who has asked for less motion" {
+  tab = open_tab("/")
+  tab.set_reduced_motion(true)
+  tab.click("Next")
+  expect tab.texts(css(".front .speech")) == ["I managed before", "you came."]
 }

@@ -1,10 +1,9 @@
-import test_tabs { BrowserTab, css, open_blank_tab }
+import test_tabs { BrowserTab, css, open_tab, wait }
+import ./story/lines { Line }
 
-// With reduced motion the ring is always at rest, so the panel in front can be read at once.
-pub fn open_still() -> BrowserTab {
-  tab = open_blank_tab()
-  tab.set_reduced_motion(true)
-  tab.visit("/")
+pub fn open_page() -> BrowserTab {
+  tab = open_tab("/")
+  tab.set_frame_rate(4)
   tab
 }
 
@@ -12,8 +11,25 @@ pub fn step_on(tab: BrowserTab, times: Int) {
   for _ in 0..times { tab.click(css(".desk footer .primary")) }
 }
 
-pub fn balloon(tab: BrowserTab) -> Text { tab.texts(css(".front .speech")).join(" ") }
+// Reads the panel in front, once the ring has come to rest.
+fn front_text(tab: BrowserTab, selector: Str) -> Text {
+  wait(1500ms)
+  tab.texts(css(".front {selector}")).join(" ")
+}
 
-pub fn thought(tab: BrowserTab) -> Text { tab.texts(css(".front .thought text")).join(" ") }
+pub fn balloon(tab: BrowserTab) -> Text { front_text(tab, ".speech") }
+
+pub fn thought(tab: BrowserTab) -> Text { front_text(tab, ".thought text") }
 
 pub fn place(tab: BrowserTab) -> Text { tab.texts(css(".desk header :is(h2, p)")).join(". ") }
+
+// Goes round one lap from its start, and picks each of these lines as its beat comes up.
+pub fn play_lap(tab: BrowserTab, lines: [Line] = []) {
+  for beat in 0..10 {
+    for line in lines {
+      if line.beat == beat { tab.click(line.words) }
+    }
+
+    step_on(tab, 1)
+  }
+}

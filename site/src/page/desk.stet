@@ -3,10 +3,18 @@ import icons { Icon }
 import ../art/figures { Head }
 import ../story/lines { beat_count }
 import ./play
+import ./turns { Listening, Speaking }
 
 pub view Desk() {
   <section class="desk" aria-label="Your side">
     <Identity/>
+    <div class="turn" aria-live="polite">
+      if play.tale.is_speaking() {
+        <Speaking/>
+      } else {
+        <Listening exchange={play.tale.exchange()}/>
+      }
+    </div>
     <Steps/>
   </section>
 }

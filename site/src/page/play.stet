@@ -1,6 +1,6 @@
 // The tale that's being played.
 import ../rules/tale { Tale }
-import ../story/lines { beat_count }
+import ../story/lines { Line, beat_count }
 
 pub var tale = Tale()
 
@@ -12,3 +12,5 @@ pub live can_step_back = @tale.beat > 0
 pub fn step_on() { @tale.step_on() }
 
 pub fn step_back() { @tale.step_back() }
+
+pub fn say(line: Line) { @tale.say(line) }
