@@ -30,7 +30,7 @@
 .ochre { fill: var(--ochre); }
 .clay { fill: var(--clay); }
 .blue { fill: var(--blue); }
-.glaze { fill: #6f9cc4; }
+.glaze { fill: var(--glaze, #7fa3bd); }
 .sea { fill: #5d93b3; }
 .wood { fill: var(--wood); }
 .shade { fill: var(--shade); }

@@ -8,7 +8,7 @@ pub fn open_page() -> BrowserTab {
 }
 
 pub fn step_on(tab: BrowserTab, times: Int) {
-  for _ in 0..times { tab.click(css(".desk footer .primary")) }
+  for _ in 0..times { tab.click(css(".onward")) }
 }
 
 // Reads the panel in front, once the ring has come to rest.

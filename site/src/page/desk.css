@@ -18,7 +18,7 @@ h2 { font: 600 1.3rem var(--font-comic); }
 footer { display: flex; gap: 0.6rem; margin-top: auto; }
 footer button { min-height: 2.9rem; font-size: 1rem; }
 footer button:not(.primary) { background: var(--surface); }
-footer .primary { flex: 1; }
+.onward { flex: 1; }
 
 @media (width < 60rem) {
   footer { position: sticky; bottom: 0.6rem; }

@@ -2,14 +2,17 @@
 import icons { Icon }
 import ../art/figures { Head }
 import ../story/lines { beat_count }
+import ./finale { Finale }
 import ./play
 import ./turns { Listening, Speaking }
 
 pub view Desk() {
   <section class="desk" aria-label="Your side">
-    <Identity/>
+    if not play.tale.is_closed { <Identity/> }
     <div class="turn" aria-live="polite">
-      if play.tale.is_speaking() {
+      if play.tale.is_closed {
+        <Finale/>
+      } else if play.tale.is_speaking() {
         <Speaking/>
       } else {
         <Listening exchange={play.tale.exchange()}/>
@@ -38,10 +41,15 @@ view Steps() {
     <button disabled={not play.can_step_back} on.click={play.step_back()}>
       <Icon name={icons.arrow_left}/>"Back"
     </button>
-    <button class="primary" on.click={play.step_on()}>
+    <button class="onward" class.primary={not play.tale.is_closed} on.click={go_on(event)}>
       {onward_label()}<Icon name={icons.arrow_right}/>
     </button>
   </footer>
+}
+
+// There's no way back over the seam, so the second half of a double click doesn't cross it.
+fn go_on(event: PointerEvent) {
+  if event.click_count < 2 or not play.tale.is_at_seam() { play.step_on() }
 }
 
 fn onward_label() -> Text {

@@ -1,4 +1,4 @@
-p { margin: 0; }
+p, h3 { margin: 0; }
 
 .said { font-size: 0.875rem; color: var(--soft); }
 .said :is(q, strong) { display: block; font: 1.2rem/1.3 var(--font-comic); color: var(--text); }

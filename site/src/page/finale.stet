@@ -1,0 +1,35 @@
+// What the desk shows once the ring has closed.
+import ../art/props { Bowl }
+import ../rules/ending { Ending, ending_of }
+import ./play
+
+pub view Finale() {
+  live ending = ending_of(play.tale.script)
+
+  <header>
+    <EndingBowl ending={@ending}/>
+    <p class="laps">"Closed after {play.tale.lap()} laps"</p>
+    <h2>{@ending.title}</h2>
+  </header>
+  <p class="epilogue">{@ending.epilogue()}</p>
+  if @ending == :truce {
+    <p class="aside">"There’s also a way round that eases all six memories."</p>
+  } else if not @ending.is_livable {
+    <p class="aside">"It could still go another way."</p>
+  }
+  <div class="row"><button on.click={play.reopen()}>"Open it again"</button></div>
+}
+
+// Jun's bowl is cracked on the side of whoever was hurt, and is Berit's blue if all is well.
+view EndingBowl(ending: Ending) {
+  <svg class="drawing ending-{ending.name}" viewBox="-50 -72 100 100" aria-hidden="true">
+    <circle class="glow" cy="-22" r="50"/>
+    <Bowl/>
+    if ending is :cracked | :potter_pays {
+      <path class="fine" d="M -16 -30 l 5 7 l -5 5 l 7 5 l -2 7"/>
+    }
+    if ending is :cracked | :apprentice_pays {
+      <path class="fine" d="M 18 -30 l -6 6 l 6 5 l -8 5 l 1 8"/>
+    }
+  </svg>
+}

@@ -1,0 +1,20 @@
+.narrator {
+  display: grid;
+  align-content: start;
+  gap: 0.5rem;
+  max-width: 44rem;
+  min-height: 6rem;
+  margin: 0 auto;
+  text-align: center;
+}
+
+p { margin: 0; text-wrap: balance; }
+.narration { font: 1.25rem/1.4 var(--font-comic); }
+.closing { font-size: 0.875rem; color: var(--soft); }
+
+/* A phone has room for this only at the start of each lap. */
+@media (width < 60rem) {
+  .narrator { margin-bottom: 0.75rem; }
+  .narrator:not(.at-start) { display: none; }
+  .narration { font-size: 1.05rem; }
+}
