@@ -1,5 +1,5 @@
 import test_tabs { css, open_tab, wait }
-import ./helpers { balloon, open_page, place, step_on, thought }
+import ./helpers { balloon, open_page, place, go_forward, thought }
 
 with test_tabs
 
@@ -19,7 +19,7 @@ test "a line shows nothing from the front, and what it touched from behind" {
   tab.click("Next")
   expect balloon(tab) == "I managed before you came." and thought(tab) == ""
   expect tab.count(css("#face-apprentice-1 .thought")) == 0
-  step_on(tab, 8)
+  go_forward(tab, 8)
   tab.click("Become Jun")
   expect place(tab) == "You are Jun, the apprentice. Lap 2, panel 1 of 10"
   expect tab.is_disabled("Back")
@@ -34,7 +34,7 @@ test "a line shows nothing from the front, and what it touched from behind" {
 test "the ring settles on the right panel, though it's hurried and sent back" {
   tab = open_tab("/")
   tab.set_frame_rate(10)
-  step_on(tab, 3)
+  go_forward(tab, 3)
   wait(300ms)
   expect tab.count(css(".front")) == 0
   tab.click("Back")

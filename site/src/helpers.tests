@@ -7,7 +7,7 @@ pub fn open_page() -> BrowserTab {
   tab
 }
 
-pub fn step_on(tab: BrowserTab, times: Int) {
+pub fn go_forward(tab: BrowserTab, times: Int) {
   for _ in 0..times { tab.click(css(".onward")) }
 }
 
@@ -30,6 +30,6 @@ pub fn play_lap(tab: BrowserTab, lines: [Line] = []) {
       if line.beat == beat { tab.click(line.words) }
     }
 
-    step_on(tab, 1)
+    go_forward(tab, 1)
   }
 }

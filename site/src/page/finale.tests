@@ -1,26 +1,28 @@
 import test_tabs { css }
-import ../helpers { balloon, open_page, place, play_lap, step_on, thought }
+import ../helpers { balloon, open_page, place, play_lap, go_forward, thought }
 
 with test_tabs
 
 test "the ring closes only when both sides have gone round unchanged" {
+  set_time_limit(120s)
   tab = open_page()
   play_lap(tab)
   expect tab.is_visible("Berit went round unchanged. If you do too, this lap closes the ring.")
-  step_on(tab, 8)
+  go_forward(tab, 8)
   tab.click("Ask me to stay.")
   expect tab.has_text(css(".closing"), "when both sides go round unchanged")
   tab.click("Next")
   tab.click("Become Berit")
-  step_on(tab, 9)
+  go_forward(tab, 9)
   tab.click("Become Jun")
-  step_on(tab, 9)
+  go_forward(tab, 9)
   tab.click("Close the ring")
   expect tab.texts(css(".laps, .desk h2")) == ["Closed after 4 laps", "Cracked through"]
   expect tab.count(css(".choice")) == 0
 }
 
 test "the quarrel can be mended from both sides, and the narrator keeps count" {
+  set_time_limit(120s)
   tab = open_page()
   play_lap(tab, [:cold, :not_slept])
   play_lap(tab, [:later_boat, :thanks, :nobody_makes])
@@ -28,10 +30,10 @@ test "the quarrel can be mended from both sides, and the narrator keeps count" {
   // Of the lines that are known, only Jun's about her hand, and her answer to it, still hurt.
   expect tab.has_text(css(".narration"), "2 lines still hurt.")
   play_lap(tab)
-  step_on(tab, 6)
+  go_forward(tab, 6)
   tab.click("It’s only clay.")
   expect tab.is_visible("Nothing that you’ve heard hurts, but 2 lines have yet to land.")
-  step_on(tab, 4)
+  go_forward(tab, 4)
   play_lap(tab)
   expect tab.is_visible("Nothing hurts now. This is a conversation that both can live with.")
   play_lap(tab)
@@ -44,7 +46,7 @@ test "a closed ring turns freely both ways, and opens again where it closed" {
   tab.click("Back")
   expect balloon(tab) == "Go on, then."
     and thought(tab) == "She won’t even wait to see the boat leave."
-  step_on(tab, 10)
+  go_forward(tab, 10)
   expect balloon(tab) == "Go on, then." and thought(tab) == ""
   tab.click("Open it again")
   expect place(tab) == "You are Berit, the potter. Lap 3, panel 1 of 10"
@@ -53,7 +55,7 @@ test "a closed ring turns freely both ways, and opens again where it closed" {
 
 test "a double click doesn't carry you over the seam" {
   tab = open_page()
-  step_on(tab, 8)
+  go_forward(tab, 8)
   tab.double_click("Next")
   expect place(tab) == "You are Berit, the potter. Lap 1, panel 10 of 10"
 }

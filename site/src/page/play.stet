@@ -1,8 +1,10 @@
-// The tale that's being played.
+// The tale that's being played, which the browser keeps between visits.
+import storage
 import ../rules/tale { Tale, role_on }
 import ../story/lines { Line, beat_count }
 
-pub var tale = Tale()
+live saved = storage.slot("tale", Tale(), on.outside_change: @browsed = 0)
+pub live tale = @saved.value
 
 // A closed ring can be turned freely, which is no part of the tale.
 var browsed = 0
@@ -16,16 +18,21 @@ pub live side = role_on(@position.floor_div(beat_count))
 pub live can_step_back = @tale.is_closed or @tale.beat > 0
 
 pub fn step_on() {
-  if @tale.is_closed { @browsed += 1 } else { @tale.step_on() }
+  if @tale.is_closed { @browsed += 1 } else { @saved.change(it => it.step_on()) }
 }
 
 pub fn step_back() {
-  if @tale.is_closed { @browsed -= 1 } else { @tale.step_back() }
+  if @tale.is_closed { @browsed -= 1 } else { @saved.change(it => it.step_back()) }
 }
 
-pub fn say(line: Line) { @tale.say(line) }
+pub fn say(line: Line) { @saved.change(it => it.say(line)) }
 
 pub fn reopen() {
   @browsed = 0
-  @tale.reopen()
+  @saved.change(it => it.reopen())
+}
+
+pub fn start_over() {
+  @browsed = 0
+  @saved.set(Tale())
 }

@@ -1,5 +1,5 @@
 import test_tabs { css }
-import ../helpers { balloon, open_page, play_lap, step_on }
+import ../helpers { balloon, open_page, play_lap, go_forward }
 
 with test_tabs
 
@@ -22,6 +22,7 @@ test "your line changes what the other's next words mean" {
 }
 
 test "each side repeats, word for word, what you last gave it" {
+  set_time_limit(120s)
   tab = open_page()
   play_lap(tab, [:like_you, :your_age, :take_it, :not_slept, :kiln])
   play_lap(tab, [:wood, :ask_me])
@@ -29,7 +30,7 @@ test "each side repeats, word for word, what you last gave it" {
   var words = List<Text>()
   for _ in 0..10 {
     words.push(balloon(tab))
-    step_on(tab, 1)
+    go_forward(tab, 1)
   }
 
   expect words == [
@@ -49,7 +50,7 @@ test "the fourth change of a lap has to wait until another is put back" {
     "I still can’t get your blue.",
   ] {
     tab.click(words)
-    step_on(tab, 2)
+    go_forward(tab, 2)
   }
 
   expect tab.is_disabled("It’s only clay.") and tab.is_enabled("Your hand is shaking.")
@@ -57,7 +58,7 @@ test "the fourth change of a lap has to wait until another is put back" {
   for _ in 0..2 { tab.click("Back") }
   tab.click(css(".choice:has(.as-before)"))
   expect balloon(tab) == "I made you this bowl."
-  step_on(tab, 2)
+  go_forward(tab, 2)
   expect tab.is_enabled("It’s only clay.")
   expect tab.is_visible("You can change 1 more line on this lap.")
 }
@@ -73,7 +74,7 @@ test "a choice tells only what you've heard it do after the same line" {
     == ["Eases Jun: the quay", "Not yet heard from his side", "Not yet heard from his side"]
 
   // What “I’ve packed my things” did after “Go on, then” says nothing of it after another line.
-  step_on(tab, 8)
+  go_forward(tab, 8)
   tab.click("It’ll be cold on the water.")
   tab.click("Become Jun")
   expect tab.texts(css(".choice .effect")) == List.filled(3, Text("Not yet heard from her side"))

@@ -1,4 +1,5 @@
 // What a line does to the person who hears it.
+import json { Json }
 import ../story/lines { Line, listener_at }
 import ../story/people { Effect, Meaning, Role, touch }
 import ../story/readings { Reading, reading }
@@ -6,6 +7,7 @@ import ../story/readings { Reading, reading }
 // A line and the one that it answers. An effect is worked out from this and nothing else, so it
 // can't depend on the lap, on who is playing or on anything that was said earlier.
 pub data Exchange { before: Line, line: Line } where line.follows(before)
+pub Exchange is Json
 
 pub fn Exchange.listener(self) -> Role { listener_at(@line.beat) }
 

@@ -1,10 +1,13 @@
 // One whole conversation: a line for each beat.
+import json { Json }
 import ../story/lines { Beat, Line, beat_before, beat_count }
 import ./hearing { Exchange }
 
 pub type Script { pub readonly lines: List<Line> }
   claim @lines.size == beat_count
   claim every beat in 0..beat_count { @lines[beat].beat == beat }
+
+pub Script is Json
 
 // The quarrel as it stands before the player comes to it. Every line of it hurts.
 pub fn Script.opening() -> Script {

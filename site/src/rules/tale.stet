@@ -1,5 +1,6 @@
 // A tale is one reading of the ring, lap after lap. Its type's claims are the rules of the game, so
 // no handler and no saved file can break them.
+import json { Json }
 import ../story/lines { Beat, Line, beat_count, listener_at, speaker_at }
 import ../story/people { Role }
 import ./hearing { Exchange }
@@ -36,6 +37,8 @@ pub type Tale {
   claim if @is_closed {
     @drafts.size >= 3 and every back in 1..=3 { @drafts[@drafts.size - back] == @script }
   }
+
+pub Tale is Json
 
 pub fn Tale.new() -> Tale {
   script = Script.opening()

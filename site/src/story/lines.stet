@@ -1,5 +1,6 @@
 // Everything that can be said. The conversation is a ring of ten beats, with three lines to choose
 // from at each, and the first beat answers the last.
+import json { Json }
 import ./people { Role }
 
 pub const beat_count = 10
@@ -48,6 +49,8 @@ pub table Line | beat: Beat | words: Str {
   cold         | 9          | "It’ll be cold on the water."
   kiln         | 9          | "Who’s going to light the kiln?"
 }
+
+pub Line is Json
 
 pub fn lines_at(beat: Beat) -> List<Line> { Line.all.filter(line => line.beat == beat) }
 
