@@ -1,12 +1,21 @@
 import icons { Icon }
 import widgets/dialog
+import widgets/shortcuts
 import ./page/desk { Desk }
+import ./page/help { Help }
+import ./page/keys
 import ./page/narrator { Narrator }
 import ./page/play
 import ./page/stage { Stage }
 
 view Page() {
-  <div class="dark room side-{play.side.name}">
+  var listener = shortcuts.Listener()
+
+  fn press(event: KeyEvent) {
+    if @listener.press(event, keys.commands) is some(key) { keys.run(key, is_repeat: event.repeat) }
+  }
+
+  <div class="dark room side-{play.side.name}" on.keydown={press(event)}>
     <Masthead/>
     <main>
       <div class="table">
@@ -19,12 +28,18 @@ view Page() {
 }
 
 view Masthead() {
+  var shows_help = false
+
   <header class="masthead">
     <h1>"The One-Sided Quarrel"</h1>
+    <button class="ghost" aria-label="How to play" on.click={@shows_help = true}>
+      <Icon name={icons.circle_question_mark}/><span class="wide-only">"How to play"</span>
+    </button>
     <button class="ghost" aria-label="Start over" on.click={await offer_to_start_over()}>
       <Icon name={icons.rotate_ccw}/><span class="wide-only">"Start over"</span>
     </button>
   </header>
+  if @shows_help { <Help on.close={@shows_help = false}/> }
 }
 
 fn offer_to_start_over() {

@@ -41,15 +41,14 @@ view Steps() {
     <button disabled={not play.can_step_back} on.click={play.step_back()}>
       <Icon name={icons.arrow_left}/>"Back"
     </button>
-    <button class="onward" class.primary={not play.tale.is_closed} on.click={go_on(event)}>
+    <button
+      class="onward"
+      class.primary={not play.tale.is_closed}
+      on.click={play.step_on(is_repeat: event.click_count > 1)}
+    >
       {onward_label()}<Icon name={icons.arrow_right}/>
     </button>
   </footer>
-}
-
-// There's no way back over the seam, so the second half of a double click doesn't cross it.
-fn go_on(event: PointerEvent) {
-  if event.click_count < 2 or not play.tale.is_at_seam() { play.step_on() }
 }
 
 fn onward_label() -> Text {

@@ -17,7 +17,10 @@ pub live side = role_on(@position.floor_div(beat_count))
 
 pub live can_step_back = @tale.is_closed or @tale.beat > 0
 
-pub fn step_on() {
+// There's no way back over the seam, so a held key or the second half of a double click stops
+// there.
+pub fn step_on(is_repeat: Bool = false) {
+  if is_repeat and @tale.is_at_seam() { return }
   if @tale.is_closed { @browsed += 1 } else { @saved.change(it => it.step_on()) }
 }
 

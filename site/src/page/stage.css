@@ -4,9 +4,13 @@
 .stand {
   position: relative;
   height: 1.62em;
+  cursor: grab;
+  touch-action: pan-y pinch-zoom;
   font-size: min(37.5cqw, max(16rem, (100dvh - 12rem) / 1.62));
   background: radial-gradient(1.4em 0.34em at 50% 1.27em, #0009 40%, transparent);
 }
+
+.stand.dragging { cursor: grabbing; }
 
 /* On a phone the sides of the ring run off the screen, so that the front is large enough to read. */
 @container (width < 44rem) {

@@ -1,0 +1,27 @@
+import widgets/dialog
+import widgets/shortcuts
+import ./keys
+
+pub view Help(on.close) {
+  <dialog.Dialog aria-label="How to play" on.close={on.close()}>
+    <h2>"How to play"</h2>
+    <ol>
+      <li>
+        "The ring has a half twist, so each lap makes you the other person. What a line touched is printed on its back."
+      </li>
+      <li>
+        "On the first lap you choose all five of Berit’s lines. After that, you can change three lines on each lap."
+      </li>
+      <li>"The other speaker repeats, word for word, what you last gave them."</li>
+      <li>
+        "What a line means depends on the line before it. What that touches depends on the listener’s past."
+      </li>
+      <li>
+        "The ring closes when both sides go round unchanged. Try to close it with no line that hurts."
+      </li>
+    </ol>
+    <p>"You can drag the ring, tap either side of it, or use the keys."</p>
+    <shortcuts.Sheet commands={keys.commands}/>
+    <footer><button class="primary" on.click={on.close()}>"Back to the ring"</button></footer>
+  </dialog.Dialog>
+}

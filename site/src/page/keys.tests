@@ -1,0 +1,34 @@
+import test_tabs { css }
+import ../helpers { balloon, open_page, place }
+
+with test_tabs
+
+test "the arrows travel, and the numbers pick a line only on your own turn" {
+  tab = open_page()
+  tab.press("1")
+  expect balloon(tab) == "I’ve packed my things."
+  tab.press("right")
+  tab.press("3")
+  expect balloon(tab) == "That’s just like you."
+  tab.press("left")
+  expect balloon(tab) == "I’ve packed my things."
+}
+
+test "a held arrow stops at the seam" {
+  tab = open_page()
+  tab.key_down("right")
+  for _ in 0..15 { tab.key_repeat("right") }
+  tab.key_up("right")
+  expect place(tab) == "You are Berit, the potter. Lap 1, panel 10 of 10"
+  tab.press("right")
+  expect place(tab) == "You are Jun, the apprentice. Lap 2, panel 1 of 10"
+}
+
+test "the keys leave the ring alone while the help is open" {
+  tab = open_page()
+  tab.click("How to play")
+  expect tab.count(css("dialog li")) == 5
+  tab.press("right")
+  tab.click("Back to the ring")
+  expect place(tab) == "You are Berit, the potter. Lap 1, panel 1 of 10"
+}

@@ -1,0 +1,49 @@
+import test_tabs { BrowserTab, css, open_blank_tab }
+import ../helpers { balloon, open_page }
+
+with test_tabs
+
+fn pull_by(tab: BrowserTab, distance: F64) {
+  tab.point_at(css(".stand"), 420.0, 300.0)
+  tab.pointer_down()
+  tab.point_at(css(".stand"), 420.0 + distance / 2.0, 300.0)
+  tab.point_at(css(".stand"), 420.0 + distance, 300.0)
+  tab.pointer_up()
+}
+
+test "a pull turns the ring by one panel at most, and a short one springs back" {
+  set_time_limit(120s)
+  tab = open_page()
+  pull_by(tab, 300.0)
+  expect balloon(tab) == "I’ve packed my things."
+  pull_by(tab, -410.0)
+  expect balloon(tab) == "I managed before you came."
+  pull_by(tab, -30.0)
+  expect balloon(tab) == "I managed before you came."
+  pull_by(tab, 150.0)
+  expect balloon(tab) == "I’ve packed my things."
+}
+
+test "a tap beside the front panel goes to that neighbor" {
+  set_time_limit(120s)
+  tab = open_page()
+  for (x, words) in [(700.0, "I managed"), (420.0, "I managed"), (120.0, "I’ve packed")] {
+    tab.point_at(css(".stand"), x, 300.0)
+    tab.pointer_down()
+    tab.pointer_up()
+    expect balloon(tab).starts_with(words)
+  }
+}
+
+test "a pull that the browser interrupts is let go" {
+  set_time_limit(120s)
+  tab = open_blank_tab()
+  tab.add_touch_screen()
+  tab.visit("/")
+  tab.set_frame_rate(4)
+  tab.finger_down(css(".stand"), 500.0, 300.0)
+  tab.finger_move(css(".stand"), 300.0, 300.0)
+  expect tab.count(css(".front")) == 0
+  tab.cancel_touch()
+  expect balloon(tab) == "I’ve packed my things."
+}
