@@ -6,6 +6,7 @@ import ./page/help { Help }
 import ./page/keys
 import ./page/narrator { Narrator }
 import ./page/play
+import ./page/record { Record }
 import ./page/stage { Stage }
 
 view Page() {
@@ -22,6 +23,7 @@ view Page() {
         <div><Stage/><Narrator/></div>
         <Desk/>
       </div>
+      <Record/>
     </main>
     <dialog.ConfirmDialog/>
   </div>
