@@ -31,3 +31,21 @@
 @media (width < 60rem) {
   .table { grid-template-columns: minmax(0, 1fr); gap: 0.25rem; }
 }
+
+@page { size: landscape; margin: 10mm; }
+
+@media print {
+  .room:has(.cut-out) > :is(header, main) { display: none; }
+
+  .room, .room.side-apprentice {
+    --surface: white;
+    --text: var(--ink);
+    --soft: var(--ink);
+    --hurt: var(--ink);
+    --eased: var(--ink);
+    min-height: 0;
+    padding: 0;
+    background: none;
+    transition: none;
+  }
+}

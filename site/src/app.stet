@@ -8,9 +8,11 @@ import ./page/narrator { Narrator }
 import ./page/play
 import ./page/record { Record }
 import ./page/stage { Stage }
+import ./print/preview { Preview }
 
 view Page() {
   var listener = shortcuts.Listener()
+  var shows_preview = false
 
   fn press(event: KeyEvent) {
     if @listener.press(event, keys.commands) is some(key) { keys.run(key, is_repeat: event.repeat) }
@@ -21,10 +23,13 @@ view Page() {
     <main>
       <div class="table">
         <div><Stage/><Narrator/></div>
-        <Desk/>
+        <Desk on.print={@shows_preview = true}/>
       </div>
       <Record/>
     </main>
+    if @shows_preview and play.tale.is_closed {
+      <Preview script={play.tale.script} on.close={@shows_preview = false}/>
+    }
     <dialog.ConfirmDialog/>
   </div>
 }

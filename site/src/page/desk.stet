@@ -6,12 +6,12 @@ import ./finale { Finale }
 import ./play
 import ./turns { Listening, Speaking }
 
-pub view Desk() {
+pub view Desk(on.print) {
   <section class="desk" aria-label="Your side">
     if not play.tale.is_closed { <Identity/> }
     <div class="turn" aria-live="polite">
       if play.tale.is_closed {
-        <Finale/>
+        <Finale on.print={on.print()}/>
       } else if play.tale.is_speaking() {
         <Speaking/>
       } else {

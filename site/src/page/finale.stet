@@ -1,9 +1,10 @@
 // What the desk shows once the ring has closed.
+import icons { Icon }
 import ../art/props { Bowl }
 import ../rules/ending { Ending, ending_of }
 import ./play
 
-pub view Finale() {
+pub view Finale(on.print) {
   live ending = ending_of(play.tale.script)
 
   <header>
@@ -17,7 +18,12 @@ pub view Finale() {
   } else if not @ending.is_livable {
     <p class="aside">"It could still go another way."</p>
   }
-  <div class="row"><button on.click={play.reopen()}>"Open it again"</button></div>
+  <div class="row">
+    <button class="primary" on.click={on.print()}>
+      <Icon name={icons.scissors}/>"Print the ring"
+    </button>
+    <button on.click={play.reopen()}>"Open it again"</button>
+  </div>
 }
 
 // Jun's bowl is cracked on the side of whoever was hurt, and is Berit's blue if all is well.
