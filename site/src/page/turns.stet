@@ -1,6 +1,7 @@
 // The two kinds of turn: one where you speak, and one where you're spoken to.
 import ../rules/hearing { Exchange }
 import ../story/lines { lines_at }
+import ./cat { AskTheCat }
 import ./marks { KnownEffect, Medal }
 import ./play
 
@@ -15,6 +16,9 @@ pub view Speaking() {
     }
   </div>
   <p class="allowance">{allowance_note()}</p>
+
+  // There are no hints until the player has been on both sides.
+  if play.tale.lap() >= 2 { <AskTheCat key={play.position}/> }
 }
 
 view Choice(exchange: Exchange) {

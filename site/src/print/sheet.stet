@@ -19,7 +19,12 @@ pub const instructions: List<Text> = [
 ]
 
 pub view Sheet(script: Script) {
-  <svg class="cut-out" viewBox="0 0 258 186" role="img" aria-label="Two strips of the comic, to cut out">
+  <svg
+    class="cut-out"
+    viewBox="0 0 258 186"
+    role="img"
+    aria-label="Two strips of the comic, to cut out"
+  >
     <g transform="translate(1 2)"><Strip script={script} number={1}/></g>
     <g transform="translate(1 96)"><Strip script={script} number={2}/></g>
     <g class="lettering" transform="translate(252 2) rotate(90)">
@@ -44,7 +49,10 @@ view Strip(script: Script, number: Int) {
         </g>
       }
     }
-    <path class="cut" d="M 0 0 H {strip_length} l 9 4 V {panel_mm - 4} l -9 4 V {2 * panel_mm} H 0 z"/>
+    <path
+      class="cut"
+      d="M 0 0 H {strip_length} l 9 4 V {panel_mm - 4} l -9 4 V {2 * panel_mm} H 0 z"
+    />
     <path class="cut" d="M 0 {panel_mm} H {strip_length}" stroke-dasharray="2 1.5"/>
     <text class="lettering" font-size="3.2" transform="translate({strip_length + 3} 11) rotate(90)">
       "Strip {number}: glue here"

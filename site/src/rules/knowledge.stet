@@ -19,5 +19,9 @@ pub fn standing_of(memory: Memory, tale: Tale) -> Standing {
   effects = known_exchanges(tale).map(exchange => exchange.effect())
   if effects.has(:hurts(memory)) { return :sore }
   if effects.has(:eases(memory)) { return :eased }
-  if tale.heard.any(exchange => exchange.effect().memory() == memory) { :untouched } else { :unknown }
+  if tale.heard.any(exchange => exchange.effect().memory() == memory) {
+    :untouched
+  } else {
+    :unknown
+  }
 }

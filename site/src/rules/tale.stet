@@ -28,6 +28,8 @@ pub type Tale {
   pub readonly script: Script,
   pub readonly beat: Beat,
   pub readonly is_closed: Bool,
+  // The lap on which the tale began, or was last reopened.
+  pub readonly opened_on: Size = 0,
   // The exchanges that the player has been on the receiving end of.
   pub readonly heard: List<Exchange>,
 }
@@ -35,7 +37,8 @@ pub type Tale {
   claim every lap in 0..@drafts.size - 1 { is_fair(lap, @drafts[lap], @drafts[lap + 1]) }
   claim is_fair(@drafts.size - 1, @drafts[@drafts.size - 1], @script)
   claim if @is_closed {
-    @drafts.size >= 3 and every back in 1..=3 { @drafts[@drafts.size - back] == @script }
+    @drafts.size >= @opened_on + 3
+      and every back in 1..=3 { @drafts[@drafts.size - back] == @script }
   }
 
 pub Tale is Json
@@ -62,7 +65,10 @@ pub fn Tale.changes(self) -> Int { @script.changes_from(@draft()) }
 
 pub fn Tale.changes_left(self) -> Int { allowance_on(@lap()) - @changes() }
 
-pub fn Tale.was_last_lap_unchanged(self) -> Bool { @lap() >= 1 and @drafts[@lap() - 1] == @draft() }
+// Laps from before a reopening don't count, or one side would never get its turn.
+fn Tale.was_last_lap_unchanged(self) -> Bool {
+  @lap() > @opened_on and @drafts[@lap() - 1] == @draft()
+}
 
 // Whether finishing this lap with the script as it stands would close the tale.
 pub fn Tale.is_closing(self) -> Bool { @was_last_lap_unchanged() and @script == @draft() }
@@ -119,7 +125,13 @@ pub fn Tale.step_back(edit self) {
   @listen()
 }
 
-pub fn Tale.reopen(edit self) { @is_closed = false }
+pub fn Tale.reopen(edit self) {
+  claim @script == old @script and @drafts == old @drafts and not @is_closed
+
+  if not @is_closed { return }
+  @is_closed = false
+  @opened_on = @lap()
+}
 
 fn Tale.listen(edit self) {
   // The player only finds out what a line does by standing where it lands.

@@ -65,6 +65,16 @@ test "a closed tale stays as it is until it's reopened" {
   expect tale.script.lines[9] == :kiln and not tale.is_closed
 }
 
+test "after a reopening, both sides get a turn before it can close again" {
+  var tale = Tale()
+  for _ in 0..2 { play_lap(edit tale) }
+  tale.reopen()
+  play_lap(edit tale)
+  expect not tale.is_closed and tale.role() == :apprentice
+  play_lap(edit tale)
+  expect tale.is_closed
+}
+
 test "what your line touched is only heard on the next lap" {
   var tale = Tale()
   said = Exchange { before: :packed, line: :nobody_asked }
@@ -112,7 +122,7 @@ test "any play agrees with a plain model" (moves: List<Move>) {
       }
       :reopen => {
         tale.reopen()
-        is_closed = false
+        if is_closed { (is_closed, calm_laps) = (false, 0) }
       }
     }
 
