@@ -13,8 +13,9 @@
   --soft: #cdc3b8;
   --hurt: #ffa69c;
   --eased: #f9dc8a;
+  --gutter: clamp(0.75rem, 2vw, 2rem);
   min-height: 100dvh;
-  padding: 0 clamp(0.75rem, 2vw, 2rem) 3rem;
+  padding: 0 var(--gutter) 3rem;
   background-color: #2e1d18;
   color: var(--text);
   transition: background-color 0.9s;
@@ -24,12 +25,13 @@
 .room > :is(header, main) { max-width: 96rem; margin-inline: auto; }
 
 .masthead { display: flex; align-items: center; gap: 0.25rem; height: 4rem; }
-.masthead h1 { margin-right: auto; font-size: clamp(1.2rem, 3vw, 1.7rem); font-weight: 500; }
+.masthead h1 { margin: 0 auto 0 0; font-size: clamp(1.2rem, 3vw, 1.7rem); font-weight: 500; }
 
 .table { display: grid; grid-template-columns: minmax(0, 1fr) 23rem; gap: 1.5rem; }
 
 @media (width < 60rem) {
-  .table { grid-template-columns: minmax(0, 1fr); gap: 0.25rem; }
+  .masthead { height: 3rem; }
+  .table { grid-template-columns: minmax(0, 1fr); gap: 0; }
 }
 
 @page { size: landscape; margin: 10mm; }

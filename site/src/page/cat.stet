@@ -17,7 +17,7 @@ pub view AskTheCat() {
     if @is_asked {
       <p>
         "She sits on " <q>{hint_at(play.tale.beat, play.tale.script).words}</q>
-        " It may take her a few laps to be right."
+        " She’s thinking a lap or two ahead."
       </p>
     }
   </div>

@@ -17,10 +17,19 @@ h2 { font: 600 1.3rem var(--font-comic); }
 
 footer { display: flex; gap: 0.6rem; margin-top: auto; }
 footer button { min-height: 2.9rem; font-size: 1rem; }
-footer button:not(.primary) { background: var(--surface); }
+footer button:not(.primary) { background: var(--rule); }
 .onward { flex: 1; }
 
+/* On a phone, the ring and all three choices have to share one screen. */
 @media (width < 60rem) {
-  footer { position: sticky; bottom: 0.6rem; }
-  footer button { box-shadow: 0 0 0 0.4rem var(--surface); }
+  .desk { gap: 0.6rem; padding: 0.7rem 0.8rem 0; }
+  .turn { gap: 0.5rem; }
+  header svg { width: 2.25rem; }
+  hgroup { gap: 0; }
+  h2 { font-size: 1.05rem; }
+  .place { font-size: 0.8125rem; }
+  footer { padding: 0.4rem 0 0.6rem; background: var(--surface); }
+
+  /* The buttons stay in reach, unless that could hide a choice. */
+  .desk:not(.speaking) footer { position: sticky; bottom: 0; }
 }

@@ -7,7 +7,7 @@ import ./play
 import ./turns { Listening, Speaking }
 
 pub view Desk(on.print) {
-  <section class="desk" aria-label="Your side">
+  <section class="desk" class.speaking={play.tale.is_speaking()} aria-label="Your side">
     if not play.tale.is_closed { <Identity/> }
     <div class="turn" aria-live="polite">
       if play.tale.is_closed {

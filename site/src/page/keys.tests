@@ -32,3 +32,14 @@ test "the keys leave the ring alone while the help is open" {
   tab.click("Back to the ring")
   expect place(tab) == "You are Berit, the potter. Lap 1, panel 1 of 10"
 }
+
+test "the keys still work when the button that had the focus has gone or is disabled" {
+  tab = open_page()
+  tab.click("Next")
+  tab.click("Back")
+  tab.press("right")
+  tab.click("Nobody asked you to.")
+  tab.press("right")
+  tab.press("right")
+  expect place(tab) == "You are Berit, the potter. Lap 1, panel 4 of 10"
+}

@@ -16,7 +16,7 @@ fn narration(tale: Tale) -> Text {
   }
 
   match tale.lap() {
-    0 => "After seven years, Berit’s apprentice is leaving on today’s ferry, and the same quarrel has been going round all morning. Go round once, and choose what she says."
+    0 => "After seven years, Berit’s apprentice is leaving for the tile works in the city. The same quarrel has been going round all morning. Choose what she says."
     1 => "The paper has turned over, and you are Jun. Berit will say exactly what you gave her. This time you’ll feel where it lands."
     else => progress(hurt_count(tale), unheard_count(tale))
   }

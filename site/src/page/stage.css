@@ -14,5 +14,9 @@
 
 /* On a phone the sides of the ring run off the screen, so that the front is large enough to read. */
 @container (width < 44rem) {
-  .stand { font-size: min(70cqw, 17rem); }
+  .stand { margin-top: -0.08em; font-size: clamp(13rem, min(66cqw, 31svh), 17rem); }
+}
+
+@media (width < 60rem) {
+  .stage { margin-inline: calc(-1 * var(--gutter)); }
 }

@@ -49,3 +49,13 @@ p, h3 { margin: 0; }
 .touched.hurt { background: #6b242b; color: #fff3e6; }
 .touched h3 { font: 600 1.15rem var(--font-comic); }
 .touched p { grid-column: 1 / -1; font: 1rem/1.4 var(--font-comic); }
+
+@media (width < 60rem) {
+  .said :is(q, strong) { display: inline; font-size: 1.05rem; }
+  .choices { gap: 0.35rem; }
+  .choices h3 { display: none; }
+  .choice { min-height: 2.75rem; padding-block: 0.3rem; gap: 0; }
+  .words { font-size: 1.05rem; }
+  .notes { line-height: 1.2; }
+  .touched { gap: 0.25rem 0.6rem; padding: 0.6rem 0.8rem; }
+}
