@@ -29,6 +29,8 @@ pub fn Script.saying(self, line: Line) -> Script {
 }
 
 pub fn Script.changes_from(self, earlier: Script) -> Int {
+  claim result == range_list(0, beat_count).count(beat => @lines[beat] != earlier.lines[beat])
+
   @lines.count(line => line != earlier.lines[line.beat])
 }
 

@@ -74,6 +74,10 @@ fn Tale.was_last_lap_unchanged(self) -> Bool {
 pub fn Tale.is_closing(self) -> Bool { @was_last_lap_unchanged() and @script == @draft() }
 
 pub fn Tale.can_say(self, line: Line) -> Bool {
+  // On their own turn the player is never stuck: they can spend a change, or take one back.
+  spec is_own_turn = not @is_closed and speaker_at(line.beat) == @role() and line.beat == @beat
+  claim if is_own_turn and (@changes_left() > 0 or line == @draft().lines[@beat]) { result }
+
   not @is_closed
     and @is_speaking()
     and line.beat == @beat
@@ -82,6 +86,7 @@ pub fn Tale.can_say(self, line: Line) -> Bool {
 
 // Does nothing if the line can't be said now.
 pub fn Tale.say(edit self, line: Line) {
+  claim if old @is_closed { @script == old @script }
   claim if old @can_say(line) {
     @script == (old @script).saying(line)
   } else {
@@ -146,4 +151,16 @@ pub proof fn the_other_repeats_you(tale: Tale, beat: Beat) {
   claim if speaker_at(beat) != tale.role() { tale.script.lines[beat] == tale.draft().lines[beat] }
   claim tale.role().other() == role_on(tale.lap() + 1)
   claim if tale.lap() >= 1 { role_on(tale.lap() - 1) == tale.role().other() }
+}
+
+// The tale never closes on a conversation that either of them has just changed, or before each has
+// had a whole lap in which to change it.
+pub proof fn both_sides_consent(tale: Tale, role: Role) {
+  spec lap = if role_on(tale.lap() - 1) == role { tale.lap() - 1 } else { tale.lap() - 2 }
+  claim if tale.is_closed {
+    lap >= tale.opened_on
+      and role_on(lap) == role
+      and tale.drafts[lap] == tale.script
+      and tale.drafts[lap + 1] == tale.script
+  }
 }
