@@ -18,7 +18,7 @@ test "the ring closes only when both sides have gone round unchanged" {
   go_forward(tab, 9)
   tab.click("Close the ring")
   expect tab.texts(css(".laps, .desk h2")) == ["Closed after 4 laps", "Cracked through"]
-  expect tab.count(css(".choice")) == 0
+  expect tab.count(css(".choice")) == 0 and tab.count(css(".desk header .fine")) == 2
 }
 
 test "the quarrel can be mended from both sides, and the narrator keeps count" {
@@ -38,6 +38,25 @@ test "the quarrel can be mended from both sides, and the narrator keeps count" {
   expect tab.is_visible("Nothing hurts now. This is a conversation that both can live with.")
   play_lap(tab)
   expect tab.texts(css(".laps, .desk h2")) == ["Closed after 6 laps", "One side, after all"]
+}
+
+test "an ending that hurts only Berit says so, and can be reopened and mended" {
+  set_time_limit(120s)
+  tab = open_page()
+  play_lap(tab, [:nobody_asked, :nothing_left, :it_will_do, :not_worry, :cold])
+  play_lap(tab, [:own_mind, :nobody_makes])
+  play_lap(tab)
+  play_lap(tab)
+  expect tab.texts(css(".desk h2")) == ["One-sided, against Berit"]
+  expect tab.count(css(".desk header .fine")) == 1
+
+  tab.click("Open it again")
+  play_lap(tab)
+  play_lap(tab, [:made_this])
+  play_lap(tab)
+  play_lap(tab)
+  expect tab.texts(css(".laps, .desk h2")) == ["Closed after 8 laps", "It holds water"]
+  expect tab.count(css(".desk header .fine")) == 0
 }
 
 test "a closed ring turns freely both ways, and opens again where it closed" {
