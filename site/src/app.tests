@@ -65,3 +65,15 @@ test "no amount of clicking about breaks the page" {
   set_time_limit(120s)
   open_page().run_random_steps(80)
 }
+
+test "the slices beside the front show its neighbors, and the room takes the front's color" {
+  tab = open_page()
+  go_forward(tab, 10)
+  expect balloon(tab) == "I’ve packed my things."
+  expect tab.count(css(".room.side-apprentice")) == 1
+
+  // Jun's first panel is in front. Berit's last is on its left, and his second is on its right.
+  for face in ["potter-9", "apprentice-0", "apprentice-1"] {
+    expect tab.count(css(".slice use[href='#face-{face}']")) == 8
+  }
+}
