@@ -31,7 +31,7 @@ Where the brief is silent:
 `stet prove` shows these for every tale and every conversation:
 
 - No lap changes a line of the other speaker's, so they say what stood at the end of your last lap as them.
-- No lap changes more lines than it's allowed. On your turn you can always spend a change that you have left, or put the line back.
+- No lap after the first changes more than three lines. On your turn you can always spend a change that you have left, or put the line back.
 - Choosing a line changes that line alone, and traveling changes none.
 - A closed tale has had an unchanged lap from each side, since it was last opened, and its lines can't be changed while it's closed. Finishing the second of those laps is what closes it.
 - Every pair of neighboring lines has a reading, and a line only touches a memory of the person who hears it. The effect is worked out from those two lines and nothing else, since that's all its function is given.

@@ -63,7 +63,11 @@ pub fn Tale.draft(self) -> Script { @drafts[@lap()] }
 
 pub fn Tale.changes(self) -> Int { @script.changes_from(@draft()) }
 
-pub fn Tale.changes_left(self) -> Int { allowance_on(@lap()) - @changes() }
+pub fn Tale.changes_left(self) -> Int {
+  claim result >= 0 and if @lap() >= 1 { result == 3 - @changes() }
+
+  allowance_on(@lap()) - @changes()
+}
 
 // Laps from before a reopening don't count, or one side would never get its turn.
 fn Tale.was_last_lap_unchanged(self) -> Bool {
@@ -71,7 +75,12 @@ fn Tale.was_last_lap_unchanged(self) -> Bool {
 }
 
 // Whether finishing this lap with the script as it stands would close the tale.
-pub fn Tale.is_closing(self) -> Bool { @was_last_lap_unchanged() and @script == @draft() }
+pub fn Tale.is_closing(self) -> Bool {
+  claim result
+    == (@lap() > @opened_on and every back in 0..=1 { @drafts[@lap() - back] == @script })
+
+  @was_last_lap_unchanged() and @script == @draft()
+}
 
 pub fn Tale.can_say(self, line: Line) -> Bool {
   // On their own turn the player is never stuck: they can spend a change, or take one back.
