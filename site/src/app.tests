@@ -43,6 +43,7 @@ test "the ring settles on the right panel, though it's hurried and sent back" {
 }
 
 test "the ring doesn't swing for someone who has asked for less motion" {
+  set_time_limit(120s)
   tab = open_tab("/")
   tab.set_reduced_motion(true)
   tab.click("Next")

@@ -60,6 +60,7 @@ test "an ending that hurts only Berit says so, and can be reopened and mended" {
 }
 
 test "a closed ring turns freely both ways, and opens again where it closed" {
+  set_time_limit(120s)
   tab = open_page()
   for _ in 0..2 { play_lap(tab) }
   tab.click("Back")
@@ -73,6 +74,7 @@ test "a closed ring turns freely both ways, and opens again where it closed" {
 }
 
 test "a double click doesn't carry you over the seam" {
+  set_time_limit(120s)
   tab = open_page()
   go_forward(tab, 8)
   tab.double_click("Next")

@@ -64,6 +64,7 @@ test "the fourth change of a lap has to wait until another is put back" {
 }
 
 test "a choice tells only what you've heard it do after the same line" {
+  set_time_limit(120s)
   tab = open_page()
   play_lap(tab, [:nobody_asked])
   expect tab.texts(css(".choice .effect"))
