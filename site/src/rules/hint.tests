@@ -1,4 +1,4 @@
-import ./tale { Tale, play_lap }
+import ./tale { play_lap }
 
 // These were counted apart from this code, by trying all 59,049 conversations.
 test "38 conversations can be lived with, and 13 of those ease every memory" {
@@ -11,34 +11,6 @@ test "every line is part of some conversation that both can live with" {
   expect Line.all.all(line => livable.any(script => script.lines.has(line)))
 }
 
-// Gets the script into a muddle, and then takes the cat's advice at every turn.
-fn follow_cat(muddle: [Line], laps: Int) -> Tale {
-  var tale = Tale()
-  for _ in 0..4 {
-    play_lap(edit tale, muddle)
-    tale.reopen()
-  }
-
-  for _ in 0..laps * beat_count {
-    tale.say(hint_at(tale.beat, tale.script))
-    tale.step_on()
-
-    // The muddle's last lap may have been unchanged, and then one more closes the tale early.
-    if ending_of(tale.script) != :whole { tale.reopen() }
-  }
-
-  tale
-}
-
-test "from any muddle, following the cat closes a whole ring within six laps" (muddle: List<Line>) {
-  tale = follow_cat(muddle, 6)
-  expect tale.is_closed and ending_of(tale.script) == :whole
-}
-
-test "the cat can help when only Jun has anything to change" {
-  expect ending_of(follow_cat([:take_it, :kiln, :nothing_left, :nobody_asked], 6).script) == :whole
-}
-
 // Takes her advice at every turn, until the ring closes or `last_lap`, counted from one, is over.
 fn follow_until(edit tale: Tale, last_lap: Int) {
   while not tale.is_closed and tale.lap() < last_lap {
@@ -48,6 +20,76 @@ fn follow_until(edit tale: Tale, last_lap: Int) {
 }
 
 fn has_best_ending(tale: Tale) -> Bool { tale.is_closed and ending_of(tale.script) == :whole }
+
+// Gets the script into a muddle, and then takes the cat's advice at every turn.
+fn follow_cat(muddle: [Line], laps: Int) -> Tale {
+  var tale = Tale()
+  for _ in 0..4 {
+    play_lap(edit tale, muddle)
+    tale.reopen()
+  }
+
+  follow_until(edit tale, tale.lap() + laps)
+  tale
+}
+
+test "from any muddle, following the cat closes a whole ring within six laps" (muddle: List<Line>) {
+  expect has_best_ending(follow_cat(muddle, 6))
+}
+
+test "the cat can help when only Jun has anything to change" {
+  expect has_best_ending(follow_cat([:take_it, :kiln, :nothing_left, :nobody_asked], 6))
+}
+
+type RingNumber = Int where 0 <= it < 13
+
+// A script that's a whole ring but for some slips, and the lines that are tried on the next lap.
+data Muddle { near: RingNumber, slips: List<Line>, tries: List<Line> }
+
+// Turns on which she could first be asked: on both sides, after changed and unchanged laps and
+// after a reopening, and at each panel, whether the player has come on to it or gone back to it.
+fn turns_in(muddle: Muddle) -> List<Tale> {
+  var script = copy whole_rings[muddle.near]
+  for line in muddle.slips { script = script.saying(line) }
+
+  var tale = Tale(), turns = List<Tale>()
+  for lap in 0..7 {
+    if lap >= 2 {
+      turns.extend(turns_of_lap(tale, []) + turns_of_lap(tale, muddle.tries))
+    }
+
+    play_lap(edit tale, script.lines)
+    tale.reopen()
+  }
+
+  turns
+}
+
+fn turns_of_lap(start: Tale, tries: [Line]) -> List<Tale> {
+  var tale = copy start, turns = List<Tale>()
+  for beat in 0..beat_count {
+    for line in tries { tale.say(line) }
+    turns.push(tale)
+    if beat < beat_count - 1 { tale.step_on() }
+  }
+
+  while tale.beat > 0 and tale.changes() > 0 {
+    tale.step_back()
+    turns.push(tale)
+  }
+
+  turns.filter(turn => turn.is_speaking())
+}
+
+test "from any turn, the first ending that she leads to is the best, within eight laps" (
+  muddle: Muddle,
+) {
+  for turn in turns_in(muddle) {
+    var tale = copy turn
+    follow_until(edit tale, turn.lap() + 8)
+    expect has_best_ending(tale)
+  }
+}
 
 // Berit has nothing left to mend, and Jun has just gone round unchanged.
 fn stuck_on_lap_three() -> Tale {
