@@ -26,6 +26,12 @@ Where the brief is silent:
 - Any two unchanged laps in a row close the tale, however badly it's going, and there are five endings. Both can live with it if no line hurts. The best ending also eases all six memories.
 - A closed ring can be printed, or opened again. Then it takes two new unchanged laps to close.
 
+The cat:
+
+- She can be asked on your own turns, from the third lap. Asking changes no line, and marks nothing as heard.
+- Take her advice from any turn on, wherever it can be taken, and the ring closes on the best ending within eight laps, counting the present one, and on no other first. Asking again after taking it gives the same line.
+- She heads for the best-ending conversation that's nearest in its first eight lines. If her line would close the ring too soon, she sits on another as a stopgap, and has it put back later.
+
 ## What's proved
 
 `stet prove` shows these for every tale and every conversation:
@@ -36,12 +42,13 @@ Where the brief is silent:
 - A closed tale has had an unchanged lap from each side, since it was last opened, and its lines can't be changed while it's closed. Finishing the second of those laps is what closes it.
 - Every pair of neighboring lines has a reading, and a line only touches a memory of the person who hears it. The effect is worked out from those two lines and nothing else, since that's all its function is given.
 - An ending counts as livable exactly when no line hurts, and as the best one exactly when every memory is eased as well.
+- If you take the cat's advice on your last turn of a lap, that lap can't close the ring on any ending but the best. After you take her advice on any turn, she gives the same line again.
 
 ## What's only tested
 
 - That the page shows those rules faithfully: the balloons, thoughts, counts, histories and endings, and that an effect stays hidden until it's been heard.
 - Which meaning each pair of lines has, and which memory a meaning touches. Those are authored tables, and the tests check samples and their overall shape: every line can hurt and can be harmless, neither person can mend the quarrel alone, and 38 of the 59,049 conversations are livable, 13 of them with the best ending.
-- That following the cat leads to the best ending.
+- That following the cat does close the ring, within eight laps, and that asking her leaves the tale as it was.
 - The ring's geometry, dragging, the keys and the layout on a phone.
 - Saving. A saved tale that's damaged or breaks a rule is set aside, and a new one begins.
 - The printed sheet's size, and the order of its panels. Nobody has yet cut out and glued a real one.

@@ -1,6 +1,6 @@
 // The pottery's cat, who can be asked for a hint.
 import ../art/props { Cat }
-import ../rules/hint { hint_at }
+import ../rules/hint { hint_for }
 import ./play
 
 pub view AskTheCat() {
@@ -16,7 +16,7 @@ pub view AskTheCat() {
     </button>
     if @is_asked {
       <p>
-        "She sits on " <q>{hint_at(play.tale.beat, play.tale.script).words}</q>
+        "She sits on " <q>{hint_for(play.tale).words}</q>
         " She’s thinking a lap or two ahead."
       </p>
     }

@@ -1,5 +1,5 @@
 // The cat's advice, for a player who is stuck.
-import ../story/lines { Beat, Line, beat_count, lines_at }
+import ../story/lines { Line, beat_count, lines_at }
 import ./ending { ending_of }
 import ./script { Script }
 import ./tale { Tale }
@@ -18,16 +18,36 @@ fn gentle_scripts() -> List<Script> {
   scripts
 }
 
-// This beat's line in the nearest conversation that has the best ending. Taking the advice only
-// brings that conversation nearer, so the cat never changes her mind about where she's going.
-pub fn hint_at(beat: Beat, script: Script) -> Line {
-  nearest = whole_rings.min_by(ring => ring.changes_from(script)) else panic("there's a whole ring")
-  nearest.lines[beat]
+// The last two beats are the two sides' last turns, where a lap can always be kept from closing.
+const last_turns = beat_count - 2
+
+// The nearest conversation that has the best ending. Taking her advice only brings it nearer, and
+// the last turns aren't counted, so not even a stopgap there changes her mind.
+fn destination(script: Script) -> Script {
+  whole_rings.min_by(ring => distance(script, ring)) else panic("there's a whole ring")
+}
+
+fn distance(script: Script, ring: Script) -> Int {
+  script.lines.count(line => line.beat < last_turns and line != ring.lines[line.beat])
+}
+
+fn would_close_badly(tale: Tale, line: Line) -> Bool {
+  var after = copy tale
+  after.say(line)
+  tale.beat >= last_turns and after.is_closing() and ending_of(after.script) != :whole
+}
+
+// This turn's line in her destination. If that would close the ring too soon, any other line keeps
+// it open, and she has it put back on a later lap.
+pub fn hint_for(tale: Tale) -> Line {
+  wanted = destination(tale.script).lines[tale.beat]
+  if not would_close_badly(tale, wanted) { return wanted }
+  lines_at(tale.beat).first_where(line => line != wanted) else panic("a beat has three lines")
 }
 
 spec fn after_her_advice(tale: Tale) -> Tale {
   var after = copy tale
-  after.say(hint_at(tale.beat, tale.script))
+  after.say(hint_for(tale))
   after
 }
 
@@ -37,4 +57,32 @@ pub proof fn she_never_closes_the_ring_badly(tale: Tale) {
   spec is_last_turn = not tale.is_closed and tale.is_speaking() and tale.beat >= beat_count - 2
   spec after = after_her_advice(tale)
   claim if is_last_turn and after.is_closing() { ending_of(after.script) == :whole }
+}
+
+pub proof fn she_says_the_same_if_asked_again(tale: Tale) {
+  claim if not tale.is_closed and tale.is_speaking() {
+    hint_for(after_her_advice(tale)) == hint_for(tale)
+  }
+
+  she_keeps_her_destination(tale.script, hint_for(tale))
+}
+
+proof fn she_keeps_her_destination(script: Script, line: Line) {
+  require line.beat >= last_turns or line == destination(script).lines[line.beat]
+  claim destination(script.saying(line)) == destination(script)
+
+  prove every ring in whole_rings {
+    distance(script.saying(line), ring) + miss(script.lines[line.beat], ring)
+      == distance(script, ring) + miss(line, ring)
+  } by { one_line_changes_the_distance(script, line, ring) }
+}
+
+// What one line adds to the distance.
+spec fn miss(line: Line, ring: Script) -> Int {
+  if line.beat < last_turns and line != ring.lines[line.beat] { 1 } else { 0 }
+}
+
+proof fn one_line_changes_the_distance(script: Script, line: Line, ring: Script) {
+  claim distance(script.saying(line), ring) + miss(script.lines[line.beat], ring)
+    == distance(script, ring) + miss(line, ring)
 }

@@ -14,7 +14,7 @@ test "every line is part of some conversation that both can live with" {
 // Takes her advice at every turn, until the ring closes or `last_lap`, counted from one, is over.
 fn follow_until(edit tale: Tale, last_lap: Int) {
   while not tale.is_closed and tale.lap() < last_lap {
-    if tale.is_speaking() { tale.say(hint_at(tale.beat, tale.script)) }
+    if tale.is_speaking() { tale.say(hint_for(tale)) }
     tale.step_on()
   }
 }
