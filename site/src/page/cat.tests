@@ -1,9 +1,9 @@
 import test_tabs { css }
 import ../helpers { go_forward, open_page, play_lap }
+import ../story/lines { Line }
 
-with test_tabs
-
-test "the cat answers from the third lap, and only for the turn on which she's asked" {
+test "the cat answers from the third lap, and only for the turn on which she's asked"
+    with test_tabs {
   set_time_limit(120s)
   tab = open_page()
   play_lap(tab, [:cold, :not_slept])
@@ -18,7 +18,8 @@ test "the cat answers from the third lap, and only for the turn on which she's a
   expect tab.count(css(".cat q")) == 0
 }
 
-test "a stuck player who does as she says gets the best ending, and asking changes nothing" {
+test "a stuck player who does as she says gets the best ending, and asking changes nothing"
+    with test_tabs {
   set_time_limit(240s)
   tab = open_page()
   play_lap(tab, [:not_slept, :cold])
@@ -38,4 +39,41 @@ test "a stuck player who does as she says gets the best ending, and asking chang
   }
 
   expect tab.texts(css(".desk h2")) == ["One side, after all"]
+}
+
+test "she says that a greyed-out line is for your next lap, and then it is" with test_tabs {
+  set_time_limit(240s)
+  tab = open_page()
+  for _ in 0..2 { play_lap(tab) }
+  tab.click("Open it again")
+  play_lap(tab)
+  for line in [Line.later_boat, :thanks, :nobody_makes] {
+    tab.click(line.words)
+    go_forward(tab, 2)
+  }
+
+  tab.click("Ask the cat")
+  expect tab.is_disabled("It’s only clay.")
+  expect tab.texts(css(".cat p"))
+    == ["She sits on It’s only clay. It’s for your next lap as Jun, so carry on."]
+  go_forward(tab, 4)
+  play_lap(tab, [:not_slept, :cold])
+  go_forward(tab, 6)
+  tab.click("Ask the cat")
+  expect tab.is_enabled("It’s only clay.")
+  expect tab.texts(css(".cat p"))
+    == ["She sits on It’s only clay. She’s thinking a lap or two ahead."]
+}
+
+test "she says that a line that's marked as hurting will land differently" with test_tabs {
+  set_time_limit(120s)
+  tab = open_page()
+  play_lap(tab, [:not_slept, :cold])
+  play_lap(tab)
+  go_forward(tab, 1)
+  tab.click("Ask the cat")
+  expect tab.texts(css(".choice:has(.hurt) .words")) == ["I managed before you came."]
+  expect tab.texts(css(".cat p")) == [
+    "She sits on I managed before you came. It will land differently once the line before it changes.",
+  ]
 }
