@@ -1,6 +1,7 @@
 // The pottery's cat, who can be asked for a hint.
 import ../art/props { Cat }
 import ../rules/hint { hint_for }
+import ../rules/tale { Tale }
 import ./play
 
 pub view AskTheCat() {
@@ -17,8 +18,10 @@ pub view AskTheCat() {
     if @is_asked {
       <p>
         "She sits on " <q>{hint_for(play.tale).words}</q>
-        " She’s thinking a lap or two ahead."
+        " {explanation(play.tale)}"
       </p>
     }
   </div>
 }
+
+fn explanation(_tale: Tale) -> Text { "She’s thinking a lap or two ahead." }

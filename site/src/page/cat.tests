@@ -1,6 +1,9 @@
 import test_tabs { css }
 import ../helpers { go_forward, open_page, play_lap }
-import ../story/lines { Line }
+import ../rules/hearing { Exchange }
+import ../rules/hint { Muddle, turns_in }
+import ../rules/tale { with_all_heard }
+import ../story/lines { Line, beat_count }
 
 test "the cat answers from the third lap, and only for the turn on which she's asked"
     with test_tabs {
@@ -76,4 +79,50 @@ test "she says that a line that's marked as hurting will land differently" with 
   expect tab.texts(css(".cat p")) == [
     "She sits on I managed before you came. It will land differently once the line before it changes.",
   ]
+}
+
+// The tale at each panel from this one on, for a player who does as she says.
+fn future_of(turn: Tale) -> List<Tale> {
+  var tale = copy turn, future = List<Tale>()
+  while not tale.is_closed and tale.lap() < turn.lap() + 8 {
+    if tale.is_speaking() { tale.say(hint_for(tale)) }
+    future.push(tale)
+    tale.step_on()
+  }
+
+  future
+}
+
+fn check_explanation(turn: Tale) {
+  (line, said, future) = (hint_for(turn), explanation(turn), future_of(turn))
+  is_greyed = not turn.can_say(line)
+  expect said.contains("next lap") == is_greyed
+  if is_greyed {
+    expect said.contains("for your next lap as {turn.role().person}, so carry on")
+    expect future[2 * beat_count].exchange().line == line
+  }
+
+  // Her line has to be there still, or be on its way, when the line before it changes.
+  now = Exchange { before: turn.exchange().before, line }
+  will_differ = future
+      .map(tale => tale.script.exchange_at(turn.beat))
+      .first_where(later => later.before != now.before and later.line == line)
+      .map(later => later.effect() != now.effect())
+    else false
+  is_marked = turn.heard.has(now) and now.hurts()
+  expect said.contains("land differently once the line before it changes")
+    == (is_marked and will_differ)
+
+  // Any other line that's marked as hurting is one that she owns up to taking back.
+  is_kept = future[future.size - 1].script.lines.has(line)
+  expect said.contains("only for now") == not is_kept
+  expect not is_marked or will_differ or not is_kept
+}
+
+test "whatever she says of her line comes true for a player who follows her" (muddle: Muddle) {
+  set_time_limit(120s)
+  for turn in turns_in(muddle) {
+    check_explanation(turn)
+    check_explanation(with_all_heard(turn))
+  }
 }

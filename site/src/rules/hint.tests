@@ -41,14 +41,14 @@ test "the cat can help when only Jun has anything to change" {
   expect has_best_ending(follow_cat([:take_it, :kiln, :nothing_left, :nobody_asked], 6))
 }
 
-type RingNumber = Int where 0 <= it < 13
+pub type RingNumber = Int where 0 <= it < 13
 
 // A script that's a whole ring but for some slips, and the lines that are tried on the next lap.
-data Muddle { near: RingNumber, slips: List<Line>, tries: List<Line> }
+pub data Muddle { near: RingNumber, slips: List<Line>, tries: List<Line> }
 
 // Turns on which she could first be asked: on both sides, after changed and unchanged laps and
 // after a reopening, and at each panel, whether the player has come on to it or gone back to it.
-fn turns_in(muddle: Muddle) -> List<Tale> {
+pub fn turns_in(muddle: Muddle) -> List<Tale> {
   var script = copy whole_rings[muddle.near]
   for line in muddle.slips { script = script.saying(line) }
 

@@ -11,6 +11,12 @@ pub fn play_lap(edit tale: Tale, lines: [Line] = []) {
   }
 }
 
+// The same tale, for a player who has heard every line after every line that can come before it.
+pub fn with_all_heard(tale: Tale) -> Tale {
+  heard = Line.all.flat_map(line => Line.all.filter(before => line.follows(before)).map(before => Exchange { before, line }))
+  Tale { ..tale, heard }
+}
+
 test "the second lap makes you the apprentice, facing what you chose on the first" {
   var tale = Tale()
   play_lap(edit tale, [:like_you, :your_age, :take_it, :not_slept, :kiln])
