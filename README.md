@@ -30,7 +30,9 @@ The cat:
 
 - She can be asked on your own turns, from the third lap. Asking changes no line, and marks nothing as heard.
 - Take her advice from any turn on, wherever it can be taken, and the ring closes on the best ending within eight laps, counting the present one, and on no other first. Asking again after taking it gives the same line.
-- She heads for the best-ending conversation that's nearest in its first eight lines. If her line would close the ring too soon, she sits on another as a stopgap, and has it put back later.
+- She heads for the best-ending conversation that's nearest in its first eight lines. If her line can't be picked now, she says that it's for your next lap as this person, and to carry on. If it's marked as hurting, she says that it will land differently once the line before it changes.
+- She sits on a stopgap, and says that it's only for now, in two cases. If her line would close the ring too soon, she takes another, one that isn't marked as hurting if she can. If her line can't be picked now and your next lap's three changes won't get to it either, she keeps the line that you have.
+- A stopgap can be marked as hurting when the line before it is going to stay. Then it wouldn't be true that it will land differently, so she doesn't say that.
 
 ## What's proved
 
@@ -48,7 +50,7 @@ The cat:
 
 - That the page shows those rules faithfully: the balloons, thoughts, counts, histories and endings, and that an effect stays hidden until it's been heard.
 - Which meaning each pair of lines has, and which memory a meaning touches. Those are authored tables, and the tests check samples and their overall shape: every line can hurt and can be harmless, neither person can mend the quarrel alone, and 38 of the 59,049 conversations are livable, 13 of them with the best ending.
-- That following the cat does close the ring, within eight laps, and that asking her leaves the tale as it was.
+- That following the cat does close the ring, within eight laps, that what she says of her line comes true, and that asking her leaves the tale as it was.
 - The ring's geometry, dragging, the keys and the layout on a phone.
 - Saving. A saved tale that's damaged or breaks a rule is set aside, and a new one begins.
 - The printed sheet's size, and the order of its panels. Nobody has yet cut out and glued a real one.

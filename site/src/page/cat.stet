@@ -1,6 +1,6 @@
 // The pottery's cat, who can be asked for a hint.
 import ../art/props { Cat }
-import ../rules/hint { hint_for }
+import ../rules/hint { hint_for, is_marked_hurting, is_stopgap, will_land_differently }
 import ../rules/tale { Tale }
 import ./play
 
@@ -24,4 +24,20 @@ pub view AskTheCat() {
   </div>
 }
 
-fn explanation(_tale: Tale) -> Text { "She’s thinking a lap or two ahead." }
+fn explanation(tale: Tale) -> Text {
+  line = hint_for(tale)
+  var remarks = List<Text>()
+  if not tale.can_say(line) {
+    remarks.push("It’s for your next lap as {tale.role().person}, so carry on.")
+  }
+
+  if is_stopgap(tale) {
+    remarks.push("It’s only for now, and you’ll change it later.")
+  }
+
+  if is_marked_hurting(tale.exchange().before, line, tale.heard) and will_land_differently(tale) {
+    remarks.push("It will land differently once the line before it changes.")
+  }
+
+  if remarks.is_empty() { "She’s thinking a lap or two ahead." } else { remarks.join(" ") }
+}

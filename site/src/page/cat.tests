@@ -2,7 +2,7 @@ import test_tabs { css }
 import ../helpers { go_forward, open_page, play_lap }
 import ../rules/hearing { Exchange }
 import ../rules/hint { Muddle, turns_in }
-import ../rules/tale { with_all_heard }
+import ../rules/tale as rules { with_all_heard }
 import ../story/lines { Line, beat_count }
 
 test "the cat answers from the third lap, and only for the turn on which she's asked"
@@ -79,6 +79,36 @@ test "she says that a line that's marked as hurting will land differently" with 
   expect tab.texts(css(".cat p")) == [
     "She sits on I managed before you came. It will land differently once the line before it changes.",
   ]
+}
+
+fn advice(tale: Tale) -> Text { "{hint_for(tale).words} {explanation(tale)}" }
+
+test "she doesn't promise a line for your next lap if that lap's changes won't get to it" {
+  var tale = Tale()
+  rules.play_lap(edit tale, [:not_slept, :cold])
+  rules.play_lap(edit tale, [:later_boat, :thanks, :nobody_makes])
+  rules.play_lap(edit tale)
+  for line in [Line.packed, :owe, :made_this] {
+    tale.say(line)
+    for _ in 0..2 { tale.step_on() }
+  }
+
+  expect advice(tale) == "Your hand is shaking. It’s only for now, and you’ll change it later."
+}
+
+test "to keep the ring open, she avoids a line that's marked as hurting if she can" {
+  var tale = Tale()
+  for last in [Line.go_on, :cold] {
+    rules.play_lap(edit tale, [:not_slept, last])
+    rules.play_lap(edit tale)
+  }
+
+  for _ in 0..9 { tale.step_on() }
+  only_for_now = "It’s only for now, and you’ll change it later."
+  expect advice(tale) == "Who’s going to light the kiln? {only_for_now}"
+
+  // “That’s the ferry” is going to stay, so she can't say that this will land differently.
+  expect advice(with_all_heard(tale)) == "Go on, then. {only_for_now}"
 }
 
 // The tale at each panel from this one on, for a player who does as she says.

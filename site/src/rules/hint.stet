@@ -1,8 +1,9 @@
 // The cat's advice, for a player who is stuck.
-import ../story/lines { Line, beat_count, lines_at }
+import ../story/lines { Beat, Line, beat_count, lines_at, speaker_at }
 import ./ending { ending_of }
+import ./hearing { Exchange }
 import ./script { Script }
-import ./tale { Tale }
+import ./tale { Tale, allowance_on }
 
 const whole_rings = gentle_scripts().filter(script => ending_of(script) == :whole)
 
@@ -37,17 +38,57 @@ fn would_close_badly(tale: Tale, line: Line) -> Bool {
   tale.beat >= last_turns and after.is_closing() and ending_of(after.script) != :whole
 }
 
-// This turn's line in her destination. If that would close the ring too soon, any other line keeps
-// it open, and she has it put back on a later lap.
-pub fn hint_for(tale: Tale) -> Line {
-  wanted = destination(tale.script).lines[tale.beat]
-  if not would_close_badly(tale, wanted) { return wanted }
-  lines_at(tale.beat).first_where(line => line != wanted) else panic("a beat has three lines")
+// She mends each speaker's lines in order, a few to a lap. This is how many of that speaker's
+// coming laps will run out of changes before they get to this beat.
+fn laps_to_wait(tale: Tale, beat: Beat) -> Int {
+  ring = destination(tale.script)
+  unmended = tale.script.lines[..beat].filter(line => line != ring.lines[line.beat])
+  unmended.count(line => speaker_at(line.beat) == speaker_at(beat)) / allowance_on(tale.lap() + 1)
 }
 
-spec fn after_her_advice(tale: Tale) -> Tale {
+// Whether the page marks a line as hurting, where it's offered as an answer to `before`.
+pub fn is_marked_hurting(before: Line, line: Line, heard: [Exchange]) -> Bool {
+  heard.any(exchange => exchange.before == before and exchange.line == line and exchange.hurts())
+}
+
+// Any other line keeps the ring open, so she prefers one that doesn't look like a mistake.
+fn line_besides(wanted: Line, before: Line, heard: [Exchange]) -> Line {
+  claim result != wanted and result.beat == wanted.beat
+
+  others = lines_at(wanted.beat).filter(line => line != wanted)
+  others.first_where(line => not is_marked_hurting(before, line, heard)) else others[0]
+}
+
+// This turn's line in her destination, or a stopgap where that line is no use yet.
+pub fn hint_for(tale: Tale) -> Line {
+  wanted = destination(tale.script).lines[tale.beat]
+  if would_close_badly(tale, wanted) {
+    return line_besides(wanted, tale.exchange().before, tale.heard)
+  }
+
+  // She only sits on a line that can't be picked if the player's next lap in this role gets to it.
+  if tale.can_say(wanted) or laps_to_wait(tale, tale.beat) == 0 {
+    wanted
+  } else {
+    tale.exchange().line
+  }
+}
+
+// Whether she means to replace her line on a later lap.
+pub fn is_stopgap(tale: Tale) -> Bool { not destination(tale.script).lines.has(hint_for(tale)) }
+
+// Whether she'll have the line before hers changed, in a way that changes what hers does. For a
+// stopgap, that has to happen before it's replaced.
+pub fn will_land_differently(tale: Tale) -> Bool {
+  now = Exchange { before: tale.exchange().before, line: hint_for(tale) }
+  later = Exchange { ..now, before: destination(tale.script).lines[now.before.beat] }
+  is_in_time = laps_to_wait(tale, now.before.beat) <= laps_to_wait(tale, tale.beat)
+  later.effect() != now.effect() and (is_in_time or not is_stopgap(tale))
+}
+
+spec fn after_saying(tale: Tale, line: Line) -> Tale {
   var after = copy tale
-  after.say(hint_for(tale))
+  after.say(line)
   after
 }
 
@@ -55,16 +96,45 @@ spec fn after_her_advice(tale: Tale) -> Tale {
 // advice on that turn, whatever they did before, can't close the ring on a lesser ending.
 pub proof fn she_never_closes_the_ring_badly(tale: Tale) {
   spec is_last_turn = not tale.is_closed and tale.is_speaking() and tale.beat >= beat_count - 2
-  spec after = after_her_advice(tale)
+  spec after = after_saying(tale, hint_for(tale))
   claim if is_last_turn and after.is_closing() { ending_of(after.script) == :whole }
+
+  spec wanted = destination(tale.script).lines[tale.beat]
+  if not is_last_turn { return }
+  if would_close_badly(tale, wanted) {
+    another_line_keeps_it_open(tale, wanted, hint_for(tale))
+    prove not after.is_closing()
+  } else {
+    prove tale.script.saying(tale.exchange().line) == tale.script
+    prove after == after_saying(tale, wanted)
+  }
 }
 
 pub proof fn she_says_the_same_if_asked_again(tale: Tale) {
-  claim if not tale.is_closed and tale.is_speaking() {
-    hint_for(after_her_advice(tale)) == hint_for(tale)
-  }
+  spec after = after_saying(tale, hint_for(tale))
+  claim if not tale.is_closed and tale.is_speaking() { hint_for(after) == hint_for(tale) }
 
+  spec wanted = destination(tale.script).lines[tale.beat]
+  prove tale.script.saying(tale.exchange().line) == tale.script
+  if tale.is_closed or not tale.is_speaking() or after == tale { return }
   she_keeps_her_destination(tale.script, hint_for(tale))
+  prove after.script.saying(wanted) == tale.script.saying(wanted)
+  prove after.can_say(wanted) == tale.can_say(wanted)
+  if would_close_badly(tale, wanted) { another_line_keeps_it_open(tale, wanted, hint_for(tale)) }
+  prove after_saying(after, wanted) == after_saying(tale, wanted)
+  prove would_close_badly(after, wanted) == would_close_badly(tale, wanted)
+  prove after.exchange().before == tale.exchange().before
+}
+
+proof fn another_line_keeps_it_open(tale: Tale, wanted: Line, other: Line) {
+  require not tale.is_closed and tale.is_speaking() and after_saying(tale, wanted).is_closing()
+  require wanted.beat == tale.beat and other.beat == tale.beat and other != wanted
+  claim tale.can_say(wanted) and not after_saying(tale, other).is_closing()
+
+  prove tale.can_say(wanted)
+  prove tale.script.saying(wanted) == tale.draft()
+  prove tale.script.saying(other) == tale.draft().saying(other)
+  prove tale.can_say(other)
 }
 
 proof fn she_keeps_her_destination(script: Script, line: Line) {
@@ -74,7 +144,9 @@ proof fn she_keeps_her_destination(script: Script, line: Line) {
   prove every ring in whole_rings {
     distance(script.saying(line), ring) + miss(script.lines[line.beat], ring)
       == distance(script, ring) + miss(line, ring)
-  } by { one_line_changes_the_distance(script, line, ring) }
+  } by {
+    one_line_changes_the_distance(script, line, ring)
+  }
 }
 
 // What one line adds to the distance.

@@ -13,7 +13,9 @@ pub fn play_lap(edit tale: Tale, lines: [Line] = []) {
 
 // The same tale, for a player who has heard every line after every line that can come before it.
 pub fn with_all_heard(tale: Tale) -> Tale {
-  heard = Line.all.flat_map(line => Line.all.filter(before => line.follows(before)).map(before => Exchange { before, line }))
+  heard = Line.all.flat_map(
+    line => Line.all.filter(before => line.follows(before)).map(before => Exchange { before, line })
+  )
   Tale { ..tale, heard }
 }
 
