@@ -103,10 +103,8 @@ pub proof fn she_never_closes_the_ring_badly(tale: Tale) {
   if not is_last_turn { return }
   if would_close_badly(tale, wanted) {
     another_line_keeps_it_open(tale, wanted, hint_for(tale))
-    prove not after.is_closing()
   } else {
     prove tale.script.saying(tale.exchange().line) == tale.script
-    prove after == after_saying(tale, wanted)
   }
 }
 
@@ -121,20 +119,12 @@ pub proof fn she_says_the_same_if_asked_again(tale: Tale) {
   prove after.script.saying(wanted) == tale.script.saying(wanted)
   prove after.can_say(wanted) == tale.can_say(wanted)
   if would_close_badly(tale, wanted) { another_line_keeps_it_open(tale, wanted, hint_for(tale)) }
-  prove after_saying(after, wanted) == after_saying(tale, wanted)
-  prove would_close_badly(after, wanted) == would_close_badly(tale, wanted)
-  prove after.exchange().before == tale.exchange().before
 }
 
 proof fn another_line_keeps_it_open(tale: Tale, wanted: Line, other: Line) {
   require not tale.is_closed and tale.is_speaking() and after_saying(tale, wanted).is_closing()
   require wanted.beat == tale.beat and other.beat == tale.beat and other != wanted
   claim tale.can_say(wanted) and not after_saying(tale, other).is_closing()
-
-  prove tale.can_say(wanted)
-  prove tale.script.saying(wanted) == tale.draft()
-  prove tale.script.saying(other) == tale.draft().saying(other)
-  prove tale.can_say(other)
 }
 
 proof fn she_keeps_her_destination(script: Script, line: Line) {
