@@ -1,6 +1,10 @@
 // What a phone has to show at once.
+import json
 import test_tabs { BoundingBox, BrowserTab, css, wait }
 import ./helpers { open_page, play_lap }
+import ./rules/ending { Ending, script_of, truce_lines, whole_lines }
+import ./rules/script { Script }
+import ./rules/tale { Tale }
 
 with test_tabs
 
@@ -53,4 +57,43 @@ test "going round twice unchanged shows the ending without scrolling" {
   for _ in 0..2 { play_lap(tab) }
   expect tab.texts(css(".turn h2")) == ["Cracked through"]
   expect_ending_in_view(tab, phone)
+}
+
+// The page takes this up as it would another tab's play.
+fn show(tab: BrowserTab, tale: Tale) { tab.store(:local, "tale", json.encode(tale)) }
+
+fn script_for(ending: Ending) -> Script {
+  match ending {
+    :cracked => Script.opening()
+    :potter_pays => script_of(whole_lines).saying(:will_write)
+    :apprentice_pays => script_of(whole_lines).saying(:go_on)
+    :truce => script_of(truce_lines)
+    :whole => script_of(whole_lines)
+  }
+}
+
+fn about_to_close(script: Script) -> Tale {
+  var tale = Tale()
+  while not (tale.is_at_seam() and tale.is_closing()) {
+    tale.step_on()
+    for line in script.lines { tale.say(line) }
+  }
+
+  tale
+}
+
+test "every ending is in view when the ring closes, even if the page had been scrolled" {
+  set_time_limit(240s)
+  phone = each(short, tall)
+  tab = open_on(phone)
+  for ending in Ending.all {
+    for scrolled in [0.0, 900.0] {
+      show(tab, about_to_close(script_for(ending)))
+      tab.scroll_by(css(".stage"), 0.0, scrolled)
+      expect (tab.bounding_box(css(".stage")).y < 0.0) == (scrolled > 0.0)
+      tab.press("right")
+      expect tab.texts(css(".turn h2, .epilogue")) == [ending.title, ending.epilogue()]
+      expect_ending_in_view(tab, phone)
+    }
+  }
 }
