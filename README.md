@@ -34,6 +34,11 @@ The cat:
 - She sits on a stopgap, and says that it's only for now, in two cases. If her line would close the ring too soon, she takes another, one that isn't marked as hurting if she can. If her line can't be picked now and your next lap's three changes won't get to it either, she keeps the line that you have.
 - A stopgap can be marked as hurting when the line before it is going to stay. Then it wouldn't be true that it will land differently, so she doesn't say that.
 
+On a phone:
+
+- When the ring closes, the ending's title, its epilogue and both of its buttons are in view without scrolling, at 390 by 664 and at 390 by 800.
+- The ring and the desk share the first screen. The back of the ring is cropped to make room, and if a turn still doesn't fit, it scrolls above Back and Next.
+
 ## What's proved
 
 `stet prove` shows these for every tale and every conversation:

@@ -34,6 +34,13 @@
   .table { grid-template-columns: minmax(0, 1fr); gap: 0; }
 }
 
+/* On a phone, the ring and the desk share the first screen. */
+@media (width < 44rem) {
+  .masthead { height: 2.5rem; }
+  .table { display: flex; flex-direction: column; height: clamp(34rem, 100svh - 2.75rem, 54rem); }
+  .table > div { display: contents; }
+}
+
 @page { size: landscape; margin: 10mm; }
 
 @media print {

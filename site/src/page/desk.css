@@ -33,3 +33,11 @@ footer button:not(.primary) { background: var(--rule); }
   /* The buttons stay in reach, unless that could hide a choice. */
   .desk:not(.speaking) footer { position: sticky; bottom: 0; }
 }
+
+/* On a screen that's too short for all of a turn, the turn scrolls and the buttons stay. */
+@media (width < 44rem) {
+  .desk { flex: auto; min-height: 0; gap: 0.4rem; padding-top: 0.5rem; }
+  .turn { margin: -0.25rem; padding: 0.25rem; overflow-y: auto; }
+  footer { padding: 0 0 0.5rem; }
+  footer button { min-height: 2.75rem; }
+}

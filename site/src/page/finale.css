@@ -10,3 +10,12 @@ h2 { font: 600 1.6rem var(--font-comic); }
 .row { margin-top: 0.5rem; }
 .row button:not(.primary) { background: var(--rule); }
 .row button { flex: 1; min-height: 2.9rem; }
+
+@media (width < 60rem) {
+  header { grid-template-columns: auto 1fr; justify-items: start; gap: 0 0.7rem; text-align: start; }
+  header svg { grid-row: span 2; align-self: center; width: 3rem; margin: 0; }
+  h2 { font-size: 1.3rem; }
+  .epilogue { font-size: 1rem; line-height: 1.35; }
+  .row { margin-top: 0; }
+  .row button { min-height: 2.75rem; }
+}

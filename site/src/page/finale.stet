@@ -7,6 +7,9 @@ import ./play
 pub view Finale(on.print) {
   live ending = ending_of(play.tale.script)
 
+  // A key can close the tale while the page is scrolled down.
+  task come_into_view { Window.scroll_into_view("table") }
+
   <header>
     <EndingBowl ending={@ending}/>
     <p class="laps">"Closed after {play.tale.lap()} laps"</p>

@@ -18,3 +18,9 @@ p { margin: 0; text-wrap: balance; }
   .narrator:not(.at-start) { display: none; }
   .narration { font-size: 1.05rem; }
 }
+
+@media (width < 44rem) {
+  .narrator { flex: none; gap: 0.2rem; min-height: 0; margin-bottom: 0.4rem; }
+  .narration { font-size: 0.95rem; line-height: 1.25; }
+  .closing { font-size: 0.8125rem; line-height: 1.25; }
+}

@@ -1,4 +1,9 @@
-.stage { container-type: inline-size; overflow: clip; user-select: none; }
+.stage {
+  --small-panel: clamp(13rem, min(66cqw, 31svh), 17rem);
+  container-type: inline-size;
+  overflow: clip;
+  user-select: none;
+}
 
 /* The font size is the width of a panel, and the ring is about 2.6 by 1.5 panels. */
 .stand {
@@ -14,9 +19,22 @@
 
 /* On a phone the sides of the ring run off the screen, so that the front is large enough to read. */
 @container (width < 44rem) {
-  .stand { margin-top: -0.08em; font-size: clamp(13rem, min(66cqw, 31svh), 17rem); }
+  .stand { margin-top: -0.08em; font-size: var(--small-panel); }
 }
 
 @media (width < 60rem) {
   .stage { margin-inline: calc(-1 * var(--gutter)); }
+}
+
+/* Where the desk needs the room, the back of the ring gives way first, and the front never does. */
+@media (width < 44rem) {
+  .stage {
+    display: flex;
+    flex: 0 100000 auto;
+    flex-direction: column;
+    justify-content: flex-end;
+    min-height: calc(1.1 * var(--small-panel));
+  }
+
+  .stand { flex: none; }
 }
