@@ -1,7 +1,7 @@
 // What a phone has to show at once.
 import json
 import test_tabs { BoundingBox, BrowserTab, css, wait }
-import ./helpers { open_page, play_lap }
+import ./helpers { go_forward, open_page, play_lap }
 import ./rules/ending { Ending, script_of, truce_lines, whole_lines }
 import ./rules/script { Script }
 import ./rules/tale { Tale }
@@ -12,6 +12,7 @@ data Phone { width: Int, height: Int }
 
 const short = Phone { width: 390, height: 664 }
 const tall = Phone { width: 390, height: 800 }
+const sideways = Phone { width: 844, height: 390 }
 
 fn open_on(phone: Phone) -> BrowserTab {
   tab = open_page()
@@ -30,16 +31,18 @@ fn is_inside(box: BoundingBox, frame: BoundingBox) -> Bool {
 // others over it.
 fn expect_in_view(tab: BrowserTab, phone: Phone, targets: [Str]) {
   wait(1500ms)
+  expect tab.count(css(".front")) == 1 and tab.count(css("footer button")) == 2
   expect not tab.overflows_horizontally(css("html"))
   screen = BoundingBox { x: 0.0, y: 0.0, width: F64(phone.width), height: F64(phone.height) }
-  boxes = targets.flat_map(target => tab.bounding_boxes(css(target)))
+  selector = ":is({targets.join(", ")})"
+  boxes = tab.bounding_boxes(css(selector))
   for i, box in boxes {
     expect is_inside(box, screen)
     expect not boxes[..i].any(other => other.overlaps(box))
   }
 
   for frame in [".stage", ".turn"] {
-    within = css("{frame} :is({targets.join(", ")})")
+    within = css("{frame} {selector}")
     edges = tab.bounding_box(css(frame))
     expect tab.bounding_boxes(within).all(box => is_inside(box, edges))
   }
@@ -96,4 +99,22 @@ test "every ending is in view when the ring closes, even if the page had been sc
       expect_ending_in_view(tab, phone)
     }
   }
+}
+
+// The comic's speech is 24 units high in a panel of 400, so 200 pixels gives it a size of 12.
+fn expect_turn_in_view(tab: BrowserTab, phone: Phone) {
+  expect_in_view(tab, phone, [".front", ".choice", ".allowance", ".cat", "footer button"])
+  expect tab.bounding_box(css(".front")).width >= 200.0
+  expect tab.bounding_boxes(css(".choice")).count(box => box.height >= 44.0) == 3
+  expect tab.bounding_boxes(css(".choice .words")).all(box => box.height >= 19.0)
+}
+
+test "the panel, the choices, Back and Next are in view together on the first two laps" {
+  set_time_limit(180s)
+  phone = each(sideways, short)
+  tab = open_on(phone)
+  go_forward(tab, 1)
+  expect_turn_in_view(tab, phone)
+  go_forward(tab, 11)
+  expect_turn_in_view(tab, phone)
 }
