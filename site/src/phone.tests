@@ -1,10 +1,11 @@
 // What a phone has to show at once.
 import json
-import test_tabs { BoundingBox, BrowserTab, css, wait }
+import test_tabs { BoundingBox, BrowserTab, css }
 import ./helpers { go_forward, open_page, play_lap }
 import ./rules/ending { Ending, script_of, truce_lines, whole_lines }
 import ./rules/script { Script }
-import ./rules/tale { Tale }
+import ./rules/tale { Tale, with_all_heard }
+import ./story/lines { Line, beat_count }
 
 with test_tabs
 
@@ -17,6 +18,7 @@ const sideways = Phone { width: 844, height: 390 }
 fn open_on(phone: Phone) -> BrowserTab {
   tab = open_page()
   tab.resize(phone.width, phone.height)
+  tab.set_reduced_motion(true)
   tab
 }
 
@@ -30,7 +32,6 @@ fn is_inside(box: BoundingBox, frame: BoundingBox) -> Bool {
 // Each target is wholly on the screen, isn't cut off by the box that it's in, and has none of the
 // others over it.
 fn expect_in_view(tab: BrowserTab, phone: Phone, targets: [Str]) {
-  wait(1500ms)
   expect tab.count(css(".front")) == 1 and tab.count(css("footer button")) == 2
   expect not tab.overflows_horizontally(css("html"))
   screen = BoundingBox { x: 0.0, y: 0.0, width: F64(phone.width), height: F64(phone.height) }
@@ -117,4 +118,45 @@ test "the panel, the choices, Back and Next are in view together on the first tw
   expect_turn_in_view(tab, phone)
   go_forward(tab, 11)
   expect_turn_in_view(tab, phone)
+}
+
+// Each turn of the first four laps. From the third, there's also each turn at its fullest: with
+// every choice marked, and the changes spent on the last three lines, so that the cat has the most
+// to say.
+fn every_kind_of_turn() -> List<Tale> {
+  var tale = Tale(), turns = List<Tale>()
+  while tale.lap() < 4 {
+    turns.push(tale)
+    if tale.lap() >= 2 and tale.is_at_seam() {
+      var spent = with_all_heard(tale)
+      for _ in 0..beat_count {
+        for line in [Line.your_blue, :take_it, :only_clay, :not_worry, :ask_me, :kiln] {
+          spent.say(line)
+        }
+
+        turns.push(spent)
+        spent.step_back()
+      }
+    }
+
+    tale.step_on()
+    tale.reopen()
+  }
+
+  turns.filter(turn => turn.is_speaking())
+}
+
+test "every kind of turn fits, and so does the cat's answer" {
+  set_time_limit(300s)
+  phone = each(sideways, short)
+  tab = open_on(phone)
+  for turn in every_kind_of_turn() {
+    show(tab, turn)
+    expect tab.texts(css(".place")) == ["Lap {turn.lap() + 1}, panel {turn.beat + 1} of 10"]
+    expect_turn_in_view(tab, phone)
+    if turn.lap() >= 2 and tab.count(css(".cat q")) == 0 {
+      tab.click("Ask the cat")
+      expect_turn_in_view(tab, phone)
+    }
+  }
 }
