@@ -37,7 +37,8 @@ The cat:
 On a phone:
 
 - When the ring closes, the ending's title, its epilogue and both of its buttons are in view without scrolling, at 390 by 664 and at 390 by 800.
-- The ring and the desk share the first screen. The back of the ring is cropped to make room, and if a turn still doesn't fit, it scrolls above Back and Next.
+- On your turn, the whole front panel, all three choices, Back and Next are in view together, at 390 by 664 and at 844 by 390.
+- The ring and the desk share the first screen, side by side if the phone is held sideways. To make room, the back of the ring is cropped, and on a short upright screen the narrator makes way when the cat answers or no change is left. If a turn still doesn't fit, it scrolls above Back and Next.
 
 ## What's proved
 
@@ -49,7 +50,7 @@ On a phone:
 - A closed tale has had an unchanged lap from each side, since it was last opened, and its lines can't be changed while it's closed. Finishing the second of those laps is what closes it.
 - Every pair of neighboring lines has a reading, and a line only touches a memory of the person who hears it. The effect is worked out from those two lines and nothing else, since that's all its function is given.
 - An ending counts as livable exactly when no line hurts, and as the best one exactly when every memory is eased as well.
-- If you take the cat's advice on your last turn of a lap, that lap can't close the ring on any ending but the best. After you take her advice on any turn, she gives the same line again.
+- If you take the cat's advice on your last turn of a lap, and change nothing after it, that lap can't close the ring on any ending but the best. After you take her advice on any turn, she gives the same line again.
 
 ## What's only tested
 

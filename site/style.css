@@ -35,10 +35,32 @@
 }
 
 /* On a phone, the ring and the desk share the first screen. */
-@media (width < 44rem) {
+@media (width < 44rem), (width < 60rem) and (height < 32rem) {
   .masthead { height: 2.5rem; }
-  .table { display: flex; flex-direction: column; height: clamp(34rem, 100svh - 2.75rem, 54rem); }
+  .table { display: flex; flex-direction: column; height: clamp(32rem, 100svh - 2.75rem, 54rem); }
   .table > div { display: contents; }
+}
+
+/* On a short one, the narrator makes way for the cat's answer, or the note that no change is left. */
+@media (width < 35rem) and (height < 46rem) {
+  .table:has(.cat p, .choice:disabled) .narrator { display: none; }
+}
+
+/* Held sideways, the desk stands beside the ring and the title, and has the whole height. */
+@media (35rem <= width < 60rem) and (height < 32rem) {
+  .room { --desk-width: min(26rem, 50vw); }
+  .masthead { padding-right: var(--desk-width); }
+  .masthead .wide-only { display: none; }
+
+  .table {
+    display: grid;
+    grid-template: minmax(0, 1fr) / minmax(0, 1fr) var(--desk-width);
+    gap: var(--gutter);
+    height: max(100svh - 2.75rem, 15rem);
+  }
+
+  .table > div { display: flex; flex-direction: column; justify-content: center; }
+  .table > section { margin-top: -2.25rem; }
 }
 
 @page { size: landscape; margin: 10mm; }

@@ -21,7 +21,7 @@ view Page() {
   <div class="dark room side-{play.side.name}" on.keydown={press(event)}>
     <Masthead/>
     <main>
-      <div id="table" class="table">
+      <div class="table">
         <div><Stage/><Narrator/></div>
         <Desk on.print={@shows_preview = true}/>
       </div>

@@ -88,7 +88,7 @@ fn about_to_close(script: Script) -> Tale {
 
 test "every ending is in view when the ring closes, even if the page had been scrolled" {
   set_time_limit(240s)
-  phone = each(short, tall)
+  phone = each(short, tall, sideways)
   tab = open_on(phone)
   for ending in Ending.all {
     for scrolled in [0.0, 900.0] {

@@ -35,9 +35,10 @@ footer button:not(.primary) { background: var(--rule); }
 }
 
 /* On a screen that's too short for all of a turn, the turn scrolls and the buttons stay. */
-@media (width < 44rem) {
-  .desk { flex: auto; min-height: 0; gap: 0.4rem; padding-top: 0.5rem; }
-  .turn { margin: -0.25rem; padding: 0.25rem; overflow-y: auto; }
+@media (width < 44rem), (width < 60rem) and (height < 32rem) {
+  .desk { flex: auto; min-height: 0; gap: 0.35rem; padding-top: 0.4rem; }
+  h2, .place { line-height: 1.2; }
+  .turn { gap: 0.35rem; margin: -0.25rem; padding: 0.25rem; overflow-y: auto; }
   footer { padding: 0 0 0.5rem; }
   footer button { min-height: 2.75rem; }
 }

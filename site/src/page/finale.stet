@@ -7,8 +7,10 @@ import ./play
 pub view Finale(on.print) {
   live ending = ending_of(play.tale.script)
 
-  // A key can close the tale while the page is scrolled down.
-  task come_into_view { Window.scroll_into_view("table") }
+  // The ring can be closed while the page is scrolled down, which on a phone would hide the ending.
+  task come_into_view {
+    if Window.matches_media("(width < 60rem)") { Window.scroll("html", 0, 0) }
+  }
 
   <header>
     <EndingBowl ending={@ending}/>

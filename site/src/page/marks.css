@@ -1,4 +1,4 @@
-.medal { flex: none; width: 3rem; height: 3rem; }
+.medal { flex: none; width: var(--medal-size, 3rem); height: var(--medal-size, 3rem); }
 
 .effect { display: flex; align-items: center; gap: 0.3em; font-size: 0.8125rem; color: var(--soft); }
 .effect.hurt { color: var(--hurt); }

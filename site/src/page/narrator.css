@@ -19,8 +19,12 @@ p { margin: 0; text-wrap: balance; }
   .narration { font-size: 1.05rem; }
 }
 
-@media (width < 44rem) {
-  .narrator { flex: none; gap: 0.2rem; min-height: 0; margin-bottom: 0.4rem; }
-  .narration { font-size: 0.95rem; line-height: 1.25; }
-  .closing { font-size: 0.8125rem; line-height: 1.25; }
+@media (width < 44rem), (width < 60rem) and (height < 32rem) {
+  .narrator { flex: none; gap: 0.15rem; min-height: 0; margin-bottom: 0.4rem; }
+  .narration { font-size: 0.95rem; line-height: 1.2; }
+  .closing { font-size: 0.8125rem; line-height: 1.2; }
+}
+
+@media (35rem <= width < 60rem) and (height < 32rem) {
+  .narrator { flex: initial; margin-bottom: 0; overflow-y: auto; }
 }

@@ -27,7 +27,7 @@
 }
 
 /* Where the desk needs the room, the back of the ring gives way first, and the front never does. */
-@media (width < 44rem) {
+@media (width < 44rem), (width < 60rem) and (height < 32rem) {
   .stage {
     display: flex;
     flex: 0 100000 auto;

@@ -33,6 +33,7 @@ p, h3 { margin: 0; }
 .words { font: 1.15rem/1.3 var(--font-comic); }
 .notes { display: flex; justify-content: space-between; gap: 0.5rem; }
 .as-before { font-size: 0.8125rem; font-style: italic; color: var(--soft); }
+.footnotes { display: contents; }
 .allowance, .untouched { font-size: 0.875rem; color: var(--soft); }
 
 .touched {
@@ -58,4 +59,14 @@ p, h3 { margin: 0; }
   .words { font-size: 1.05rem; }
   .notes { line-height: 1.2; }
   .touched { gap: 0.25rem 0.6rem; padding: 0.6rem 0.8rem; }
+}
+
+@media (width < 44rem), (width < 60rem) and (height < 32rem) {
+  .said, .allowance { line-height: 1.2; }
+  .footnotes { display: flex; flex-wrap: wrap; align-items: center; gap: 0.25rem 0.5rem; }
+  .allowance { flex: 1 1 12rem; font-size: 0.8125rem; }
+  .choices { gap: 0.25rem; }
+  .choice { align-content: center; padding-block: 0.1rem; }
+  .touched { --medal-size: 1.75rem; gap: 0.1rem 0.6rem; padding-block: 0.35rem; }
+  .touched p { font-size: 0.9rem; line-height: 1.25; }
 }

@@ -15,10 +15,12 @@ pub view Speaking() {
       <Choice exchange={Exchange { before: @before, line }}/>
     }
   </div>
-  <p class="allowance">{allowance_note()}</p>
+  <div class="footnotes">
+    <p class="allowance">{allowance_note()}</p>
 
-  // There are no hints until the player has been on both sides.
-  if play.tale.lap() >= 2 { <AskTheCat key={play.position}/> }
+    // There are no hints until the player has been on both sides.
+    if play.tale.lap() >= 2 { <AskTheCat key={play.position}/> }
+  </div>
 }
 
 view Choice(exchange: Exchange) {
