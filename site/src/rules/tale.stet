@@ -8,11 +8,15 @@ import ./script { Script }
 
 // Laps count from zero. The player is the potter first, and changes places at each lap.
 pub fn role_on(lap: Int) -> Role {
+  claim if lap == 0 { result == :potter }
+
   if lap % 2 == 0 { :potter } else { :apprentice }
 }
 
 // On the first lap the player chooses all five of their lines. After that they may change a few.
 pub fn allowance_on(lap: Int) -> Int {
+  claim result == if lap == 0 { beat_count / 2 } else { 3 }
+
   if lap == 0 { 5 } else { 3 }
 }
 
@@ -40,10 +44,22 @@ pub type Tale {
     @drafts.size >= @opened_on + 3
       and every back in 1..=3 { @drafts[@drafts.size - back] == @script }
   }
+  // No move rewrites a lap that's over, or forgets what has been heard.
+  claim every method {
+    @drafts.starts_with(old @drafts) and @heard.starts_with(old @heard)
+  }
+  // Whichever move opens a closed tale, the laps before it stop counting toward the next closing.
+  claim every method {
+    @opened_on == if old @is_closed and not @is_closed { @drafts.size - 1 } else { old @opened_on }
+  }
 
 pub Tale is Json
 
 pub fn Tale.new() -> Tale {
+  claim result.drafts == [Script.opening()] and result.script == Script.opening()
+  claim result.beat == 0 and not result.is_closed and result.opened_on == 0
+  claim result.heard == [Script.opening().exchange_at(0)]
+
   script = Script.opening()
   Tale { drafts: [script], script, beat: 0, is_closed: false, heard: [script.exchange_at(0)] }
 }
@@ -86,6 +102,11 @@ pub fn Tale.can_say(self, line: Line) -> Bool {
   // On their own turn the player is never stuck: they can spend a change, or take one back.
   spec is_own_turn = not @is_closed and speaker_at(line.beat) == @role() and line.beat == @beat
   claim if is_own_turn and (@changes_left() > 0 or line == @draft().lines[@beat]) { result }
+
+  // With no change left, they can still pick again at a beat that they've already changed.
+  spec is_changed = @script.lines[@beat] != @draft().lines[@beat]
+  claim result
+    == (is_own_turn and (@changes_left() > 0 or is_changed or line == @script.lines[@beat]))
 
   not @is_closed
     and @is_speaking()
@@ -133,6 +154,8 @@ pub fn Tale.step_on(edit self) {
 // A lap that's over stays over, so this stops at the seam.
 pub fn Tale.step_back(edit self) {
   claim @script == old @script and @drafts == old @drafts and @is_closed == old @is_closed
+  claim @beat == if old @is_closed { old @beat } else { max(old @beat - 1, 0) }
+  claim identical(self, Tale { ..old self, beat: @beat, heard: @heard })
 
   if @is_closed or @beat == 0 { return }
   @beat -= 1
@@ -141,6 +164,11 @@ pub fn Tale.step_back(edit self) {
 
 pub fn Tale.reopen(edit self) {
   claim @script == old @script and @drafts == old @drafts and not @is_closed
+  claim if old @is_closed {
+    identical(self, Tale { ..old self, is_closed: false, opened_on: old @lap() })
+  } else {
+    identical(self, old self)
+  }
 
   if not @is_closed { return }
   @is_closed = false
@@ -172,4 +200,9 @@ pub proof fn both_sides_consent(tale: Tale, role: Role) {
       and tale.drafts[lap] == tale.script
       and tale.drafts[lap + 1] == tale.script
   }
+}
+
+// The first lap is the player's to choose, so every one of Berit's lines can be picked on it.
+pub proof fn the_first_lap_is_free(tale: Tale, line: Line) {
+  claim if tale.lap() == 0 and tale.is_speaking() and line.beat == tale.beat { tale.can_say(line) }
 }
