@@ -42,6 +42,7 @@ test "a saved tale that's damaged, or that breaks a rule, is set aside" {
     honest.replace(`"script":{"lines":["packed"`, `"script":{"lines":["wood"`),
     honest.replace(`"beat":1`, `"beat":10`),
     honest.replace(`"managed",`, ""),
+    honest.replace(`"opened_on":0`, `"opened_on":1000`),
   )
 
   tab.store(:local, "tale", forged)

@@ -26,6 +26,11 @@ fn is_fair(lap: Int, from: Script, to: Script) -> Bool {
     and to.lines.all(line => speaker_at(line.beat) == role_on(lap) or line == from.lines[line.beat])
 }
 
+// Whether the two laps before this one were both unchanged.
+fn follows_two_unchanged(drafts: [Script], lap: Int) -> Bool {
+  2 <= lap < drafts.size and drafts[lap - 2] == drafts[lap] and drafts[lap - 1] == drafts[lap]
+}
+
 pub type Tale {
   // The script as it stood when each lap began, including the present one.
   pub readonly drafts: List<Script>,
@@ -38,11 +43,21 @@ pub type Tale {
   pub readonly heard: List<Exchange>,
 }
   claim @drafts.size >= 1
+  claim @drafts[0] == Script.opening()
   claim every lap in 0..@drafts.size - 1 { is_fair(lap, @drafts[lap], @drafts[lap + 1]) }
   claim is_fair(@drafts.size - 1, @drafts[@drafts.size - 1], @script)
   claim if @is_closed {
     @drafts.size >= @opened_on + 3
       and every back in 1..=3 { @drafts[@drafts.size - back] == @script }
+  }
+  claim if @is_closed { @beat == 0 }
+  // It can only have been reopened where it had closed.
+  claim @opened_on == 0 or follows_two_unchanged(@drafts, @opened_on)
+  // Since then it hasn't gone past a place where it should have closed.
+  claim every lap in 0..@drafts.size {
+    if lap - 2 >= @opened_on and follows_two_unchanged(@drafts, lap) {
+      @is_closed and lap == @drafts.size - 1
+    }
   }
   // No move rewrites a lap that's over, or forgets what has been heard.
   claim every method {
@@ -171,8 +186,7 @@ pub fn Tale.reopen(edit self) {
   }
 
   if not @is_closed { return }
-  @is_closed = false
-  @opened_on = @lap()
+  (@is_closed, @opened_on) = (false, @lap())
 }
 
 fn Tale.listen(edit self) {

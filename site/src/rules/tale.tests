@@ -1,3 +1,4 @@
+import json
 import ../story/lines { lines_at }
 
 // Plays one lap from its start, and tries to say each of these lines as its beat comes up.
@@ -92,6 +93,42 @@ test "what your line touched is only heard on the next lap" {
   expect tale.heard.has(said)
 }
 
+// The tale after these laps, on which nothing is changed but Berit's last line, on the first.
+fn after_laps(laps: Int) -> Tale {
+  var tale = Tale()
+  for _ in 0..laps {
+    tale.reopen()
+    play_lap(edit tale, [:kiln])
+  }
+
+  tale
+}
+
+// Whether a tale can still be read once a part of its saved text has been replaced.
+fn survives(tale: Tale, part: Str, forged: Str) -> Bool {
+  saved = json.encode(tale)
+  expect saved.contains(part) and json.try_decode<Tale>(saved) == tale
+  json.try_decode<Tale>(saved.replace(part, forged)) is not none
+}
+
+test "a saved tale can't have been reopened anywhere but where it closed" {
+  lap = each(1, 2, 3, 4, 1000, 72057594037927936)
+  expect not survives(after_laps(each(0, 1, 2)), `"opened_on":0`, `"opened_on":` + "{lap}")
+}
+
+test "a saved tale can't be open after two unchanged laps, unless it was reopened" {
+  expect not survives(after_laps(3), `"is_closed":true`, `"is_closed":false`)
+  expect not survives(after_laps(each(4, 5)), `"opened_on":3`, `"opened_on":0`)
+}
+
+test "a saved tale can't have closed in the middle of a lap" {
+  expect not survives(after_laps(3), `"beat":0`, `"beat":4`)
+}
+
+test "a saved tale can't have begun with another conversation" {
+  expect not survives(after_laps(each(0, 1)), `"lines":["packed"`, `"lines":["wood"`)
+}
+
 type Choice = Int where 0 <= it < 3
 type Move = pick(Choice) | on | back | to_seam | reopen
 
@@ -138,4 +175,7 @@ test "any play agrees with a plain model" (moves: List<Move>) {
     expect tale.script.lines.all(line => line == lines_at(line.beat)[latest[line.beat]])
     expect tale.is_speaking() or tale.heard.has(tale.exchange())
   }
+
+  // A tale that was really played is never set aside.
+  expect json.try_decode<Tale>(json.encode(tale)) == tale
 }
