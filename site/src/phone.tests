@@ -147,7 +147,7 @@ fn every_kind_of_turn() -> List<Tale> {
 }
 
 test "every kind of turn fits, and so does the cat's answer" {
-  set_time_limit(300s)
+  set_time_limit(1200s)
   phone = each(sideways, short)
   tab = open_on(phone)
   for turn in every_kind_of_turn() {

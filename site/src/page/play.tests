@@ -43,6 +43,7 @@ test "a saved tale that's damaged, or that breaks a rule, is set aside" {
     honest.replace(`"beat":1`, `"beat":10`),
     honest.replace(`"managed",`, ""),
     honest.replace(`"opened_on":0`, `"opened_on":1000`),
+    honest.replace(`"heard":[`, `"heard":[{"before":"packed","line":"managed"},`),
   )
 
   tab.store(:local, "tale", forged)

@@ -31,6 +31,14 @@ fn follows_two_unchanged(drafts: [Script], lap: Int) -> Bool {
   2 <= lap < drafts.size and drafts[lap - 2] == drafts[lap] and drafts[lap - 1] == drafts[lap]
 }
 
+// Whether the player has been the listener on a lap when this line stood. The line before it was
+// their own, and they could have tried any of the three.
+fn has_faced(drafts: [Script], line: Line) -> Bool {
+  any lap, draft in drafts {
+    role_on(lap) == listener_at(line.beat) and draft.lines[line.beat] == line
+  }
+}
+
 pub type Tale {
   // The script as it stood when each lap began, including the present one.
   pub readonly drafts: List<Script>,
@@ -59,6 +67,10 @@ pub type Tale {
       @is_closed and lap == @drafts.size - 1
     }
   }
+  // allow(slow-guard): there are only ninety exchanges, so a longer list soon has a repeat.
+  claim every i, exchange in @heard { not @heard[..i].has(exchange) }
+  // The player only finds out what a line does by standing where it lands.
+  claim every exchange in @heard { has_faced(@drafts, exchange.line) }
   // No move rewrites a lap that's over, or forgets what has been heard.
   claim every method {
     @drafts.starts_with(old @drafts) and @heard.starts_with(old @heard)

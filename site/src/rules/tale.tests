@@ -12,12 +12,38 @@ pub fn play_lap(edit tale: Tale, lines: [Line] = []) {
   }
 }
 
-// The same tale, for a player who has heard every line after every line that can come before it.
+// Twelve laps that take every beat through its other two lines, and back to where it began.
+fn detour(from: Script, first_lap: Int) -> List<Script> {
+  var script = copy from, drafts = List<Script>()
+  for lap in 0..12 {
+    own = script.lines.filter(line => speaker_at(line.beat) == role_on(first_lap + lap))
+    for line in if lap % 4 < 2 { own[..3] } else { own[3..] } {
+      choices = lines_at(line.beat)
+      script = script.saying(choices[((choices.find(line) else panic("it's a choice")) + 1) % 3])
+    }
+
+    drafts.push(script)
+  }
+
+  drafts
+}
+
+// The same turn, for a player who made an early detour, and so has heard every line after every
+// line that can come before it.
 pub fn with_all_heard(tale: Tale) -> Tale {
-  heard = Line.all.flat_map(
-    line => Line.all.filter(before => line.follows(before)).map(before => Exchange { before, line })
-  )
-  Tale { ..tale, heard }
+  // A first lap that changed something has to stay first, since it may have made five changes.
+  start = if tale.drafts[1] == tale.drafts[0] { 0 } else { 1 }
+  laps = detour(tale.drafts[start], start)
+  Tale {
+    ..tale,
+    drafts: tale.drafts[..start + 1] + laps + tale.drafts[start + 1..],
+    opened_on: if tale.opened_on == 0 { 0 } else { tale.opened_on + laps.size },
+    heard: Line.all.flat_map(
+      line => Line.all
+        .filter(before => line.follows(before))
+        .map(before => Exchange { before, line })
+    ),
+  }
 }
 
 test "the second lap makes you the apprentice, facing what you chose on the first" {
@@ -127,6 +153,36 @@ test "a saved tale can't have closed in the middle of a lap" {
 
 test "a saved tale can't have begun with another conversation" {
   expect not survives(after_laps(each(0, 1)), `"lines":["packed"`, `"lines":["wood"`)
+}
+
+fn can_have_heard(tale: Tale, before: Line, line: Line) -> Bool {
+  survives(tale, `"heard":[`, `"heard":[` + json.encode(Exchange { before, line }) + ",")
+}
+
+test "a saved tale can't have heard a line from a side that was never played" {
+  expect not can_have_heard(Tale(), :packed, :managed)
+  expect can_have_heard(after_laps(1), :packed, :managed)
+}
+
+test "a saved tale can't have heard a line that was never said, or list one twice" {
+  expect not can_have_heard(after_laps(2), :kiln, :wood)
+  expect not can_have_heard(after_laps(2), :ferry, :go_on)
+  expect not can_have_heard(after_laps(2), :ferry, :kiln)
+  expect can_have_heard(after_laps(2), :ask_me, :kiln)
+}
+
+test "a detour leaves a tale that could have been played, at the same turn" {
+  lines = [Line.like_you, :your_age, :take_it, :not_slept, :kiln][..each(0, 5)]
+  var tale = Tale()
+  for _ in 0..each(2..7) {
+    play_lap(edit tale, lines)
+    tale.reopen()
+  }
+
+  later = with_all_heard(tale)
+  expect json.try_decode<Tale>(json.encode(later)) == later and later.heard.size == 90
+  expect (later.role(), later.draft(), later.is_closing())
+    == (tale.role(), tale.draft(), tale.is_closing())
 }
 
 type Choice = Int where 0 <= it < 3
