@@ -39,6 +39,15 @@ fn has_faced(drafts: [Script], line: Line) -> Bool {
   }
 }
 
+// Whether all that was said to the player on a lap has been heard, as far as a beat. The first line
+// came after the last as it stood then, and the rest came after the lines that the player kept.
+fn has_listened(heard: [Exchange], lap: Int, from: Script, to: Script, until: Beat) -> Bool {
+  every beat in 0..=until {
+    listener_at(beat) != role_on(lap)
+      or heard.has(if beat == 0 { from.exchange_at(beat) } else { to.exchange_at(beat) })
+  }
+}
+
 pub type Tale {
   // The script as it stood when each lap began, including the present one.
   pub readonly drafts: List<Script>,
@@ -71,6 +80,18 @@ pub type Tale {
   claim every i, exchange in @heard { not @heard[..i].has(exchange) }
   // The player only finds out what a line does by standing where it lands.
   claim every exchange in @heard { has_faced(@drafts, exchange.line) }
+  // And they always do find out, since there's no way round but through every panel.
+  claim every lap in 0..@drafts.size - 1 {
+    has_listened(@heard, lap, @drafts[lap], @drafts[lap + 1], beat_count - 1)
+  }
+  claim has_listened(@heard, @drafts.size - 1, @drafts[@drafts.size - 1], @script, @beat)
+  claim speaker_at(@beat) == role_on(@drafts.size - 1) or @heard.has(@script.exchange_at(@beat))
+  // A move adds nothing to that but the exchange that it brings the player to, as its listener.
+  claim every method {
+    every exchange in @heard {
+      (old @heard).has(exchange) or (exchange == @exchange() and exchange.listener() == @role())
+    }
+  }
   // No move rewrites a lap that's over, or forgets what has been heard.
   claim every method {
     @drafts.starts_with(old @drafts) and @heard.starts_with(old @heard)
@@ -175,7 +196,7 @@ pub fn Tale.step_on(edit self) {
     @beat += 1
   }
 
-  @listen()
+  listen(edit @heard, @script.exchange_at(@beat), role_on(@drafts.size - 1))
 }
 
 // A lap that's over stays over, so this stops at the seam.
@@ -186,7 +207,7 @@ pub fn Tale.step_back(edit self) {
 
   if @is_closed or @beat == 0 { return }
   @beat -= 1
-  @listen()
+  listen(edit @heard, @script.exchange_at(@beat), role_on(@drafts.size - 1))
 }
 
 pub fn Tale.reopen(edit self) {
@@ -201,11 +222,8 @@ pub fn Tale.reopen(edit self) {
   (@is_closed, @opened_on) = (false, @lap())
 }
 
-fn Tale.listen(edit self) {
-  // The player only finds out what a line does by standing where it lands.
-  claim every exchange in @heard { (old @heard).has(exchange) or exchange.listener() == @role() }
-
-  if listener_at(@beat) == @role() and not @heard.has(@exchange()) { @heard.push(@exchange()) }
+fn listen(edit heard: List<Exchange>, exchange: Exchange, role: Role) {
+  if exchange.listener() == role and not heard.has(exchange) { heard.push(exchange) }
 }
 
 // The other speaker's lines are the ones that stood at the end of the lap before, which was the
@@ -231,4 +249,22 @@ pub proof fn both_sides_consent(tale: Tale, role: Role) {
 // The first lap is the player's to choose, so every one of Berit's lines can be picked on it.
 pub proof fn the_first_lap_is_free(tale: Tale, line: Line) {
   claim if tale.lap() == 0 and tale.is_speaking() and line.beat == tale.beat { tale.can_say(line) }
+}
+
+// The printed sheet shows what every line did, and so gives nothing away.
+pub proof fn a_closed_tale_has_heard_it_all(tale: Tale, beat: Beat) {
+  claim if tale.is_closed { tale.heard.has(tale.script.exchange_at(beat)) }
+
+  if not tale.is_closed { return }
+
+  // One of the two unchanged laps was the listener's.
+  spec lap = if role_on(tale.lap() - 1) == listener_at(beat) {
+    tale.lap() - 1
+  } else {
+    tale.lap() - 2
+  }
+
+  prove role_on(lap) == listener_at(beat)
+  prove tale.drafts[lap] == tale.script and tale.drafts[lap + 1] == tale.script
+  prove has_listened(tale.heard, lap, tale.drafts[lap], tale.drafts[lap + 1], beat_count - 1)
 }

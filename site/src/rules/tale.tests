@@ -171,6 +171,13 @@ test "a saved tale can't have heard a line that was never said, or list one twic
   expect can_have_heard(after_laps(2), :ask_me, :kiln)
 }
 
+test "a saved tale can't have closed without hearing each of its ten exchanges" {
+  tale = after_laps(3)
+  exchange = json.encode(tale.script.exchange_at(each(0..beat_count)))
+  part = if json.encode(tale).contains("{exchange},") { "{exchange}," } else { ",{exchange}" }
+  expect tale.is_closed and not survives(tale, part, "")
+}
+
 test "a detour leaves a tale that could have been played, at the same turn" {
   lines = [Line.like_you, :your_age, :take_it, :not_slept, :kiln][..each(0, 5)]
   var tale = Tale()
