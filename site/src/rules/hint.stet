@@ -1,5 +1,6 @@
 // The cat's advice, for a player who is stuck.
 import ../story/lines { Beat, Line, beat_count, lines_at, speaker_at }
+import ../story/people { Role }
 import ./ending { ending_of }
 import ./hearing { Exchange }
 import ./script { Script }
@@ -27,6 +28,12 @@ const last_turns = beat_count - 2
 // The nearest conversation that has the best ending. Taking her advice only brings it nearer, and
 // the last turns aren't counted, so not even a stopgap there changes her mind.
 fn destination(script: Script) -> Script {
+  claim ending_of(result) == :whole
+
+  prove every i in 0..whole_rings.size { ending_of(whole_rings[i]) == :whole } by {
+    a_listed_ring_is_whole(i)
+  }
+
   whole_rings.min_by(ring => distance(script, ring)) else panic("there's a whole ring")
 }
 
@@ -121,4 +128,28 @@ pub proof fn she_says_the_same_if_asked_again(tale: Tale) {
   prove after.script.saying(wanted) == tale.script.saying(wanted)
   prove after.can_say(wanted) == tale.can_say(wanted)
   if would_close_badly(tale, wanted) { another_line_keeps_it_open(tale, wanted, hint_for(tale)) }
+}
+
+// A player who takes her advice from this turn on, wherever it can be taken, and stops at the first
+// ending. The page never calls this. It's here to say what she promises.
+pub fn follow_her_from(turn: Tale) -> Tale {
+  require not turn.is_closed and turn.is_speaking()
+  claim terminates
+  claim never panics
+  claim result.is_closed and ending_of(result.script) == :whole
+  claim result.lap() <= turn.lap() + 8
+
+  var tale = copy turn
+  while not tale.is_closed {
+    invariant is_on_course(tale, turn.lap())
+    decreases (turn.lap() + 8 - tale.lap(), beat_count - tale.beat)
+
+    spec before = tale
+    if tale.is_speaking() { tale.say(hint_for(tale)) }
+    spec said = tale
+    tale.step_on()
+    proof a_panel_keeps_the_course(before, said, tale, turn.lap())
+  }
+
+  tale
 }

@@ -88,6 +88,9 @@ test "from any turn, the first ending that she leads to is the best, within eigh
     var tale = copy turn
     follow_until(edit tale, turn.lap() + 8)
     expect has_best_ending(tale)
+
+    // The player that the proof is about plays the same way.
+    expect follow_her_from(turn) == tale
   }
 }
 
