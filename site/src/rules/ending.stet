@@ -1,5 +1,6 @@
 // What a conversation comes to.
-import ../story/people { Memory, Role }
+import ../story/lines { beat_count }
+import ../story/people { Effect, Memory, Role }
 import ./script { Script }
 
 pub table Ending  | title: Str                 | is_livable: Bool {
@@ -23,7 +24,17 @@ pub fn is_hurt(script: Script, role: Role) -> Bool {
 }
 
 fn is_eased(script: Script, memory: Memory) -> Bool {
+  claim result == is_felt(script, :eases(memory))
+
   script.exchanges().any(exchange => exchange.effect() == :eases(memory))
+}
+
+spec fn is_felt(script: Script, effect: Effect) -> Bool {
+  any beat in 0..beat_count { script.exchange_at(beat).effect() == effect }
+}
+
+spec fn suffers(script: Script, role: Role) -> Bool {
+  any memory: Memory { memory.owner == role and is_felt(script, :hurts(memory)) }
 }
 
 pub fn ending_of(script: Script) -> Ending {
@@ -31,6 +42,10 @@ pub fn ending_of(script: Script) -> Ending {
   claim result.is_livable == script.exchanges().all(exchange => not exchange.hurts())
   claim (result == :whole)
     == (result.is_livable and every memory: Memory { is_eased(script, memory) })
+
+  // The ending names whoever has had a memory hurt, and nobody else.
+  claim (result is :cracked | :potter_pays) == suffers(script, :potter)
+  claim (result is :cracked | :apprentice_pays) == suffers(script, :apprentice)
 
   match (is_hurt(script, :potter), is_hurt(script, :apprentice)) {
     (true, true) => :cracked

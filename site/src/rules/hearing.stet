@@ -1,6 +1,6 @@
 // What a line does to the person who hears it.
 import json { Json }
-import ../story/lines { Line, listener_at }
+import ../story/lines { Line, listener_at, speaker_at }
 import ../story/people { Effect, Meaning, Role, touch }
 import ../story/readings { Reading, reading }
 
@@ -19,6 +19,9 @@ pub fn Exchange.reading(self) -> Reading {
 // The listener's history decides what that meaning touches.
 pub fn Exchange.effect(self) -> Effect {
   claim if result.memory() is some(memory) { memory.owner == @listener() }
+  claim if reading(@before, @line) is some(taken) {
+    result == touch(speaker_at(@before.beat), taken.meaning)
+  }
 
   touch(@listener(), @reading().meaning)
 }

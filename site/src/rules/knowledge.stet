@@ -1,6 +1,7 @@
 // What the player knows of the script as it stands. A line that has just been changed, and the one
 // after it, aren't known until they've been heard from the listener's side.
-import ../story/people { Memory }
+import ../story/people { Effect, Memory }
+import ./ending { ending_of }
 import ./hearing { Exchange }
 import ./tale { Tale }
 
@@ -8,14 +9,34 @@ fn known_exchanges(tale: Tale) -> List<Exchange> {
   tale.script.exchanges().filter(exchange => tale.heard.has(exchange))
 }
 
-pub fn hurt_count(tale: Tale) -> Int { known_exchanges(tale).count(exchange => exchange.hurts()) }
+pub fn hurt_count(tale: Tale) -> Int {
+  claim result
+    == tale.script.exchanges().count(exchange => tale.heard.has(exchange) and exchange.hurts())
 
-pub fn unheard_count(tale: Tale) -> Int { tale.script.lines.size - known_exchanges(tale).size }
+  known_exchanges(tale).count(exchange => exchange.hurts())
+}
+
+pub fn unheard_count(tale: Tale) -> Int {
+  claim result == tale.script.exchanges().count(exchange => not tale.heard.has(exchange))
+
+  tale.script.lines.size - known_exchanges(tale).size
+}
 
 pub type Standing = unknown | untouched | sore | eased
 
+spec fn is_known_to(tale: Tale, effect: Effect) -> Bool {
+  any exchange in tale.script.exchanges() {
+    tale.heard.has(exchange) and exchange.effect() == effect
+  }
+}
+
 // A memory is unknown until a line has touched it. One that's both hurt and eased is still sore.
 pub fn standing_of(memory: Memory, tale: Tale) -> Standing {
+  claim (result == :unknown)
+    == every exchange in tale.heard { exchange.effect().memory() != memory }
+  claim (result == :sore) == is_known_to(tale, :hurts(memory))
+  claim (result == :eased) == (result != :sore and is_known_to(tale, :eases(memory)))
+
   effects = known_exchanges(tale).map(exchange => exchange.effect())
   if effects.has(:hurts(memory)) { return :sore }
   if effects.has(:eases(memory)) { return :eased }
@@ -24,4 +45,14 @@ pub fn standing_of(memory: Memory, tale: Tale) -> Standing {
   } else {
     :unknown
   }
+}
+
+// Nobody learns a secret of Jun's without having been Jun.
+pub proof fn his_past_is_private_on_the_first_lap(tale: Tale, memory: Memory) {
+  claim if tale.lap() == 0 and memory.owner == :apprentice { standing_of(memory, tale) == :unknown }
+}
+
+// These are the counts on which the narrator says that both can live with the conversation.
+pub proof fn good_news_is_true(tale: Tale) {
+  claim if hurt_count(tale) == 0 and unheard_count(tale) == 0 { ending_of(tale.script).is_livable }
 }

@@ -41,4 +41,9 @@ pub fn Script.exchange_at(self, beat: Beat) -> Exchange {
   Exchange { before: @lines[beat_before(beat)], line: @lines[beat] }
 }
 
-pub fn Script.exchanges(self) -> List<Exchange> { @lines.map(line => @exchange_at(line.beat)) }
+pub fn Script.exchanges(self) -> List<Exchange> {
+  claim result.size == beat_count
+  claim every beat in 0..beat_count { result[beat] == @exchange_at(beat) }
+
+  @lines.map(line => @exchange_at(line.beat))
+}
