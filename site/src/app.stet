@@ -10,6 +10,18 @@ import ./page/record { Record }
 import ./page/stage { Stage }
 import ./print/preview { Preview }
 
+// A tale can't be got back, so nothing on the page forgets one without asking.
+claim before play.start_over() { dialog.confirm returned true }
+
+// And nothing else changes what's saved but the four moves.
+claim never uses Storage.set except [
+  play.step_on,
+  play.step_back,
+  play.say,
+  play.reopen,
+  play.start_over,
+]
+
 view Page() {
   var listener = shortcuts.Listener()
   var shows_preview = false

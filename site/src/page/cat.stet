@@ -5,6 +5,9 @@ import ../rules/tale { Tale }
 import ./play
 
 pub view AskTheCat() {
+  // Asking her changes no line, and marks nothing as heard.
+  claim never uses Storage
+
   var is_asked = false
 
   <div class="cat">
