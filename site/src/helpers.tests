@@ -1,4 +1,6 @@
+import json
 import test_tabs { BrowserTab, css, open_tab, wait }
+import ./rules/tale { Tale }
 import ./story/lines { Line }
 
 pub fn open_page() -> BrowserTab {
@@ -6,6 +8,9 @@ pub fn open_page() -> BrowserTab {
   tab.set_frame_rate(4)
   tab
 }
+
+// The page takes this up as it would another tab's play.
+pub fn show(tab: BrowserTab, tale: Tale) { tab.store(:local, "tale", json.encode(tale)) }
 
 pub fn go_forward(tab: BrowserTab, times: Int) {
   for _ in 0..times { tab.click(css(".onward")) }

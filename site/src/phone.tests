@@ -1,10 +1,9 @@
 // What a phone has to show at once.
-import json
 import test_tabs { BoundingBox, BrowserTab, css }
-import ./helpers { go_forward, open_page, play_lap }
+import ./helpers { go_forward, open_page, play_lap, show }
 import ./rules/ending { Ending, script_of, truce_lines, whole_lines }
 import ./rules/script { Script }
-import ./rules/tale { Tale, with_all_heard }
+import ./rules/tale { Tale, about_to_close, with_all_heard }
 import ./story/lines { Line, beat_count }
 
 with test_tabs
@@ -63,9 +62,6 @@ test "going round twice unchanged shows the ending without scrolling" {
   expect_ending_in_view(tab, phone)
 }
 
-// The page takes this up as it would another tab's play.
-fn show(tab: BrowserTab, tale: Tale) { tab.store(:local, "tale", json.encode(tale)) }
-
 fn script_for(ending: Ending) -> Script {
   match ending {
     :cracked => Script.opening()
@@ -74,16 +70,6 @@ fn script_for(ending: Ending) -> Script {
     :truce => script_of(truce_lines)
     :whole => script_of(whole_lines)
   }
-}
-
-fn about_to_close(script: Script) -> Tale {
-  var tale = Tale()
-  while not (tale.is_at_seam() and tale.is_closing()) {
-    tale.step_on()
-    for line in script.lines { tale.say(line) }
-  }
-
-  tale
 }
 
 test "every ending is in view when the ring closes, even if the page had been scrolled" {

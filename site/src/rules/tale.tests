@@ -12,6 +12,16 @@ pub fn play_lap(edit tale: Tale, lines: [Line] = []) {
   }
 }
 
+pub fn about_to_close(script: Script) -> Tale {
+  var tale = Tale()
+  while not (tale.is_at_seam() and tale.is_closing()) {
+    tale.step_on()
+    for line in script.lines { tale.say(line) }
+  }
+
+  tale
+}
+
 // Twelve laps that take every beat through its other two lines, and back to where it began.
 fn detour(from: Script, first_lap: Int) -> List<Script> {
   var script = copy from, drafts = List<Script>()
