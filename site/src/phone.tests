@@ -1,8 +1,7 @@
 // What a phone has to show at once.
 import test_tabs { BoundingBox, BrowserTab, css }
 import ./helpers { go_forward, open_page, play_lap, show }
-import ./rules/ending { Ending, script_of, truce_lines, whole_lines }
-import ./rules/script { Script }
+import ./rules/ending { Ending, script_for }
 import ./rules/tale { Tale, about_to_close, with_all_heard }
 import ./story/lines { Line, beat_count }
 
@@ -60,16 +59,6 @@ test "going round twice unchanged shows the ending without scrolling" {
   for _ in 0..2 { play_lap(tab) }
   expect tab.texts(css(".turn h2")) == ["Cracked through"]
   expect_ending_in_view(tab, phone)
-}
-
-fn script_for(ending: Ending) -> Script {
-  match ending {
-    :cracked => Script.opening()
-    :potter_pays => script_of(whole_lines).saying(:will_write)
-    :apprentice_pays => script_of(whole_lines).saying(:go_on)
-    :truce => script_of(truce_lines)
-    :whole => script_of(whole_lines)
-  }
 }
 
 test "every ending is in view when the ring closes, even if the page had been scrolled" {

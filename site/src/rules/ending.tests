@@ -16,6 +16,16 @@ pub const whole_lines: List<Line> = [
   :cold,
 ]
 
+pub fn script_for(ending: Ending) -> Script {
+  match ending {
+    :cracked => Script.opening()
+    :potter_pays => script_of(whole_lines).saying(:will_write)
+    :apprentice_pays => script_of(whole_lines).saying(:go_on)
+    :truce => script_of(truce_lines)
+    :whole => script_of(whole_lines)
+  }
+}
+
 test "each ending can be reached" {
   expect ending_of(Script.opening()) == :cracked
   expect ending_of(script_of(truce_lines)) == :truce

@@ -1,0 +1,236 @@
+// Drawn games, played on the page and compared with the model in game_model.tests.
+import random
+import test_tabs { BrowserTab, css }
+import ./game_model { Game, hearer_of, side_on }
+import ./helpers { balloon, open_page, place, show, thought }
+import ./rules/ending { Ending, script_for }
+import ./rules/tale { Tale }
+import ./story/lines { Line, lines_at }
+import ./story/people { Memory }
+
+with test_tabs
+
+fn mark_on(line: Line, game: Game) -> Text {
+  hearer = hearer_of(line.beat)
+  if not game.knows(line) { return "Not yet heard from {hearer.their} side" }
+  match game.effect_of(line) {
+    :hurts(memory) => "Hurts {hearer.person}: {memory.title.lower_ascii()}"
+    :eases(memory) => "Eases {hearer.person}: {memory.title.lower_ascii()}"
+    :passes => "Passes {hearer.person} by"
+  }
+}
+
+fn heading_of(memory: Memory, game: Game) -> Text {
+  if game.known_effects().has(:hurts(memory)) { return "{memory.title} sore" }
+  if game.known_effects().has(:eases(memory)) { return "{memory.title} eased" }
+  "{memory.title} untouched"
+}
+
+fn expect_record(tab: BrowserTab, game: Game) {
+  expect tab.texts(css(".conversation :is(.words, .effect)"))
+    == game.lines.flat_map(line => [Text(line.words), mark_on(line, game)])
+  expect tab.texts(css(".history li:not(.unknown) :is(h3, p)"))
+    == Memory.all
+      .filter(memory => game.has_touched(memory))
+      .flat_map(memory => [heading_of(memory, game), Text(memory.story())])
+}
+
+fn expect_narration(tab: BrowserTab, game: Game) {
+  [narration, closing] = tab.texts(css(".narrator p")) else panic("the narrator has two lines")
+  expect closing.contains("this lap closes the ring") == game.would_close()
+  if game.lap < 2 or game.is_closed() { return }
+  hurts = game.known_effects().count(effect => effect is :hurts(_))
+  unheard = game.lines.count(line => not game.knows(line))
+  expect narration.starts_with(match (hurts, unheard) {
+    (0, 0) => Text("Nothing hurts now.")
+    (0, _) => "Nothing that you’ve heard hurts, but {unheard} line"
+    else => "{hurts} line"
+  })
+}
+
+fn expect_speaking(tab: BrowserTab, game: Game) {
+  choices = lines_at(game.beat)
+  expect tab.texts(css(".said q, .choice .words"))
+    == ([game.before(game.beat)] + choices).map(line => Text(line.words))
+  expect tab.texts(css(".choice[aria-pressed=true] .words")) == [game.lines[game.beat].words]
+  expect tab.texts(css(".choice:disabled .words"))
+    == choices.filter(line => not game.allows(line)).map(line => Text(line.words))
+  expect tab.count(css(".cat")) == Int(game.lap >= 2)
+  if game.lap == 0 {
+    expect tab.count(css(".choice small")) == 0
+    return
+  }
+
+  expect tab.texts(css(".choice .effect")) == choices.map(line => mark_on(line, game))
+  expect tab.texts(css(".choice:has(.as-before) .words")) == [game.at_start[game.beat].words]
+  left = 3 - game.changes()
+  expect tab.has_text(
+    css(".allowance"),
+    if left == 0 { Text("No changes left") } else { "change {left} more" },
+  )
+}
+
+fn expect_listening(tab: BrowserTab, game: Game) {
+  line = game.lines[game.beat]
+  landing = match game.effect_of(line) {
+    :hurts(memory) => "It hurts: {memory.title.lower_ascii()}"
+    :eases(memory) => "It eases: {memory.title.lower_ascii()}"
+    :passes => "It passes you by, and touches nothing."
+  }
+
+  expect tab.texts(css(".turn :is(q, .gist, h3, .untouched, button)"))
+    == [game.before(game.beat).words, line.words, game.reading_of(line).meaning.gist, landing]
+}
+
+fn expect_desk(tab: BrowserTab, game: Game) {
+  if game.is_closed() {
+    expect tab.texts(css(".laps, .desk h2, .turn button"))
+      == ["Closed after {game.lap} laps", game.ending_title(), "Print the ring", "Open it again"]
+    return
+  }
+
+  role = side_on(game.lap)
+  expect place(tab)
+    == "You are {role.person}, {role.trade}. Lap {game.lap + 1}, panel {game.beat + 1} of 10"
+  onward: Text = if game.beat < 9 {
+    "Next"
+  } else if game.would_close() {
+    "Close the ring"
+  } else {
+    "Become {side_on(game.lap + 1).person}"
+  }
+
+  expect tab.texts(css(".desk footer button:enabled"))
+    == if game.beat == 0 { [onward] } else { ["Back", onward] }
+  if game.is_speaking() { expect_speaking(tab, game) } else { expect_listening(tab, game) }
+}
+
+// Each side of the ring has every line, and the thoughts of those that were heard on that side.
+fn expect_ring(tab: BrowserTab, game: Game) {
+  for side in [side_on(0), side_on(1)] {
+    expect tab.texts(css("defs .side-{side.name} text")).join(" ")
+      == game.lines
+        .map(line => if hearer_of(line.beat) == side and game.knows(line) {
+          "{line.words} {game.reading_of(line).thought}"
+        } else {
+          Text(line.words)
+        })
+        .join(" ")
+  }
+}
+
+fn expect_front(tab: BrowserTab, game: Game) {
+  position = game.lap * 10 + game.beat + game.browsed
+  line = game.lines[position.floor_mod(10)]
+  is_hearer = hearer_of(line.beat) == side_on(position.floor_div(10))
+  expect balloon(tab) == line.words
+  expect thought(tab) == if is_hearer { game.reading_of(line).thought } else { "" }
+}
+
+type Choice = Int where 0 <= it < 3
+type Control = button | key
+type Move = pick(Choice, Control) | on(Control) | back(Control) | reopen | ask | reload
+
+fn make_on_page(move: Move, tab: BrowserTab, game: Game) {
+  match move {
+    :pick(choice, :button) if game.allows(lines_at(game.beat)[choice]) =>
+      tab.click(lines_at(game.beat)[choice].words)
+    :pick(choice, _) => tab.press("{choice + 1}")
+    :on(:button) => tab.click(css(".onward"))
+    :on(:key) => tab.press("right")
+    :back(:button) if game.beat > 0 or game.is_closed() => tab.click("Back")
+    :back(_) => tab.press("left")
+    :reopen => if game.is_closed() { tab.click("Open it again") }
+    :ask => if game.is_speaking() and game.lap >= 2 { tab.click(css(".cat button")) }
+    :reload => tab.reload()
+  }
+}
+
+fn make_in_model(move: Move, edit game: Game) {
+  match move {
+    :pick(choice, _) => game.pick(choice)
+    :on(_) => game.go_on()
+    :back(_) => game.go_back()
+    :reopen => if game.is_closed() { game.reopen() }
+    :ask => {}
+    :reload => game.browsed = 0
+  }
+}
+
+fn play_and_compare(moves: [Move], tab: BrowserTab, edit game: Game) {
+  for move in moves {
+    make_on_page(move, tab, game)
+    make_in_model(move, edit game)
+    expect_desk(tab, game)
+    expect_narration(tab, game)
+    expect_record(tab, game)
+    expect_ring(tab, game)
+  }
+
+  expect_front(tab, game)
+}
+
+// A whole game, since a list of generated moves seldom gets round twice. The player picks lines at
+// random for two laps, and then heads for `aim`, with detours, until the ring closes on it.
+fn draw_game(seed: u32, aim: [Line]) -> List<Move> {
+  var rng = random.new(seed), game = Game {}, moves = List<Move>()
+  while not (game.is_closed() and game.lines == aim) {
+    control = Control.all[rng.below(2)]
+    is_wild = game.lap < 2
+    wanted = lines_at(game.beat).find(aim[game.beat]) else panic("the aim has a line for each beat")
+    drawn: List<Move> = match rng.below(20) {
+      0 | 1 => [:back(control)]
+      2 => [:reload]
+      3 | 4 => [:ask]
+      _ if game.is_closed() => [:reopen]
+      5..=8 => [:pick(rng.below(3), control)]
+      _ if not game.is_speaking() => [:on(control)]
+      _ => [:pick(if is_wild { rng.below(3) } else { wanted }, control), :on(control)]
+    }
+
+    for move in drawn { make_in_model(move, edit game) }
+    moves.extend(drawn)
+  }
+
+  moves
+}
+
+test "a whole drawn game shows what the model does after every move, whichever way it ends" {
+  set_time_limit(600s)
+  ending = each(Ending.all)
+  tab = open_page()
+  var game = Game {}
+  play_and_compare(draw_game(u32(Int(ending)), script_for(ending).lines), tab, edit game)
+  expect tab.texts(css(".desk h2")) == [ending.title]
+  play_and_compare([:back(:button), :back(:key), :pick(0, :key)], tab, edit game)
+  play_and_compare([:on(:key), :reopen] + List.filled(11, Move.on(:key)), tab, edit game)
+}
+
+type Moves = List<Move> where it.size <= 5
+
+// The earlier moves are made off the page, which is quicker, and reach it as a saved tale.
+test "from any point of a drawn game, any moves show what the model does" (
+  seed: u32,
+  ending: Ending,
+  moves_from_end: u8,
+  moves: Moves,
+) {
+  set_time_limit(120s)
+  earlier = draw_game(seed, script_for(ending).lines)
+  var game = Game {}, tale = Tale()
+  for move in earlier[..earlier.size - Int(moves_from_end) % earlier.size] {
+    make_in_model(move, edit game)
+    match move {
+      :pick(choice, _) => tale.say(lines_at(tale.beat)[choice])
+      :on(_) => tale.step_on()
+      :back(_) => tale.step_back()
+      :reopen => tale.reopen()
+      :ask | :reload => {}
+    }
+  }
+
+  tab = open_page()
+  show(tab, tale)
+  game.browsed = 0
+  play_and_compare(moves, tab, edit game)
+}
