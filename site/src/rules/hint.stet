@@ -28,12 +28,6 @@ const last_turns = beat_count - 2
 // The nearest conversation that has the best ending. Taking her advice only brings it nearer, and
 // the last turns aren't counted, so not even a stopgap there changes her mind.
 fn destination(script: Script) -> Script {
-  claim ending_of(result) == :whole
-
-  prove every i in 0..whole_rings.size { ending_of(whole_rings[i]) == :whole } by {
-    a_listed_ring_is_whole(i)
-  }
-
   whole_rings.min_by(ring => distance(script, ring)) else panic("there's a whole ring")
 }
 

@@ -210,6 +210,7 @@ proof fn her_advice_is_followed(tale: Tale) {
   claim is_followed(Lap { ..lap, script: after.script }, tale.beat + 1)
 
   spec wanted = lap.ring.lines[tale.beat]
+  her_destination_is_whole(tale.script)
   changes_are_the_speakers(tale)
   prove tale.script.lines[tale.beat] == tale.draft().lines[tale.beat]
   prove tale.script.saying(tale.exchange().line) == tale.script
@@ -289,6 +290,14 @@ proof fn a_panel_keeps_the_course(tale: Tale, said: Tale, next: Tale, first_lap:
     a_lap_begins(lap_of(next))
     changes_are_the_speakers(said)
     if tale.lap() > first_lap { a_lap_brings_the_end_nearer(lap_of(said)) }
+  }
+}
+
+proof fn her_destination_is_whole(script: Script) {
+  claim ending_of(destination(script)) == :whole
+
+  prove every i in 0..whole_rings.size { ending_of(whole_rings[i]) == :whole } by {
+    a_listed_ring_is_whole(i)
   }
 }
 
