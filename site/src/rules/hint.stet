@@ -135,6 +135,7 @@ pub fn follow_her_from(turn: Tale) -> Tale {
 
   var tale = copy turn
   while not tale.is_closed {
+    // The lemmas say what this means, and why each panel keeps it true.
     invariant is_on_course(tale, turn.lap())
     decreases (turn.lap() + 8 - tale.lap(), beat_count - tale.beat)
 

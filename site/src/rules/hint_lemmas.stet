@@ -189,7 +189,6 @@ proof fn a_line_is_spoiled(lap: Lap, line: Line) {
 
   claim is_followed(Lap { ..lap, script: lap.script.saying(line) }, line.beat + 1)
 
-  prove is_mending(lap, line.beat)
   prove lap.script == lap.draft
   prove apart(lap.draft, lap.ring, lap.role) == 0
   same_if_neither_is_apart(lap.draft, lap.ring, lap.role)
@@ -215,11 +214,8 @@ proof fn her_advice_is_followed(tale: Tale) {
   prove tale.script.lines[tale.beat] == tale.draft().lines[tale.beat]
   prove tale.script.saying(tale.exchange().line) == tale.script
   if tale.changes() == 3 {
-    prove not would_close_badly(tale, wanted)
-    prove after.script == tale.script
     a_line_is_left(lap, tale.beat)
   } else if would_close_badly(tale, wanted) {
-    prove after.script == tale.script.saying(hint_for(tale))
     a_line_is_spoiled(lap, hint_for(tale))
   } else {
     prove after.script == tale.script.saying(wanted)
@@ -241,7 +237,6 @@ proof fn a_lap_brings_the_end_nearer(lap: Lap) {
   require not (lap.follows_unchanged and lap.script == lap.draft)
   claim laps_left_on(next_lap(lap)) < laps_left_on(lap)
 
-  same_if_neither_is_apart(lap.script, lap.draft, lap.role)
   prove apart(lap.script, lap.ring, lap.role.other())
     == apart(lap.draft, lap.ring, lap.role.other())
   prove if is_mending(lap, beat_count) {
@@ -279,13 +274,9 @@ proof fn a_panel_keeps_the_course(tale: Tale, said: Tale, next: Tale, first_lap:
     } else {
       a_line_is_left(lap_of(tale), tale.beat)
     }
-
-    prove is_followed(lap_of(said), tale.beat + 1)
   }
 
-  if not said.is_at_seam() {
-    prove lap_of(next) == lap_of(said)
-  } else if not said.is_closing() {
+  if said.is_at_seam() and not said.is_closing() {
     prove lap_of(next) == next_lap(lap_of(said))
     a_lap_begins(lap_of(next))
     changes_are_the_speakers(said)
@@ -308,5 +299,5 @@ proof fn a_listed_ring_is_whole(number: Int) {
   spec ring = whole_rings[number]
   claim ending_of(ring) == :whole
 
-  prove every beat in 0..beat_count { not ring.exchange_at(beat).hurts() } by { cases number }
+  prove every beat in 0..beat_count { not ring.exchange_at(beat).hurts() }
 }
