@@ -31,6 +31,12 @@ fn follows_two_unchanged(drafts: [Script], lap: Int) -> Bool {
   2 <= lap < drafts.size and drafts[lap - 2] == drafts[lap] and drafts[lap - 1] == drafts[lap]
 }
 
+// How many unchanged laps in a row came just before the last of these drafts.
+fn unchanged_laps(drafts: [Script]) -> Int {
+  last = drafts.last() else return 0
+  drafts.size - 2 - (drafts.find_last_where(draft => draft != last) else -1)
+}
+
 // Whether the player has been the listener on a lap when this line stood. The line before it was
 // their own, and they could have tried any of the three.
 fn has_faced(drafts: [Script], line: Line) -> Bool {
@@ -68,8 +74,10 @@ pub type Tale {
       and every back in 1..=3 { @drafts[@drafts.size - back] == @script }
   }
   claim if @is_closed { @beat == 0 }
-  // It can only have been reopened where it had closed.
+  // It can only have been reopened where it had closed, and each closing uses up two unchanged
+  // laps.
   claim @opened_on == 0 or follows_two_unchanged(@drafts, @opened_on)
+  claim unchanged_laps(@drafts[..@opened_on + 1]) % 2 == 0
   // Since then it hasn't gone past a place where it should have closed.
   claim every lap in 0..@drafts.size {
     if lap - 2 >= @opened_on and follows_two_unchanged(@drafts, lap) {

@@ -152,6 +152,10 @@ test "a saved tale can't have been reopened anywhere but where it closed" {
   expect not survives(after_laps(each(0, 1, 2)), `"opened_on":0`, `"opened_on":` + "{lap}")
 }
 
+test "a saved tale can't have been reopened a lap late, though that lap was unchanged too" {
+  expect not survives(after_laps(4), `"opened_on":3`, `"opened_on":4`)
+}
+
 test "a saved tale can't be open after two unchanged laps, unless it was reopened" {
   expect not survives(after_laps(3), `"is_closed":true`, `"is_closed":false`)
   expect not survives(after_laps(each(4, 5)), `"opened_on":3`, `"opened_on":0`)
