@@ -25,6 +25,7 @@ Where the brief is silent:
 - A line's effect is hidden until you've heard it as its listener, after that same preceding line. A memory is hidden until a line touches it.
 - Any two unchanged laps in a row close the tale, however badly it's going, and there are five endings. Both can live with it if no line hurts. The best ending also eases all six memories.
 - A closed ring can be printed, or opened again. Then it takes two new unchanged laps to close.
+- Starting over asks first. A saved tale that's damaged or breaks one of these rules is set aside, and a new one begins.
 
 The cat:
 
@@ -42,31 +43,60 @@ On a phone:
 
 ## What's proved
 
-`stet prove` shows these for every tale and every conversation:
+`stet prove` shows these for every tale and every conversation. It takes the story's tables as they're written, and says nothing of what the page draws.
 
-- No lap changes a line of the other speaker's, so they say what stood at the end of your last lap as them.
-- No lap after the first changes more than three lines. On your turn you can always spend a change that you have left, or put the line back.
-- Choosing a line changes that line alone, and traveling changes none.
-- A closed tale has had an unchanged lap from each side, since it was last opened, and its lines can't be changed while it's closed. Finishing the second of those laps is what closes it.
+Laps:
+
+- No lap changes a line of the other speaker's, so they say what stood at the end of your last lap as them. No move rewrites a lap that's over.
+- All five lines can be picked on the first lap, and no later lap changes more than three. On your turn a line is refused only if it would be a fourth change.
+- Choosing a line changes that line alone, and traveling changes none. Next goes on by one panel, and Back goes back by one, but not over the seam.
+- A closed tale has had an unchanged lap from each side, since it was last opened, and its lines can't be changed while it's closed. Finishing the second of those laps always closes it.
+- Reopening changes no line and keeps your place, and the laps before it no longer count toward closing.
+
+Effects and endings:
+
 - Every pair of neighboring lines has a reading, and a line only touches a memory of the person who hears it. The effect is worked out from those two lines and nothing else, since that's all its function is given.
-- An ending counts as livable exactly when no line hurts, and as the best one exactly when every memory is eased as well.
-- If you take the cat's advice on your last turn of a lap, and change nothing after it, that lap can't close the ring on any ending but the best. After you take her advice on any turn, she gives the same line again.
+- A line counts as heard once you reach its panel as its listener, after that same preceding line, and at no other time. It's never forgotten.
+- A closed tale has heard all ten of its exchanges, so the printed sheet has nothing to give away.
+- A memory counts as unknown exactly until a line that you've heard has touched it, so all of Jun's are on the first lap.
+- The narrator's counts of lines that hurt, and of lines yet to land, are right. When both are zero, the conversation is livable.
+- An ending counts as livable exactly when no line hurts, and as the best one exactly when every memory is eased as well. Any other ending names exactly who was hurt.
+
+The cat:
+
+- Take her advice from any of your turns on, wherever it can be taken, and go forward. Then the ring closes within eight laps, counting the present one, and the first ending is the best. This is claimed of `follow_her_from`, a short loop that plays that way with the page's own moves and hints.
+- If you take her advice on your last turn of a lap, and change nothing after it, that lap can't close the ring on any ending but the best. After you take her advice on any turn, she gives the same line again.
+
+The page, by Stet's experimental model of pages:
+
+- Asking the cat saves nothing, so it leaves the tale as it was.
+- Only the functions for the four moves and for starting over can save, and starting over is only called after a yes. That each of the four makes its own move, and no other, is only tested.
+
+## What's checked as it runs
+
+A saved tale is checked against the claims on `Tale` each time that it's read. It's proved that every tale which was really played passes. To pass, it has to:
+
+- begin with the opening quarrel, and change only the player's own lines on each lap, and no more than are allowed.
+- be closed exactly when two unchanged laps have passed since it was opened, and have been reopened only where it had closed.
+- have heard each line that it has gone past as the listener, and none that didn't stand on a lap played as its listener.
+
+That doesn't show that it was played. Someone who edits the text can still skip ahead, or mark such a line as heard after any of the three lines that could come before it.
 
 ## What's only tested
 
-- That the page shows those rules faithfully: the balloons, thoughts, counts, histories and endings, and that an effect stays hidden until it's been heard.
+- That the page shows those rules faithfully: the balloons, thoughts, counts, choices, histories and endings, and that an effect stays hidden until it's been heard. Besides examples, drawn games are played on the page by button and by key, with reloads, and compared with a separate model after every move. Five are whole games, one for each ending, and the rest are a few moves from any point of one.
 - Which meaning each pair of lines has, and which memory a meaning touches. Those are authored tables, and the tests check samples and their overall shape: every line can hurt and can be harmless, neither person can mend the quarrel alone, and 38 of the 59,049 conversations are livable, 13 of them with the best ending.
-- That following the cat does close the ring, within eight laps, that what she says of her line comes true, and that asking her leaves the tale as it was.
+- That what the cat says of her line comes true, from generated turns, and which stopgap she prefers, from examples.
 - The ring's geometry, dragging, the keys and the layout on a phone.
-- Saving. A saved tale that's damaged or breaks a rule is set aside, and a new one begins.
-- The printed sheet's size, and the order of its panels. Nobody has yet cut out and glued a real one.
+- That the browser keeps your place, that two tabs play one tale, and that a tale which fails its check gives way to a new one.
+- The printed sheet. All twenty panels are read back, for nine conversations that have all ninety exchanges between them, and are measured on the page. Nobody has yet cut out and glued a real one.
 
 ## The code
 
 | In site/src | What it has |
 |-|-|
 | story/ | The people and their histories, the 30 lines, and the 90 ways to hear them |
-| rules/ | Scripts, laps, endings and hints, with no vars or views. Start at tale.stet |
+| rules/ | Scripts, laps, endings and hints, with no vars or views. Start at tale.stet. The steps of the cat's proofs are in hint_lemmas.stet |
 | art/ | The panels, in SVG |
 | ring/ | The twisted band, and the perspective that puts the panels on it |
 | page/ | The saved tale, and the controls and text around the ring |
