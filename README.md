@@ -47,7 +47,7 @@ On a phone:
 
 Laps:
 
-- No lap changes a line of the other speaker's, so they say what stood at the end of your last lap as them. No move rewrites a lap that's over.
+- You're Berit first, and the other person on each new lap. No lap changes a line of the other speaker's, so they say what stood at the end of your last lap as them. No move rewrites a lap that's over.
 - All five lines can be picked on the first lap, and no later lap changes more than three. On your turn a line is refused only if it would be a fourth change.
 - Choosing a line changes that line alone, and traveling changes none. Next goes on by one panel, and Back goes back by one, but not over the seam.
 - A closed tale has had an unchanged lap from each side, since it was last opened, and its lines can't be changed while it's closed. Finishing the second of those laps always closes it.
