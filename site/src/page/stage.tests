@@ -1,5 +1,5 @@
 import test_tabs { BrowserTab, css, open_blank_tab }
-import ../helpers { balloon, open_page }
+import ../helpers { balloon, go_forward, open_page, place }
 
 with test_tabs
 
@@ -46,4 +46,13 @@ test "a pull that the browser interrupts is let go" {
   expect tab.count(css(".front")) == 0
   tab.cancel_touch()
   expect balloon(tab) == "I’ve packed my things."
+}
+
+test "a right click beside the last panel doesn't end the lap" {
+  set_time_limit(120s)
+  tab = open_page()
+  go_forward(tab, 9)
+  tab.point_at(css(".stand"), 700.0, 300.0)
+  tab.right_click(css(".stand"))
+  expect place(tab) == "You are Berit, the potter. Lap 1, panel 10 of 10"
 }
