@@ -1,5 +1,6 @@
 import test_tabs { css, open_tab, wait }
-import ./helpers { balloon, open_page, place, go_forward, thought }
+import ./helpers { balloon, open_page, place, go_forward, show, thought }
+import ./rules/tale { Tale }
 
 with test_tabs
 
@@ -76,5 +77,26 @@ test "the slices beside the front show its neighbors, and the room takes the fro
   // Jun's first panel is in front. Berit's last is on its left, and his second is on its right.
   for face in ["potter-9", "apprentice-0", "apprentice-1"] {
     expect tab.count(css(".slice use[href='#face-{face}']")) == 8
+  }
+}
+
+// It's tried on a turn where every control would do something, and on a closed ring.
+test "a right click does nothing, on any control or any part of the ring" {
+  set_time_limit(240s)
+  var tale = Tale()
+  for _ in 0..each(12, 20) { tale.step_on() }
+  tab = open_page()
+  tab.set_reduced_motion(true)
+  show(tab, tale)
+  before = (tab.screen(), balloon(tab))
+  for label in tab.texts(css("button:not(.choice), .choice .words")) {
+    tab.right_click(label)
+    expect (tab.screen(), balloon(tab)) == before
+  }
+
+  for x in [120.0, 420.0, 700.0] {
+    tab.point_at(css(".stand"), x, 300.0)
+    tab.right_click(css(".stand"))
+    expect (tab.screen(), balloon(tab)) == before
   }
 }
