@@ -39,6 +39,11 @@ task follow_tale {
   @shown = target
 }
 
+// The mouse's other buttons are the browser's. A finger or a pen counts as the main one.
+fn grab(event: PointerEvent) {
+  if event.button == 0 { @pointers.press(event) }
+}
+
 // Until the ring is closed, a pull goes one panel at most, so that no line is skipped.
 fn drag(event: PointerEvent) {
   motion = @pointers.move(event) else return
@@ -77,7 +82,7 @@ pub view Stage() {
     <div
       class="stand"
       class.dragging={@is_dragging}
-      on.pointerdown={@pointers.press(event)}
+      on.pointerdown={grab(event)}
       on.pointermove={drag(event)}
       on.pointerup={let_go(event)}
       on.pointercancel={cancel(event)}
