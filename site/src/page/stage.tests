@@ -1,13 +1,18 @@
 import test_tabs { BrowserTab, css, open_blank_tab }
-import ../helpers { balloon, go_forward, open_page, place }
+import ../helpers { balloon, go_forward, open_page, place, show }
+import ../rules/tale { Tale }
 
 with test_tabs
 
-fn pull_by(tab: BrowserTab, distance: F64) {
+fn pull_and_hold(tab: BrowserTab, distance: F64) {
   tab.point_at(css(".stand"), 420.0, 300.0)
   tab.pointer_down()
   tab.point_at(css(".stand"), 420.0 + distance / 2.0, 300.0)
   tab.point_at(css(".stand"), 420.0 + distance, 300.0)
+}
+
+fn pull_by(tab: BrowserTab, distance: F64) {
+  pull_and_hold(tab, distance)
   tab.pointer_up()
 }
 
@@ -55,4 +60,22 @@ test "a right click beside the last panel doesn't end the lap" {
   tab.point_at(css(".stand"), 700.0, 300.0)
   tab.right_click(css(".stand"))
   expect place(tab) == "You are Berit, the potter. Lap 1, panel 10 of 10"
+}
+
+test "quick pulls each go on by a panel, though the ring hasn't come to rest" {
+  set_time_limit(120s)
+  tab = open_page()
+  for _ in 0..4 { pull_by(tab, -90.0) }
+  expect place(tab) == "You are Berit, the potter. Lap 1, panel 5 of 10"
+}
+
+test "letting go doesn't play the laps that another tab has just forgotten" {
+  set_time_limit(120s)
+  tab = open_page()
+  go_forward(tab, 19)
+  expect balloon(tab) == "Go on, then."
+  pull_and_hold(tab, -30.0)
+  show(tab, Tale())
+  tab.pointer_up()
+  expect place(tab) == "You are Berit, the potter. Lap 1, panel 1 of 10"
 }
