@@ -1,4 +1,5 @@
-import test_tabs { BrowserTab, css, open_blank_tab }
+import json
+import test_tabs { BrowserTab, css, open_blank_tab, wait }
 import ../helpers { balloon, go_forward, open_page, place, show }
 import ../rules/tale { Tale }
 
@@ -78,4 +79,48 @@ test "letting go doesn't play the laps that another tab has just forgotten" {
   show(tab, Tale())
   tab.pointer_up()
   expect place(tab) == "You are Berit, the potter. Lap 1, panel 1 of 10"
+}
+
+fn after_panels(count: Int) -> Tale {
+  var tale = Tale()
+  for _ in 0..count { tale.step_on() }
+  tale
+}
+
+fn saved_tale(tab: BrowserTab) -> Tale {
+  json.decode<Tale>(tab.stored(:local, "tale") else panic("it has been saved"))
+}
+
+// A panel is about 310 pixels wide, and a tale that's never changed closes after 20 panels.
+test "a pull goes one panel its own way or none, however the tale moves before or during it" {
+  set_time_limit(600s)
+  (distance, panels) = each((-410.0, 1), (-90.0, 1), (-30.0, 0), (30.0, 0), (90.0, -1), (410.0, -1))
+  tab = open_page()
+  for (from, to) in [(4, 5), (5, 4), (9, 6), (2, 19), (17, 1), (20, 3)] {
+    for moves_first in [true, false] {
+      show(tab, after_panels(from))
+      wait(1500ms)
+      if moves_first { show(tab, after_panels(to)) }
+      pull_and_hold(tab, distance)
+      if not moves_first { show(tab, after_panels(to)) }
+      tab.pointer_up()
+
+      var expected = after_panels(to)
+      if panels > 0 { expected.step_on() }
+      if panels < 0 { expected.step_back() }
+      expect saved_tale(tab) == expected
+      expect balloon(tab) == expected.exchange().line.words
+    }
+  }
+}
+
+test "a closed ring goes as far as it's pulled" {
+  set_time_limit(120s)
+  tab = open_page()
+  show(tab, after_panels(20))
+  expect balloon(tab) == "I’ve packed my things."
+  pull_by(tab, -410.0)
+  expect balloon(tab) == "I owe you everything."
+  pull_by(tab, 760.0)
+  expect balloon(tab) == "Go on, then."
 }
