@@ -14,15 +14,27 @@ const stand_height = 1.62
 // A pull that's shorter than this part of a panel springs back.
 const least_pull = 0.2
 
-// The position that's drawn, which trails the tale's.
+// Where the ring would be if nobody held it, which trails the tale's position.
 var shown = F64(play.position)
-var is_dragging = false
+
+// How many panels the hand has moved, while it's dragging.
+var dragged: F64? = none
 var pointers = gestures.Pointers.new()
 var taps = gestures.Taps.new()
 
+// Until the ring is closed, a pull goes one panel at most, so that no line is skipped.
+live reach = if play.tale.is_closed { full_turn } else { 1.0 }
+live reach_back = if play.can_step_back { @reach } else { least_pull / 2.0 }
+live pull = (@dragged else 0.0).clamp(-@reach_back, @reach)
+
 task follow_tale {
-  run while not @is_dragging
   restart on play.position
+
+  swing_to_tale()
+}
+
+action swing_to_tale() {
+  restart if running
 
   target = F64(play.position)
   gap = (target - @shown + full_turn / 2.0).floor_mod(full_turn) - full_turn / 2.0
@@ -44,25 +56,26 @@ fn grab(event: PointerEvent) {
   if event.button == 0 { @pointers.press(event) }
 }
 
-// Until the ring is closed, a pull goes one panel at most, so that no line is skipped.
 fn drag(event: PointerEvent) {
   motion = @pointers.move(event) else return
-  @is_dragging = true
-  reach = if play.tale.is_closed { full_turn } else { 1.0 }
-  reach_back = if play.can_step_back { reach } else { least_pull / 2.0 }
-  pulled = @shown - motion.dx * stand_height / event.height
-  @shown = pulled.clamp(F64(play.position) - reach_back, F64(play.position) + reach)
+  @dragged = (@dragged else 0.0) - motion.dx * stand_height / event.height
 }
 
 fn let_go(event: PointerEvent) {
   if @pointers.lift(event) { return tap(event) }
-  if not @is_dragging or @pointers.count() > 0 { return }
-  pull = @shown - F64(play.position)
-  for _ in 0..(pull.abs() - least_pull).ceil().to_int_clamped() {
-    if pull > 0.0 { play.step_on() } else { play.step_back() }
+  if @pointers.count() > 0 { return }
+  panels = @pull
+  end_drag()
+  for _ in 0..(panels.abs() - least_pull).ceil().to_int_clamped() {
+    if panels > 0.0 { play.step_on() } else { play.step_back() }
   }
+}
 
-  @is_dragging = false
+// The ring swings on from wherever the hand left it.
+fn end_drag() {
+  @shown += @pull
+  @dragged = none
+  swing_to_tale()
 }
 
 fn tap(event: PointerEvent) {
@@ -74,20 +87,20 @@ fn tap(event: PointerEvent) {
 
 fn cancel(event: PointerEvent) {
   @pointers.cancel(event)
-  @is_dragging = false
+  end_drag()
 }
 
 pub view Stage() {
   <div class="stage">
     <div
       class="stand"
-      class.dragging={@is_dragging}
+      class.dragging={@dragged is not none}
       on.pointerdown={grab(event)}
       on.pointermove={drag(event)}
       on.pointerup={let_go(event)}
       on.pointercancel={cancel(event)}
     >
-      <Ring script={play.tale.script} heard={play.tale.heard} position={@shown}/>
+      <Ring script={play.tale.script} heard={play.tale.heard} position={@shown + @pull}/>
     </div>
   </div>
 }
