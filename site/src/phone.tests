@@ -135,3 +135,20 @@ test "every kind of turn fits, and so does the cat's answer" {
     }
   }
 }
+
+test "How to play opens at its first rule" {
+  set_time_limit(120s)
+  tab = open_on(sideways)
+  tab.click("How to play")
+  expect is_inside(tab.bounding_boxes(css("dialog li"))[0], tab.bounding_box(css("dialog[open]")))
+}
+
+const tiny = Phone { width: 320, height: 568 }
+
+test "a turn opens at the line that it answers, though the last one had to be scrolled" {
+  set_time_limit(120s)
+  tab = open_on(tiny)
+  tab.scroll_by(css(".turn"), 0.0, 200.0)
+  tab.click("Next")
+  expect is_inside(tab.bounding_box(css(".said")), tab.bounding_box(css(".turn")))
+}
