@@ -152,3 +152,28 @@ test "a turn opens at the line that it answers, though the last one had to be sc
   tab.click("Next")
   expect is_inside(tab.bounding_box(css(".said")), tab.bounding_box(css(".turn")))
 }
+
+// Checks that a box shows the first thing in it, and then reads on to its end.
+fn read_from_start(tab: BrowserTab, box: Str, first: Str) {
+  expect is_inside(tab.bounding_boxes(css("{box} {first}"))[0], tab.bounding_box(css(box)))
+  tab.scroll_by(css(box), 0.0, 2000.0)
+}
+
+test "every turn and dialog opens at its start, however far the last was scrolled" {
+  set_time_limit(300s)
+  tab = open_on(each(tiny, short, sideways))
+  for key in List.filled(9, "right") + ["left"] + List.filled(12, "right") {
+    read_from_start(tab, ".turn", ".said")
+    tab.press(key)
+  }
+
+  read_from_start(tab, ".turn", ".laps")
+  for button in ["How to play", "Start over", "Print the ring", "How to play"] {
+    tab.click(button)
+    read_from_start(tab, "dialog[open]", "h2")
+    tab.press("escape")
+  }
+
+  tab.click("Open it again")
+  read_from_start(tab, ".turn", ".said")
+}
