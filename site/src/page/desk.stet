@@ -7,9 +7,16 @@ import ./play
 import ./turns { Listening, Speaking }
 
 pub view Desk(on.print) {
+  // A turn scrolls on a small screen, and the box stays from one to the next.
+  task start_at_top {
+    restart on play.tale.beat, play.tale.is_closed
+
+    Window.scroll("turn", 0, 0)
+  }
+
   <section class="desk" class.speaking={play.tale.is_speaking()} aria-label="Your side">
     if not play.tale.is_closed { <Identity/> }
-    <div class="turn" aria-live="polite">
+    <div class="turn" id="turn" aria-live="polite">
       if play.tale.is_closed {
         <Finale on.print={on.print()}/>
       } else if play.tale.is_speaking() {

@@ -4,7 +4,8 @@ import ./keys
 
 pub view Help(on.close) {
   <dialog.Dialog aria-label="How to play" on.close={on.close()}>
-    <h2>"How to play"</h2>
+    // The focus would otherwise start on the button, and scroll a phone past the rules.
+    <h2 tabindex="-1" autofocus>"How to play"</h2>
     <ol>
       <li>
         "The ring has a half twist, so each lap makes you the other person. What a line touched is printed on its back."
