@@ -1,5 +1,7 @@
 import test_tabs { css }
-import ../helpers { balloon, open_page, place, play_lap, go_forward, thought }
+import ../helpers { balloon, open_page, place, play_lap, go_forward, show, thought }
+import ../rules/script { Script }
+import ../rules/tale { about_to_close }
 
 with test_tabs
 
@@ -79,4 +81,14 @@ test "a double click doesn't carry you over the seam" {
   go_forward(tab, 8)
   tab.double_click("Next")
   expect place(tab) == "You are Berit, the potter. Lap 1, panel 10 of 10"
+}
+
+test "closing the ring in a narrow window doesn't scroll away from the ending" {
+  set_time_limit(120s)
+  tab = open_page()
+  tab.resize(900, 600)
+  show(tab, about_to_close(Script.opening()))
+  tab.click("Close the ring")
+  title = tab.bounding_box(css(".desk h2", text: "Cracked through"))
+  expect title.y >= 0.0 and title.y + title.height <= 600.0
 }
