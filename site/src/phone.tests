@@ -29,7 +29,12 @@ fn is_inside(box: BoundingBox, frame: BoundingBox) -> Bool {
 
 // Each target is wholly on the screen, isn't cut off by the box that it's in, and has none of the
 // others over it.
-fn expect_in_view(tab: BrowserTab, phone: Phone, targets: [Str]) {
+fn expect_in_view(
+  tab: BrowserTab,
+  phone: Phone,
+  targets: [Str],
+  frames: List<Text> = [".stage", ".turn"],
+) {
   expect tab.count(css(".front")) == 1 and tab.count(css("footer button")) == 2
   expect not tab.overflows_horizontally(css("html"))
   screen = BoundingBox { x: 0.0, y: 0.0, width: F64(phone.width), height: F64(phone.height) }
@@ -40,7 +45,7 @@ fn expect_in_view(tab: BrowserTab, phone: Phone, targets: [Str]) {
     expect not boxes[..i].any(other => other.overlaps(box))
   }
 
-  for frame in [".stage", ".turn"] {
+  for frame in frames {
     within = css("{frame} {selector}")
     edges = tab.bounding_box(css(frame))
     expect tab.bounding_boxes(within).all(box => is_inside(box, edges))
@@ -176,4 +181,19 @@ test "every turn and dialog opens at its start, however far the last was scrolle
 
   tab.click("Open it again")
   read_from_start(tab, ".turn", ".said")
+}
+
+// The widths are on each side of those at which the layout changes.
+test "the ending comes into view in a window of any width, from anywhere on the page" {
+  set_time_limit(300s)
+  window = Phone { width: each(703, 704, 959, 960, 1400), height: each(520, 720) }
+  tab = open_on(window)
+  for (ending, scrolled) in [(Ending.whole, 0.0), (:cracked, 300.0), (:truce, 900.0)] {
+    show(tab, about_to_close(script_for(ending)))
+    tab.scroll_by(css(".stage"), 0.0, scrolled)
+    tab.press("right")
+    expect tab.texts(css(".turn h2")) == [ending.title]
+    targets = [".turn h2", ".epilogue", ".turn button", "footer button"]
+    expect_in_view(tab, window, targets, frames: [".turn"])
+  }
 }
