@@ -14,7 +14,7 @@ pub view Desk(on.print) {
     Window.scroll("turn", 0, 0)
   }
 
-  <section class="desk" class.speaking={play.tale.is_speaking()} aria-label="Your side">
+  <section class="desk" id="desk" class.speaking={play.tale.is_speaking()} aria-label="Your side">
     if not play.tale.is_closed { <Identity/> }
     <div class="turn" id="turn" aria-live="polite">
       if play.tale.is_closed {

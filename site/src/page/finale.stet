@@ -7,9 +7,10 @@ import ./play
 pub view Finale(on.print) {
   live ending = ending_of(play.tale.script)
 
-  // The ring can be closed while the page is scrolled down, which on a phone would hide the ending.
+  // The page may have been scrolled anywhere. This shows the ending, and as much of the ring as fits.
   task come_into_view {
-    if Window.matches_media("(width < 60rem)") { Window.scroll("html", 0, 0) }
+    Window.scroll("html", 0, 0)
+    Window.scroll_into_view("desk")
   }
 
   <header>
