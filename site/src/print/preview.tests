@@ -159,3 +159,12 @@ test "the printer gets the sheet alone, at its true size" {
   expect (sheet.width * 25.4 / 96.0).is_near(258.0, 0.5)
     and (sheet.height * 25.4 / 96.0).is_near(186.0, 0.5)
 }
+
+test "a sheet that another tab took away doesn't come back over the next ending" {
+  set_time_limit(120s)
+  tab = preview_of(Script.opening())
+  expect tab.is_visible("Make the ring")
+  show(tab, about_to_close(script_of(whole_lines)))
+  tab.click("Close the ring")
+  expect not tab.is_visible("Make the ring")
+}
