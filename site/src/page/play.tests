@@ -1,6 +1,6 @@
 import json
 import test_tabs { css }
-import ../helpers { balloon, open_page, place, play_lap, go_forward }
+import ../helpers { balloon, open_page, place, play_lap, go_forward, show }
 
 with test_tabs
 
@@ -69,4 +69,24 @@ test "the tale can still be played when nothing can be saved" {
   tab.set_storage_full(true)
   go_forward(tab, 2)
   expect place(tab) == "You are Berit, the potter. Lap 1, panel 3 of 10"
+}
+
+// These are all the things that a tab shows of a tale but doesn't save.
+test "nothing is left over from a tale that another tab has replaced" {
+  set_time_limit(120s)
+  (laps, button) = each((2, "Print the ring"), (2, "Next"), (3, "Ask the cat"))
+  var played = Tale()
+  for _ in 0..laps * beat_count {
+    played.reopen()
+    played.step_on()
+  }
+
+  tab = open_page()
+  show(tab, played)
+  fresh = (balloon(tab), tab.screen())
+  tab.click(button)
+  expect (balloon(tab), tab.screen()) != fresh
+  show(tab, Tale())
+  show(tab, played)
+  expect (balloon(tab), tab.screen()) == fresh
 }
