@@ -26,6 +26,13 @@ view Page() {
   var listener = shortcuts.Listener()
   var shows_preview = false
 
+  // Another tab can reopen the ring while its sheet is showing.
+  task put_sheet_away {
+    run while not play.tale.is_closed
+
+    @shows_preview = false
+  }
+
   fn press(event: KeyEvent) {
     if @listener.press(event, keys.commands) is some(key) { keys.run(key, is_repeat: event.repeat) }
   }
