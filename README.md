@@ -9,6 +9,15 @@ Travel with Next and Back, with the arrow keys, or by dragging the ring. Pick a 
 
 It's written in Stet, whose pages are experimental. It has only been tried in Chromium.
 
+## Open questions
+
+The brief doesn't settle these. Each says what's built, and what could be.
+
+- Should a run of quick taps stop at the end of a lap? A held key, a double click and a double tap do. A longer run on the ring, or on Next with a finger, can carry on over the seam, which can't be taken back. It could wait for a pause, which would also hold up a brisk reader.
+- Should the player be told when a saved tale is set aside? A new one begins without a word, and the old text is kept in the browser as `tale.unread`. The narrator could say so.
+- Should a tale outlast a browser that's killed? The last moves before a crash can be lost, up to a minute of them. Stet has storage that keeps them, and saved tales would have to be moved to it.
+- Does it matter that someone who edits their saved tale can skip ahead? It spoils only their own game, and a page with no server can't prevent it.
+
 ## The rules
 
 From the brief:
@@ -25,6 +34,8 @@ Where the brief is silent:
 - A line's effect is hidden until you've heard it as its listener, after that same preceding line. A memory is hidden until a line touches it.
 - Any two unchanged laps in a row close the tale, however badly it's going, and there are five endings. Both can live with it if no line hurts. The best ending also eases all six memories.
 - A closed ring can be printed, or opened again. Then it takes two new unchanged laps to close.
+- Pulling an open ring moves it one panel at most, the way that the hand went. Only the mouse's main button turns it.
+- When the ring closes, the page scrolls to the ending. Each turn and dialog opens at its start.
 - Starting over asks first. A saved tale that's damaged or breaks one of these rules is set aside, and a new one begins.
 
 The cat:
@@ -60,7 +71,7 @@ Effects and endings:
 - A closed tale has heard all ten of its exchanges, so the printed sheet has nothing to give away.
 - A memory counts as unknown exactly until a line that you've heard has touched it, so all of Jun's are on the first lap.
 - The narrator's counts of lines that hurt, and of lines yet to land, are right. When both are zero, the conversation is livable.
-- An ending counts as livable exactly when no line hurts, and as the best one exactly when every memory is eased as well. Any other ending names exactly who was hurt.
+- An ending counts as livable exactly when no line hurts, and as the best one exactly when every memory is eased as well. Which of the other three it is depends exactly on who was hurt. That its title names that person is only tested.
 
 The cat:
 
@@ -74,7 +85,7 @@ The page, by Stet's experimental model of pages:
 
 ## What's checked as it runs
 
-A saved tale is checked against the claims on `Tale` each time that it's read. It's proved that every tale which was really played passes. To pass, it has to:
+A saved tale is checked against the claims on `Tale` each time that it's read. It's proved that every tale which was really played meets them, and tested that it's read back as it was saved. To pass, it has to:
 
 - begin with the opening quarrel, and change only the player's own lines on each lap, and no more than are allowed.
 - be closed exactly when two unchanged laps have passed since it was opened, and have been reopened only where it had closed.
@@ -87,7 +98,7 @@ That doesn't show that it was played. Someone who edits the text can still skip 
 - That the page shows those rules faithfully: the balloons, thoughts, counts, choices, histories and endings, and that an effect stays hidden until it's been heard. Besides examples, drawn games are played on the page by button and by key, with reloads, and compared with a separate model after every move. Five are whole games, one for each ending, and the rest are a few moves from any point of one.
 - Which meaning each pair of lines has, and which memory a meaning touches. Those are authored tables, and the tests check samples and their overall shape: every line can hurt and can be harmless, neither person can mend the quarrel alone, and 38 of the 59,049 conversations are livable, 13 of them with the best ending.
 - That what the cat says of her line comes true, from generated turns, and which stopgap she prefers, from examples.
-- The ring's geometry, dragging, the keys and the layout on a phone.
+- The ring's geometry, dragging, the keys, the layout on a phone, and where the page, a turn and a dialog are scrolled to.
 - That the browser keeps your place, that two tabs play one tale, and that a tale which fails its check gives way to a new one.
 - The printed sheet. All twenty panels are read back, for nine conversations that have all ninety exchanges between them, and are measured on the page. Nobody has yet cut out and glued a real one.
 

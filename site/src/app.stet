@@ -10,10 +10,10 @@ import ./page/record { Record }
 import ./page/stage { Stage }
 import ./print/preview { Preview }
 
-// A tale can't be got back, so nothing on the page forgets one without asking.
+// A tale can't be got back, so the page never starts over without asking.
 claim before play.start_over() { dialog.confirm returned true }
 
-// And nothing else changes what's saved but the four moves.
+// And nothing else changes what's saved but the four moves. What those save is only tested.
 claim never uses Storage.set except [
   play.step_on,
   play.step_back,

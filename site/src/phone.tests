@@ -1,4 +1,4 @@
-// What a phone has to show at once.
+// What a phone or a small window has to show at once.
 import test_tabs { BoundingBox, BrowserTab, css }
 import ./helpers { go_forward, open_page, play_lap, show }
 import ./rules/ending { Ending, script_for }
@@ -9,6 +9,7 @@ with test_tabs
 
 data Phone { width: Int, height: Int }
 
+const tiny = Phone { width: 320, height: 568 }
 const short = Phone { width: 390, height: 664 }
 const tall = Phone { width: 390, height: 800 }
 const sideways = Phone { width: 844, height: 390 }
@@ -147,8 +148,6 @@ test "How to play opens at its first rule" {
   tab.click("How to play")
   expect is_inside(tab.bounding_boxes(css("dialog li"))[0], tab.bounding_box(css("dialog[open]")))
 }
-
-const tiny = Phone { width: 320, height: 568 }
 
 test "a turn opens at the line that it answers, though the last one had to be scrolled" {
   set_time_limit(120s)

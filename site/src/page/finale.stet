@@ -7,7 +7,7 @@ import ./play
 pub view Finale(on.print) {
   live ending = ending_of(play.tale.script)
 
-  // The page may have been scrolled anywhere. This shows the ending, and as much of the ring as fits.
+  // However the page was scrolled, this shows the ending and as much of the ring as fits.
   task come_into_view {
     Window.scroll("html", 0, 0)
     Window.scroll_into_view("desk")
