@@ -1,6 +1,6 @@
 // What a phone or a small window has to show at once.
 import test_tabs { BoundingBox, BrowserTab, css }
-import ./helpers { go_forward, open_page, play_lap, show }
+import ./helpers { balloon, go_forward, open_page, play_lap, show }
 import ./rules/ending { Ending, script_for }
 import ./rules/tale { Tale, about_to_close, with_all_heard }
 import ./story/lines { Line, beat_count }
@@ -195,4 +195,28 @@ test "the ending comes into view in a window of any width, from anywhere on the 
     targets = [".turn h2", ".epilogue", ".turn button", "footer button"]
     expect_in_view(tab, window, targets, frames: [".turn"])
   }
+}
+
+test "a new tale shows its panel, the narrator and Next in half a screen" {
+  set_time_limit(120s)
+  window = Phone { width: 900, height: 600 }
+  tab = open_on(window)
+  expect balloon(tab) == "I’ve packed my things."
+  expect tab.has_text(css(".narration"), "After seven years")
+  expect_in_view(tab, window, [".front", ".narration", "footer button"])
+}
+
+test "half a screen shows the panel, the choices, Back and Next, with or without the cat's answer" {
+  set_time_limit(300s)
+  (width, height) = each((700, 600), (720, 790), (768, 730), (900, 600), (950, 900), (1280, 600))
+  window = Phone { width, height }
+  tab = open_on(window)
+  play_lap(tab, [:nobody_asked])
+  tab.click("I could take a later boat.")
+  expect_turn_in_view(tab, window)
+  go_forward(tab, 13)
+  expect tab.texts(css(".place")) == ["Lap 3, panel 4 of 10"]
+  expect_turn_in_view(tab, window)
+  tab.click("Ask the cat")
+  expect_turn_in_view(tab, window)
 }
