@@ -2,7 +2,7 @@
 import test_tabs { BoundingBox, BrowserTab, css }
 import ./helpers { balloon, go_forward, open_page, play_lap, show }
 import ./rules/ending { Ending, script_for }
-import ./rules/tale { Tale, about_to_close, with_all_heard }
+import ./rules/tale { Tale, about_to_close, after_panels, with_all_heard }
 import ./story/lines { Line, beat_count }
 
 with test_tabs
@@ -219,4 +219,51 @@ test "half a screen shows the panel, the choices, Back and Next, with or without
   expect_turn_in_view(tab, window)
   tab.click("Ask the cat")
   expect_turn_in_view(tab, window)
+}
+
+// What any window of at least 700 by 600 has to show. The front panel is 208 pixels wide at 390 by
+// 664, and the half twist is in the paper that passes behind it.
+fn expect_window_shows_all(tab: BrowserTab, window: Phone) {
+  expect_in_view(tab, window, [".front", ".narration", ".said", ".choice", ".cat", "footer button"])
+  expect not tab.overflows_horizontally(css(".turn, .choice"))
+  (front, stage) = (tab.bounding_box(css(".front")), tab.bounding_box(css(".stage")))
+  expect front.width >= 208.0
+  twist = tab.bounding_boxes(css(".slice"))
+    .filter(slice => slice.y < front.y - 1.0 and front.x <= slice.x <= front.x + front.width)
+  expect twist.size > 10 and twist.all(slice => slice.y >= 0.0 and is_inside(slice, stage))
+}
+
+// The sizes are the least, a large one, and those on each side of where the layout changes.
+test "every window from 700 by 600 shows the panel, the twist, the choices, Back and Next" {
+  set_time_limit(600s)
+  width = each(700, 830, 959, 960, 1280, 2560)
+  tab = open_on(Phone { width, height: 600 })
+  for height in [600, 703, 704, 767, 768, 900, 1440] {
+    tab.resize(width, height)
+
+    // The narrator says most at the start of the first two laps, and the desk when the cat answers.
+    for tale in [
+      Tale(),
+      after_panels(10),
+      every_kind_of_turn().last() else panic("there are some"),
+    ] {
+      show(tab, tale)
+      expect_window_shows_all(tab, Phone { width, height })
+    }
+
+    tab.click("Ask the cat")
+    expect_window_shows_all(tab, Phone { width, height })
+  }
+}
+
+test "every kind of turn fits the smallest window of each layout" {
+  set_time_limit(1200s)
+  (width, height) = each((700, 600), (700, 768), (960, 600), (960, 704))
+  window = Phone { width, height }
+  tab = open_on(window)
+  for turn in every_kind_of_turn() {
+    show(tab, turn)
+    if turn.lap() >= 2 and tab.count(css(".cat q")) == 0 { tab.click("Ask the cat") }
+    expect_window_shows_all(tab, window)
+  }
 }

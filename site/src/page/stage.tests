@@ -1,7 +1,7 @@
 import json
 import test_tabs { BrowserTab, css, open_blank_tab, wait }
 import ../helpers { balloon, go_forward, open_page, place, show }
-import ../rules/tale { Tale }
+import ../rules/tale { Tale, after_panels }
 
 with test_tabs
 
@@ -79,12 +79,6 @@ test "letting go doesn't play the laps that another tab has just forgotten" {
   show(tab, Tale())
   tab.pointer_up()
   expect place(tab) == "You are Berit, the potter. Lap 1, panel 1 of 10"
-}
-
-fn after_panels(count: Int) -> Tale {
-  var tale = Tale()
-  for _ in 0..count { tale.step_on() }
-  tale
 }
 
 fn saved_tale(tab: BrowserTab) -> Tale {

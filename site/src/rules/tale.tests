@@ -12,6 +12,12 @@ pub fn play_lap(edit tale: Tale, lines: [Line] = []) {
   }
 }
 
+pub fn after_panels(count: Int) -> Tale {
+  var tale = Tale()
+  for _ in 0..count { tale.step_on() }
+  tale
+}
+
 pub fn about_to_close(script: Script) -> Tale {
   var tale = Tale()
   while not (tale.is_at_seam() and tale.is_closing()) {
