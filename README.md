@@ -52,6 +52,11 @@ On a phone:
 - On your turn, the whole front panel, all three choices, Back and Next are in view together, at 390 by 664 and at 844 by 390.
 - The ring and the desk share the first screen, side by side if the phone is held sideways. To make room, the back of the ring is cropped, and on a short upright screen the narrator makes way when the cat answers or no change is left. If a turn still doesn't fit, it scrolls above Back and Next.
 
+In any window of at least 700 by 600:
+
+- On every panel, the whole front panel, the half twist, your three choices with their marks, Back and Next are in view together. The front panel is never smaller than at 390 by 664. If the rest of a turn doesn't fit, it scrolls above Back and Next.
+- The desk stands beside the ring, whose sides are cropped if there's no room for them. It goes under the ring if the window is less than 960 wide and at least 768 high.
+
 ## What's proved
 
 `stet prove` shows these for every tale and every conversation. It takes the story's tables as they're written, and says nothing of what the page draws.
@@ -98,7 +103,7 @@ That doesn't show that it was played. Someone who edits the text can still skip 
 - That the page shows those rules faithfully: the balloons, thoughts, counts, choices, histories and endings, and that an effect stays hidden until it's been heard. Besides examples, drawn games are played on the page by button and by key, with reloads, and compared with a separate model after every move. Five are whole games, one for each ending, and the rest are a few moves from any point of one.
 - Which meaning each pair of lines has, and which memory a meaning touches. Those are authored tables, and the tests check samples and their overall shape: every line can hurt and can be harmless, neither person can mend the quarrel alone, and 38 of the 59,049 conversations are livable, 13 of them with the best ending.
 - That what the cat says of her line comes true, from generated turns, and which stopgap she prefers, from examples.
-- The ring's geometry, dragging, the keys, the layout on a phone, and where the page, a turn and a dialog are scrolled to.
+- The ring's geometry, dragging, the keys, the layout on a phone and in a sample of larger windows, and where the page, a turn and a dialog are scrolled to.
 - That the browser keeps your place, that two tabs play one tale, and that a tale which fails its check gives way to a new one.
 - The printed sheet. All twenty panels are read back, for nine conversations that have all ninety exchanges between them, and are measured on the page. Nobody has yet cut out and glued a real one.
 

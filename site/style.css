@@ -29,19 +29,19 @@
 
 .table { display: grid; grid-template-columns: minmax(0, 1fr) 23rem; gap: 1.5rem; }
 
-@media (width < 60rem) {
-  .masthead { height: 3rem; }
-  .table { grid-template-columns: minmax(0, 1fr); gap: 0; }
+/* However long a turn is, the desk ends on the first screen. */
+@media (width >= 60rem) and (height >= 32rem) {
+  .table > section { max-height: calc(100svh - 4.5rem); }
 }
 
-/* On a phone, the ring and the desk share the first screen. */
-@media (width < 44rem), (width < 60rem) and (height < 32rem) {
+/* On a phone or in a narrow window, the ring and the desk share the first screen. */
+@media (width < 60rem) {
   .masthead { height: 2.5rem; }
-  .table { display: flex; flex-direction: column; height: clamp(32rem, 100svh - 2.75rem, 54rem); }
+  .table { display: flex; flex-direction: column; gap: 0; height: clamp(32rem, 100svh - 2.75rem, 54rem); }
   .table > div { display: contents; }
 }
 
-/* On a short one, the narrator makes way for the cat's answer, or the note that no change is left. */
+/* On a short phone, the narrator makes way for the cat's answer, or the note that no change is left. */
 @media (width < 35rem) and (height < 46rem) {
   .table:has(.cat p, .choice:disabled) .narrator { display: none; }
 }
@@ -61,6 +61,22 @@
 
   .table > div { display: flex; flex-direction: column; justify-content: center; }
   .table > section { margin-top: -2.25rem; }
+}
+
+/* A mid-sized window never crops the twist. If it's too short for that, the desk stands beside it. */
+@media (43.75rem <= width < 60rem) and (32rem <= height < 48rem) {
+  .table {
+    display: grid;
+    grid-template: minmax(0, 1fr) / minmax(0, 1fr) 20rem;
+    gap: var(--gutter);
+    height: min(100svh - 3.25rem, 34rem);
+  }
+
+  .table > div { display: block; }
+}
+
+@media (43.75rem <= width < 60rem) and (height >= 48rem) {
+  .table { height: min(100svh - 3.25rem, 60vw + 26rem); }
 }
 
 @page { size: landscape; margin: 10mm; }

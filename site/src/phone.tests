@@ -185,7 +185,7 @@ test "every turn and dialog opens at its start, however far the last was scrolle
 // The widths are on each side of those at which the layout changes.
 test "the ending comes into view in a window of any width, from anywhere on the page" {
   set_time_limit(300s)
-  window = Phone { width: each(703, 704, 959, 960, 1400), height: each(520, 720) }
+  window = Phone { width: each(699, 700, 703, 704, 959, 960, 1400), height: each(520, 720, 768) }
   tab = open_on(window)
   for (ending, scrolled) in [(Ending.whole, 0.0), (:cracked, 300.0), (:truce, 900.0)] {
     show(tab, about_to_close(script_for(ending)))
@@ -203,7 +203,7 @@ test "a new tale shows its panel, the narrator and Next in half a screen" {
   tab = open_on(window)
   expect balloon(tab) == "I’ve packed my things."
   expect tab.has_text(css(".narration"), "After seven years")
-  expect_in_view(tab, window, [".front", ".narration", "footer button"])
+  expect_in_view(tab, window, [".front", ".narration", "footer button"], frames: [".stage"])
 }
 
 test "half a screen shows the panel, the choices, Back and Next, with or without the cat's answer" {

@@ -13,15 +13,16 @@ header svg { flex: none; width: 3.25rem; border-radius: 50%; background: var(--w
 h2 { font: 600 1.3rem var(--font-comic); }
 .place { margin: 0; font-size: 0.875rem; color: var(--soft); }
 
-.turn { display: grid; gap: 0.75rem; }
+/* On a screen that's too short for all of a turn, the turn scrolls and the buttons stay. */
+.turn { display: grid; gap: 0.75rem; margin: -0.25rem; padding: 0.25rem; overflow-y: auto; }
 
 footer { display: flex; gap: 0.6rem; margin-top: auto; }
 footer button { min-height: 2.9rem; font-size: 1rem; }
 footer button:not(.primary) { background: var(--rule); }
 .onward { flex: 1; }
 
-/* On a phone, the ring and all three choices have to share one screen. */
-@media (width < 60rem) {
+/* In a narrow or a short window, the ring and all three choices have to share one screen. */
+@media (width < 60rem), (32rem <= height < 44rem) {
   .desk { gap: 0.6rem; padding: 0.7rem 0.8rem 0; }
   .turn { gap: 0.5rem; }
   header svg { width: 2.25rem; }
@@ -34,11 +35,10 @@ footer button:not(.primary) { background: var(--rule); }
   .desk:not(.speaking) footer { position: sticky; bottom: 0; }
 }
 
-/* On a screen that's too short for all of a turn, the turn scrolls and the buttons stay. */
-@media (width < 44rem), (width < 60rem) and (height < 32rem) {
+@media (width < 60rem) {
   .desk { flex: auto; min-height: 0; gap: 0.35rem; padding-top: 0.4rem; }
   h2, .place { line-height: 1.2; }
-  .turn { gap: 0.35rem; margin: -0.25rem; padding: 0.25rem; overflow-y: auto; }
+  .turn { gap: 0.35rem; }
   footer { padding: 0 0 0.5rem; }
   footer button { min-height: 2.75rem; }
 }

@@ -13,13 +13,11 @@ p { margin: 0; text-wrap: balance; }
 .closing { font-size: 0.875rem; color: var(--soft); }
 
 /* A phone has room for this only at the start of each lap. */
-@media (width < 60rem) {
-  .narrator { margin-bottom: 0.75rem; }
+@media (width < 43.75rem), (width < 60rem) and (height < 32rem) {
   .narrator:not(.at-start) { display: none; }
-  .narration { font-size: 1.05rem; }
 }
 
-@media (width < 44rem), (width < 60rem) and (height < 32rem) {
+@media (width < 60rem) {
   .narrator { flex: none; gap: 0.15rem; min-height: 0; margin-bottom: 0.4rem; }
   .narration { font-size: 0.95rem; line-height: 1.2; }
   .closing { font-size: 0.8125rem; line-height: 1.2; }
@@ -27,4 +25,10 @@ p { margin: 0; text-wrap: balance; }
 
 @media (35rem <= width < 60rem) and (height < 32rem) {
   .narrator { flex: initial; margin-bottom: 0; overflow-y: auto; }
+}
+
+/* There's room to spare when a mid-sized window has the desk beside the ring. */
+@media (43.75rem <= width < 60rem) and (32rem <= height < 48rem) {
+  .narrator { gap: 0.5rem; }
+  .narration { font-size: 1.05rem; line-height: 1.4; }
 }

@@ -26,8 +26,19 @@
   .stage { margin-inline: calc(-1 * var(--gutter)); }
 }
 
-/* Where the desk needs the room, the back of the ring gives way first, and the front never does. */
-@media (width < 44rem), (width < 60rem) and (height < 32rem) {
+/* Any larger window shows the ring's whole height. */
+@media (width >= 43.75rem) and (height >= 32rem) {
+  .stage { flex: none; }
+  .stand { margin-top: 0; }
+}
+
+/* A mid-sized one leaves room for the narrator and the desk, in case that's under the ring. */
+@media (43.75rem <= width < 60rem) and (height >= 32rem) {
+  .stand { font-size: clamp(13rem, (100svh - 27rem) / 1.62, 37.5cqw); }
+}
+
+/* Where a phone's desk needs the room, the back of the ring gives way first, and the front never does. */
+@media (width < 43.75rem), (width < 60rem) and (height < 32rem) {
   .stage {
     display: flex;
     flex: 0 100000 auto;
