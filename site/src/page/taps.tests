@@ -1,6 +1,8 @@
 // A run of quick taps stops at the end of a lap.
+import random
 import test_tabs { BrowserTab, css, open_blank_tab, wait }
-import ../helpers { balloon }
+import ../helpers { balloon, show }
+import ../rules/tale { after_panels }
 
 with test_tabs
 
@@ -66,4 +68,69 @@ test "unhurried taps go on into the next lap" {
   tab = open_with_touch()
   tap_often(tab, each(Tap.all), 14, 600ms)
   expect place_and_button(tab) == ["Lap 2, panel 5 of 10", "Next"]
+}
+
+// Every way to travel, and a tap that goes nowhere.
+type Input = tap(Tap) | next_by_mouse | next_by_enter | arrow | pull | ring_front | ring_left
+
+fn give(tab: BrowserTab, input: Input) {
+  match input {
+    :tap(tap) => tap_once(tab, tap)
+    :next_by_mouse => tab.click(css(".onward"))
+    :next_by_enter => tab.press_in(css(".onward"), "enter")
+    :arrow => tab.press("right")
+    :pull => {
+      tab.point_at(css(".stand"), 700.0, 300.0)
+      tab.pointer_down()
+      tab.point_at(css(".stand"), 600.0, 300.0)
+      tab.pointer_up()
+    }
+    :ring_front => click_ring(tab, 420.0)
+    :ring_left => click_ring(tab, 120.0)
+  }
+}
+
+const taps: List<Input> = Tap.all.map(tap => Input.tap(tap))
+const ways_on: List<Input> = taps + [:next_by_mouse, :next_by_enter, :arrow, :pull]
+
+test "of any two ways on, the second ends the lap unless both are taps, under 400 ms apart" {
+  set_time_limit(300s)
+  first = each(ways_on)
+  tab = open_with_touch()
+  for second in ways_on {
+    for gap in [399ms, 400ms] {
+      show(tab, after_panels(8))
+      wait(1s)
+      give(tab, first)
+      wait(gap)
+      give(tab, second)
+      is_stopped = taps.has(first) and taps.has(second) and gap < 400ms
+      expect tab.texts(css(".place"))
+        == [if is_stopped { "Lap 1, panel 10 of 10" } else { "Lap 2, panel 1 of 10" }]
+    }
+  }
+}
+
+// These are drawn by hand, since a generated list is seldom long enough to wait at the seam.
+test "no run of quick taps ends a lap, however they're mixed, and each moves a panel until then" {
+  set_time_limit(300s)
+  start = each(0, 8, 10, 17)
+  var rng = random.new(u32(start)), panel = start % 10 + 1
+  tab = open_with_touch()
+  show(tab, after_panels(start))
+  for _ in 0..30 {
+    give(tab, taps[rng.below(taps.size)])
+    panel = min(panel + 1, 10)
+    expect tab.texts(css(".place")) == ["Lap {start / 10 + 1}, panel {panel} of 10"]
+
+    // A stray tap elsewhere on the ring doesn't break the run.
+    stray = rng.below(8)
+    if stray == 0 { give(tab, :ring_front) }
+    if stray == 1 {
+      give(tab, :ring_left)
+      panel -= 1
+    }
+
+    wait(Duration.from_ms(rng.below(400)))
+  }
 }
