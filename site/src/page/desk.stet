@@ -44,6 +44,15 @@ view Identity() {
 }
 
 view Steps() {
+  // Not every browser says what made a click, so this is taken from the press before it.
+  var is_touched = false
+
+  fn go_on(event: PointerEvent) {
+    // A click that comes from a key has no count.
+    if @is_touched and event.click_count > 0 { return play.tap_on(event) }
+    play.step_on(is_repeat: event.click_count > 1)
+  }
+
   <footer>
     <button disabled={not play.can_step_back} on.click={play.step_back()}>
       <Icon name={icons.arrow_left}/>"Back"
@@ -51,7 +60,8 @@ view Steps() {
     <button
       class="onward"
       class.primary={not play.tale.is_closed}
-      on.click={play.step_on(is_repeat: event.click_count > 1)}
+      on.pointerdown={@is_touched = event.touch or event.pen}
+      on.click={go_on(event)}
     >
       {onward_label()}<Icon name={icons.arrow_right}/>
     </button>

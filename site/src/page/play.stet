@@ -3,6 +3,9 @@ import storage
 import ../rules/tale { Tale, role_on }
 import ../story/lines { Line, beat_count }
 
+// A forward tap that comes sooner than this after the one before is part of a run.
+const pause_ms = 400.0
+
 live saved = storage.slot("tale", Tale(), on.outside_change: @browsed = 0)
 pub live tale = @saved.value
 
@@ -17,11 +20,21 @@ pub live side = role_on(@position.floor_div(beat_count))
 
 pub live can_step_back = @tale.is_closed or @tale.beat > 0
 
-// There's no way back over the seam, so a held key or the second half of a double click stops
-// there.
+var last_tap_ms: F64? = none
+
+// There's no way back over the seam, so a held key, a run of taps or the second half of a double
+// click stops there.
 pub fn step_on(is_repeat: Bool = false) {
   if is_repeat and @tale.is_at_seam() { return }
   if @tale.is_closed { @browsed += 1 } else { @saved.change(it => it.step_on()) }
+}
+
+// A tap that's stopped still counts, so a run waits at the seam until the player pauses. It goes by
+// when the tap was made, since a busy page may hear of it late.
+pub fn tap_on(event: PointerEvent) {
+  is_in_run = @last_tap_ms is some(last) and event.time_stamp - last < pause_ms
+  @last_tap_ms = event.time_stamp
+  step_on(is_repeat: is_in_run)
 }
 
 pub fn step_back() {

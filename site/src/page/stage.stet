@@ -20,7 +20,6 @@ var shown = F64(play.position)
 // How many panels the hand has moved, while it's dragging.
 var dragged: F64? = none
 var pointers = gestures.Pointers.new()
-var taps = gestures.Taps.new()
 
 // Until the ring is closed, a pull goes one panel at most, so that no line is skipped.
 live reach = if play.tale.is_closed { full_turn } else { 1.0 }
@@ -80,8 +79,7 @@ fn end_drag() {
 
 fn tap(event: PointerEvent) {
   panels_across = (event.x - event.width / 2.0) * stand_height / event.height
-  is_repeat = @taps.is_double(event)
-  if panels_across > 0.5 { play.step_on(is_repeat: is_repeat) }
+  if panels_across > 0.5 { play.tap_on(event) }
   if panels_across < -0.5 { play.step_back() }
 }
 
