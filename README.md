@@ -5,17 +5,9 @@ A comic on a paper ring with a half twist. Berit, a potter, is quarreling with J
     stet run --watch    # serves it at http://127.0.0.1:8080
     stet release        # writes the site to site/dist
 
-Travel with Next and Back, with the arrow keys, or by dragging the ring. Pick a line by clicking it, or with 1, 2 or 3. From the third lap you can ask the cat for a hint. The browser keeps your place.
+Travel with Next and Back, with the arrow keys, or by dragging the ring. Pick a line by clicking it, or with 1, 2 or 3. From the third lap you can ask the cat for a hint. The browser keeps your place, with one limit: if it's killed, it may lose your last moves, up to a minute of them.
 
 It's written in Stet, whose pages are experimental. It has only been tried in Chromium.
-
-## Open questions
-
-The brief doesn't settle these. Each says what's built, and what could be.
-
-- Should the player be told when a saved tale is set aside? A new one begins without a word, and the old text is kept in the browser as `tale.unread`. The narrator could say so.
-- Should a tale outlast a browser that's killed? The last moves before a crash can be lost, up to a minute of them. Stet has storage that keeps them, and saved tales would have to be moved to it.
-- Does it matter that someone who edits their saved tale can skip ahead? It spoils only their own game, and a page with no server can't prevent it.
 
 ## The rules
 
@@ -36,7 +28,8 @@ Where the brief is silent:
 - Pulling an open ring moves it one panel at most, the way that the hand went. Only the mouse's main button turns it.
 - A forward tap that comes less than 400 ms after the forward tap before it never ends a lap. That's a tap on the ring's right side, by finger or mouse, or on Next by finger, whatever that button reads. A pen counts as a finger. A tap that's stopped still counts as the tap before, and isn't carried out later, so a run waits on panel 10 until you pause. A held key and a double click on Next stop there too.
 - When the ring closes, the page scrolls to the ending. Each turn and dialog opens at its start.
-- Starting over asks first. A saved tale that's damaged or breaks one of these rules is set aside, and a new one begins.
+- Starting over asks first. A saved tale that's damaged or breaks one of these rules is set aside, and a new one begins. The old text is kept in the browser as `tale.unread`.
+- The first screen then says "Your saved tale couldn’t be read, so a new one has begun." That's in view without scrolling, and goes when you leave the first panel or start over.
 
 The cat:
 
@@ -104,7 +97,7 @@ That doesn't show that it was played. Someone who edits the text can still skip 
 - Which meaning each pair of lines has, and which memory a meaning touches. Those are authored tables, and the tests check samples and their overall shape: every line can hurt and can be harmless, neither person can mend the quarrel alone, and 38 of the 59,049 conversations are livable, 13 of them with the best ending.
 - That what the cat says of her line comes true, from generated turns, and which stopgap she prefers, from examples.
 - The ring's geometry, dragging, the keys, that quick taps stop at the end of a lap, the layout on a phone and in a sample of larger windows, and where the page, a turn and a dialog are scrolled to.
-- That the browser keeps your place, that two tabs play one tale, and that a tale which fails its check gives way to a new one.
+- That the browser keeps your place, that two tabs play one tale, and that a tale which fails its check gives way to a new one, and the player is told.
 - The printed sheet. All twenty panels are read back, for nine conversations that have all ninety exchanges between them, and are measured on the page. Nobody has yet cut out and glued a real one.
 
 ## The code

@@ -267,3 +267,21 @@ test "every kind of turn fits the smallest window of each layout" {
     expect_window_shows_all(tab, window)
   }
 }
+
+test "the notice of an unreadable tale is in view, even if the page had been scrolled" {
+  set_time_limit(120s)
+  (width, height) = each((320, 568), (390, 664), (844, 390), (700, 600), (700, 768), (1280, 600))
+  window = Phone { width, height }
+  tab = open_on(window)
+  for scrolled in [0.0, 900.0] {
+    show(tab, Tale())
+    tab.scroll_by(css(".stage"), 0.0, scrolled)
+    tab.store(:local, "tale", "not a tale", is_heard: false)
+    tab.reload()
+    expect balloon(tab) == "I’ve packed my things."
+    expect tab.texts(css(".set-aside, .place"))
+      == ["Your saved tale couldn’t be read, so a new one has begun.", "Lap 1, panel 1 of 10"]
+    targets = [".set-aside", ".front", "footer button"]
+    expect_in_view(tab, window, targets, frames: [".stage", ".narrator"])
+  }
+}

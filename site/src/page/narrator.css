@@ -11,6 +11,7 @@
 p { margin: 0; text-wrap: balance; }
 .narration { font: 1.25rem/1.4 var(--font-comic); }
 .closing { font-size: 0.875rem; color: var(--soft); }
+.set-aside { font-size: 0.875rem; color: var(--eased); }
 
 /* A phone has room for this only at the start of each lap. */
 @media (width < 43.75rem), (width < 60rem) and (height < 32rem) {
@@ -20,7 +21,7 @@ p { margin: 0; text-wrap: balance; }
 @media (width < 60rem) {
   .narrator { flex: none; gap: 0.15rem; min-height: 0; margin-bottom: 0.4rem; }
   .narration { font-size: 0.95rem; line-height: 1.2; }
-  .closing { font-size: 0.8125rem; line-height: 1.2; }
+  .closing, .set-aside { font-size: 0.8125rem; line-height: 1.2; }
 }
 
 @media (35rem <= width < 60rem) and (height < 32rem) {

@@ -5,9 +5,23 @@ import ./play
 
 pub view Narrator() {
   <div class="narrator" class.at-start={play.tale.beat == 0}>
+    if play.is_unreadable { <SetAside/> }
     <p class="narration">{narration(play.tale)}</p>
     <p class="closing">{closing_note(play.tale)}</p>
   </div>
+}
+
+view SetAside() {
+  // After a reload, the browser scrolls back to where it was, at some point before it has loaded.
+  task come_into_view {
+    loop {
+      _ = await Window.next_frame()
+      Window.scroll("html", 0, 0)
+      await Window.wait_for(["load"])
+    }
+  }
+
+  <p class="set-aside" role="alert">"Your saved tale couldn’t be read, so a new one has begun."</p>
 }
 
 fn narration(tale: Tale) -> Text {

@@ -9,6 +9,10 @@ const pause_ms = 400.0
 live saved = storage.slot("tale", Tale(), on.outside_change: @browsed = 0)
 pub live tale = @saved.value
 
+// A new tale stands in for one that can't be read. It takes that one's place at the first step,
+// even if the step can't be saved.
+pub live is_unreadable = @saved.is_unreadable and not @saved.has_failed
+
 // A closed ring can be turned freely, which is no part of the tale.
 var browsed = 0
 
@@ -50,5 +54,8 @@ pub fn reopen() {
 
 pub fn start_over() {
   @browsed = 0
+
+  // The slot only saves a tale that has changed, so it takes a step to set the old text aside.
+  if @is_unreadable { @saved.change(it => it.step_on()) }
   @saved.set(Tale())
 }

@@ -1,10 +1,11 @@
 import json
-import test_tabs { css }
+import test_tabs { BrowserTab, css }
 import ../helpers { balloon, open_page, place, play_lap, go_forward, show }
 
 with test_tabs
 
 const first_panel = "You are Berit, the potter. Lap 1, panel 1 of 10"
+const notice = "Your saved tale couldn’t be read, so a new one has begun."
 
 test "a reload keeps your place, your lines and the changes that you've used" {
   tab = open_page()
@@ -34,7 +35,7 @@ test "a saved tale that's damaged, or that breaks a rule, is set aside" {
   tab = open_page()
   tab.store(:local, "tale", honest)
   tab.reload()
-  expect place(tab) != first_panel
+  expect place(tab) != first_panel and not tab.is_visible(notice)
 
   forged = each(
     "not a tale",
@@ -48,7 +49,70 @@ test "a saved tale that's damaged, or that breaks a rule, is set aside" {
 
   tab.store(:local, "tale", forged)
   tab.reload()
-  expect place(tab) == first_panel
+  expect place(tab) == first_panel and tab.is_visible(notice)
+}
+
+fn open_unreadable() -> BrowserTab {
+  tab = open_page()
+  tab.store(:local, "tale", "not a tale")
+  tab.reload()
+  expect tab.is_visible(notice)
+  tab
+}
+
+test "the notice goes for good when you leave the first panel, and the old text is kept" {
+  tab = open_unreadable()
+  tab.click("Next")
+  expect not tab.is_visible(notice)
+  tab.click("Back")
+  expect place(tab) == first_panel and not tab.is_visible(notice)
+  tab.reload()
+  expect place(tab) == first_panel and not tab.is_visible(notice)
+  expect tab.stored(:local, "tale.unread") == "not a tale"
+}
+
+test "the notice outlasts a key that goes nowhere, but not Next, even if nothing can be saved" {
+  tab = open_unreadable()
+  tab.set_storage_full(each(false, true))
+  for key in ["left", "1"] {
+    tab.press(key)
+    expect tab.is_visible(notice)
+  }
+
+  for key in ["right", "left"] {
+    tab.press(key)
+    expect not tab.is_visible(notice)
+  }
+}
+
+test "there's no notice on a first visit, after a reload or after starting over" {
+  tab = open_page()
+  expect not tab.is_visible(notice)
+  play_lap(tab, [:kiln])
+  play_lap(tab)
+  tab.reload()
+  expect place(tab).ends_with("Lap 3, panel 1 of 10") and not tab.is_visible(notice)
+  tab.click("Start over")
+  tab.click("Forget it all")
+  expect place(tab) == first_panel and not tab.is_visible(notice)
+}
+
+test "starting over takes the notice away" {
+  tab = open_unreadable()
+  tab.click("Start over")
+  tab.click("Forget it all")
+  expect not tab.is_visible(notice) and tab.stored(:local, "tale.unread") == "not a tale"
+  tab.reload()
+  expect place(tab) == first_panel and not tab.is_visible(notice)
+}
+
+test "the notice comes and goes in every open tab" {
+  (first, second) = (open_page(), open_page())
+  go_forward(first, each(0, 2))
+  first.store(:local, "tale", "not a tale")
+  expect first.is_visible(notice) and second.is_visible(notice)
+  go_forward(second, 1)
+  expect not first.is_visible(notice) and not second.is_visible(notice)
 }
 
 test "starting over asks first, and then forgets everything" {
