@@ -154,3 +154,27 @@ test "nothing is left over from a tale that another tab has replaced" {
   show(tab, played)
   expect (balloon(tab), tab.screen()) == fresh
 }
+
+// This is the text that an earlier build saved, so it doesn't follow a change to Tale.
+test "a tale that's already saved opens in the same place, and isn't called unreadable" {
+  rest = `"owe","cheap","made_this","give_it","shaking","know_by_now","ferry","go_on"]}`
+  parts = [
+    `{"drafts":[{"lines":["packed","managed",`,
+    rest,
+    `,{"lines":["packed","nobody_asked",`,
+    rest,
+    `],"script":{"lines":["later_boat","nobody_asked",`,
+    rest,
+    `,"beat":1,"is_closed":false,"opened_on":0,"heard":[`,
+    `{"before":"go_on","line":"packed"},{"before":"nobody_asked","line":"owe"},`,
+    `{"before":"cheap","line":"made_this"},{"before":"give_it","line":"shaking"},`,
+    `{"before":"know_by_now","line":"ferry"},{"before":"later_boat","line":"nobody_asked"}]}`,
+  ]
+
+  tab = open_page()
+  tab.store(:local, "tale", parts.join(""))
+  tab.reload()
+  expect place(tab) == "You are Jun, the apprentice. Lap 2, panel 2 of 10"
+  expect tab.texts(css(".said q")) == ["I could take a later boat.", "Nobody asked you to."]
+  expect not tab.is_visible(notice)
+}
