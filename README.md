@@ -5,7 +5,7 @@ A comic on a paper ring with a half twist. Berit, a potter, is quarreling with J
     stet run --watch    # serves it at http://127.0.0.1:8080
     stet release        # writes the site to site/dist
 
-Travel with Next and Back, with the arrow keys, or by dragging the ring. Pick a line by clicking it, or with 1, 2 or 3. From the third lap you can ask the cat for a hint. The browser keeps your place, with one limit: if it's killed, it may lose your last moves, up to a minute of them.
+Travel with Next and Back, with the arrow keys, or by dragging the ring. Pick a line by clicking it, or with 1, 2 or 3. From the third lap you can ask the cat for a hint. Every ring that you close is kept on a shelf, and can be given away by a link. The browser keeps your place, with one limit: if it's killed, it may lose your last moves, up to a minute of them.
 
 It's written in Stet, whose pages are experimental. It has only been tried in Chromium.
 
@@ -39,9 +39,27 @@ The cat:
 - She sits on a stopgap, and says that it's only for now, in two cases. If her line would close the ring too soon, she takes another, one that isn't marked as hurting if she can. If her line can't be picked now and your next lap's three changes won't get to it either, she keeps the line that you have.
 - A stopgap can be marked as hurting when the line before it is going to stay. Then it wouldn't be true that it will land differently, so she doesn't say that.
 
+The shelf:
+
+- Whenever your tale closes, its ring goes on the shelf. So does the ring of a saved tale that's found closed, with the laps that it shows. A ring that was opened again before there was a shelf doesn't.
+- The same ten lines are kept once, with the fewest laps that they've closed in, and closing them again doesn't move them.
+- Rings are grouped by ending: "One side, after all", "It holds water", against Berit, against Jun, "Cracked through". The newest in a group comes first. A group with no ring is a blank place, and "Endings found" counts the others.
+- Only Remove takes a ring off, and it asks first. The ring that your tale is closed on can't be removed. A removed ring's laps are forgotten, so it's new if you close it again.
+- The shelf is saved apart from the tale, and all tabs share it. It outlasts reopening, starting over and an unreadable tale.
+- A damaged shelf is set aside as `shelf.unread`, and a new one begins. The shelf says so until you've seen that and have then shelved a ring.
+
+Reading a ring, and links:
+
+- A ring's link is `/?ring=` and ten digits, each of which is the key that picks that panel's line. Anything else after `ring=` says "This link doesn’t hold a ring."
+- A ring is read at its link. It starts on Berit's side at panel 1, turns freely, and shows every thought, its ending, its marked conversation and only the memories that its own lines touch.
+- Reading a ring or opening a link never changes your tale, and never puts that ring on your shelf.
+- A ring on your shelf opens at once, and stays open if it's removed meanwhile. Any other is a gift, which asks first each time that it's opened, by a reload, Back or Forward too. While it asks, your tale and your shelf are out of sight as well, since they may share its lines.
+- "Copy link" says "Link copied.", or shows the link to select if the browser won't copy.
+
 On a phone:
 
-- When the ring closes, the ending's title, its epilogue and both of its buttons are in view without scrolling, at 390 by 664 and at 390 by 800.
+- When the ring closes or is read, the ending's title, its epilogue and all of its buttons are in view without scrolling, at 390 by 664 and at 390 by 800.
+- A small cue at the foot of the desk says that the conversation and the histories lie below.
 - On your turn, the whole front panel, all three choices, Back and Next are in view together, at 390 by 664 and at 844 by 390.
 - The ring and the desk share the first screen, side by side if the phone is held sideways. To make room, the back of the ring is cropped, and on a short upright screen the narrator makes way when the cat answers or no change is left. If a turn still doesn't fit, it scrolls above Back and Next.
 
