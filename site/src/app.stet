@@ -1,25 +1,29 @@
 import icons { Icon }
 import widgets/dialog
 import widgets/shortcuts
+import ./page/cabinet { Cabinet }
 import ./page/desk { Desk }
 import ./page/help { Help }
 import ./page/keys
 import ./page/narrator { Narrator }
 import ./page/play
 import ./page/record { Record }
+import ./page/shelving
 import ./page/stage { Stage }
 import ./print/preview { Preview }
 
 // A tale can't be got back, so the page never starts over without asking.
 claim before play.start_over() { dialog.confirm returned true }
 
-// And nothing else changes what's saved but the four moves. What those save is only tested.
+// And nothing else changes what's saved but the four moves and the shelf. What those save is
+// only tested.
 claim never uses Storage.set except [
   play.step_on,
   play.step_back,
   play.say,
   play.reopen,
   play.start_over,
+  shelving.keep,
 ]
 
 view Page() {
@@ -54,10 +58,14 @@ view Page() {
 }
 
 view Masthead() {
+  var shows_shelf = false
   var shows_help = false
 
   <header class="masthead">
     <h1>"The One-Sided Quarrel"</h1>
+    <button class="ghost" aria-label="Shelf" on.click={@shows_shelf = true}>
+      <Icon name={icons.amphora}/><span class="wide-only">"Shelf"</span>
+    </button>
     <button class="ghost" aria-label="How to play" on.click={@shows_help = true}>
       <Icon name={icons.circle_question_mark}/><span class="wide-only">"How to play"</span>
     </button>
@@ -65,11 +73,12 @@ view Masthead() {
       <Icon name={icons.rotate_ccw}/><span class="wide-only">"Start over"</span>
     </button>
   </header>
+  if @shows_shelf { <Cabinet on.close={@shows_shelf = false}/> }
   if @shows_help { <Help on.close={@shows_help = false}/> }
 }
 
 fn offer_to_start_over() {
-  detail = "Your lines, and all that you’ve learned about the two of them, will be forgotten."
+  detail = "Your lines, and all that you’ve learned about the two of them, will be forgotten. Your shelf stays."
   if await dialog.confirm(
     "Start over?",
     detail: detail,

@@ -1,6 +1,7 @@
 import json
 import test_tabs { BrowserTab, css, open_tab, wait }
-import ./rules/tale { Tale }
+import ./rules/script { Script }
+import ./rules/tale { Tale, about_to_close }
 import ./story/lines { Line }
 
 pub fn open_page() -> BrowserTab {
@@ -37,4 +38,23 @@ pub fn play_lap(tab: BrowserTab, lines: [Line] = []) {
 
     go_forward(tab, 1)
   }
+}
+
+pub fn start_over(tab: BrowserTab) {
+  tab.click("Start over")
+  tab.click("Forget it all")
+}
+
+// Takes the last step of a tale that closes on these lines.
+pub fn close_ring(tab: BrowserTab, script: Script) {
+  show(tab, about_to_close(script))
+  tab.click("Close the ring")
+}
+
+// Opens the shelf, and reads its count and then each group's title and its rings' laps.
+pub fn shelved(tab: BrowserTab) -> List<Text> {
+  tab.click("Shelf")
+  texts = tab.texts(css(".cabinet :is(.found, h3, h4)"))
+  tab.click("Close")
+  texts
 }

@@ -2,7 +2,7 @@ p, h2 { margin: 0; }
 
 header { display: grid; justify-items: center; gap: 0.15rem; text-align: center; }
 header svg { width: 6.5rem; margin-bottom: 0.5rem; }
-.ending-whole { --glaze: var(--blue); --paper: var(--eased); }
+.ending-whole { --paper: var(--eased); }
 h2 { font: 600 1.6rem var(--font-comic); }
 
 .laps, .aside { font-size: 0.875rem; color: var(--soft); }

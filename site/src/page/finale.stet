@@ -1,7 +1,7 @@
 // What the desk shows once the ring has closed.
 import icons { Icon }
-import ../art/props { Bowl }
-import ../rules/ending { Ending, ending_of }
+import ../art/bowl { EndingBowl }
+import ../rules/ending { ending_of }
 import ./play
 
 pub view Finale(on.print) {
@@ -14,7 +14,10 @@ pub view Finale(on.print) {
   }
 
   <header>
-    <EndingBowl ending={@ending}/>
+    <svg class="drawing ending-{@ending.name}" viewBox="-50 -72 100 100" aria-hidden="true">
+      <circle class="glow" cy="-22" r="50"/>
+      <EndingBowl ending={@ending}/>
+    </svg>
     <p class="laps">"Closed after {play.tale.lap()} laps"</p>
     <h2>{@ending.title}</h2>
   </header>
@@ -30,18 +33,4 @@ pub view Finale(on.print) {
     </button>
     <button on.click={play.reopen()}>"Open it again"</button>
   </div>
-}
-
-// Jun's bowl is cracked on the side of whoever was hurt, and is Berit's blue if all is well.
-view EndingBowl(ending: Ending) {
-  <svg class="drawing ending-{ending.name}" viewBox="-50 -72 100 100" aria-hidden="true">
-    <circle class="glow" cy="-22" r="50"/>
-    <Bowl/>
-    if ending is :cracked | :potter_pays {
-      <path class="fine" d="M -16 -30 l 5 7 l -5 5 l 7 5 l -2 7"/>
-    }
-    if ending is :cracked | :apprentice_pays {
-      <path class="fine" d="M 18 -30 l -6 6 l 6 5 l -8 5 l 1 8"/>
-    }
-  </svg>
 }

@@ -2,6 +2,7 @@
 import storage
 import ../rules/tale { Tale, role_on }
 import ../story/lines { Line, beat_count }
+import ./shelving
 
 // A forward tap that comes sooner than this after the one before is part of a run.
 const pause_ms = 400.0
@@ -30,7 +31,12 @@ var last_tap_ms: F64? = none
 // click stops there.
 pub fn step_on(is_repeat: Bool = false) {
   if is_repeat and @tale.is_at_seam() { return }
-  if @tale.is_closed { @browsed += 1 } else { @saved.change(it => it.step_on()) }
+  if @tale.is_closed {
+    @browsed += 1
+  } else {
+    @saved.change(it => it.step_on())
+    shelving.keep(@tale)
+  }
 }
 
 // A tap that's stopped still counts, so a run waits at the seam until the player pauses. It goes by
@@ -47,15 +53,26 @@ pub fn step_back() {
 
 pub fn say(line: Line) { @saved.change(it => it.say(line)) }
 
+// A tab that has been asleep may not have heard of another's moves.
+pub fn newest_tale() -> Tale {
+  @saved.read_again()
+  @tale
+}
+
 pub fn reopen() {
   @browsed = 0
+  shelving.keep(newest_tale())
   @saved.change(it => it.reopen())
 }
 
 pub fn start_over() {
   @browsed = 0
+  last = newest_tale()
 
   // The slot only saves a tale that has changed, so it takes a step to set the old text aside.
   if @is_unreadable { @saved.change(it => it.step_on()) }
   @saved.set(Tale())
+
+  // If there was no room to save its ring, there may be now.
+  shelving.keep(last)
 }

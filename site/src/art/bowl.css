@@ -1,0 +1,1 @@
+.whole { --glaze: var(--blue); }

@@ -1,0 +1,149 @@
+import json
+import test_tabs { BrowserTab, css, open_blank_tab }
+import ../helpers { close_ring, open_page, place, play_lap, shelved, show, start_over }
+import ../rules/ending { Ending, script_for }
+import ../rules/shelf { closed_on, ring_a, ring_b, ring_c }
+import ../rules/tale { about_to_close, after_panels }
+
+with test_tabs
+
+const only_a: List<Text> = ["Endings found: 1 of 5", "Cracked through", "Closed after 2 laps"]
+const only_c: List<Text> = ["Endings found: 1 of 5", "It holds water", "Closed after 4 laps"]
+
+fn go_round_twice(tab: BrowserTab) {
+  for _ in 0..2 { play_lap(tab) }
+}
+
+test "the shelf starts with five blank places, and keeps rings through starting over and a reload" {
+  set_time_limit(120s)
+  tab = open_page()
+  tab.click("Shelf")
+  expect tab.is_visible("Endings found: 0 of 5") and tab.count(css(".vacant")) == 5
+  for ending in Ending.all {
+    expect not tab.screen().contains(ending.title) and not tab.screen().contains(ending.epilogue())
+  }
+
+  tab.click("Close")
+  go_round_twice(tab)
+  tab.click("Start over")
+  expect tab.has_text(css("dialog"), "Your shelf stays.")
+  tab.click("Forget it all")
+  play_lap(tab, [:nobody_asked, :nothing_left, :take_it, :not_slept, :cold])
+  play_lap(tab, [:own_mind, :your_blue, :are_you_sure])
+  go_round_twice(tab)
+  start_over(tab)
+  tab.reload()
+  expect shelved(tab) == [
+    "Endings found: 2 of 5",
+    "One side, after all",
+    "Closed after 4 laps",
+    "Cracked through",
+    "Closed after 2 laps",
+  ]
+
+  tab.click("Shelf")
+  expect tab.count(css(".vacant")) == 3
+  expect tab.texts(css(".pot .words"))
+    == (ring_b.lines + ring_a.lines).map(line => Text(line.words))
+}
+
+test "the same lines are shelved once, with their fewest laps, and the newest ring comes first" {
+  set_time_limit(120s)
+  tab = open_page()
+  go_round_twice(tab)
+  tab.click("Open it again")
+  go_round_twice(tab)
+  expect shelved(tab) == only_a
+
+  tab.click("Open it again")
+  play_lap(tab, [:cold])
+  go_round_twice(tab)
+  expect shelved(tab)
+    == ["Endings found: 1 of 5", "Cracked through", "Closed after 7 laps", "Closed after 2 laps"]
+
+  start_over(tab)
+  play_lap(tab, [:cold])
+  go_round_twice(tab)
+  expect shelved(tab)
+    == ["Endings found: 1 of 5", "Cracked through", "Closed after 3 laps", "Closed after 2 laps"]
+}
+
+test "the groups go from the best ending to the worst, and each has its epilogue and its bowl" {
+  set_time_limit(120s)
+  tab = open_page()
+  for ending in [Ending.truce, :cracked, :potter_pays, :whole, :apprentice_pays] {
+    close_ring(tab, script_for(ending))
+  }
+
+  tab.click("Shelf")
+  expect tab.is_visible("Endings found: 5 of 5") and tab.count(css(".vacant")) == 0
+  expect tab.texts(css(".bay h3")) == [
+    "One side, after all",
+    "It holds water",
+    "One-sided, against Berit",
+    "One-sided, against Jun",
+    "Cracked through",
+  ]
+
+  expect tab.texts(css(".plaque p"))[1] == Ending.truce.epilogue()
+  expect List.filled_by(5, i => tab.count(css(".bay:nth-child({i + 1}) .fine"))) == [0, 0, 1, 1, 2]
+  expect tab.count(css(".pot .whole")) == 1 and tab.count(css(".bay:first-child .whole")) == 1
+}
+
+test "a tale that closed before there was a shelf is shelved, whatever happens to it first" {
+  tab = open_blank_tab()
+  tab.store(:local, "tale", json.encode(closed_on(ring_c)))
+  tab.visit("/")
+  expect tab.texts(css(".desk h2")) == ["It holds water"]
+  match each(0..4) {
+    0 => expect shelved(tab) == only_c
+    1 => tab.click("Open it again")
+    2 => start_over(tab)
+    else => tab.store(:local, "tale", "not a tale")
+  }
+
+  tab.reload()
+  expect shelved(tab) == only_c
+}
+
+test "a ring that a tab of the last build closes is shelved too" {
+  tab = open_page()
+  show(tab, closed_on(ring_c))
+  expect shelved(tab) == only_c
+  if each(true, false) { tab.click("Open it again") } else { start_over(tab) }
+  tab.reload()
+  expect shelved(tab) == only_c
+}
+
+test "the shelf outlasts an unreadable tale" {
+  tab = open_page()
+  close_ring(tab, ring_a)
+  if each(true, false) { show(tab, after_panels(14)) }
+  tab.store(:local, "tale", "not a tale", is_heard: false)
+  tab.reload()
+  expect tab.is_visible("Your saved tale couldn’t be read, so a new one has begun.")
+  expect place(tab).ends_with("Lap 1, panel 1 of 10") and shelved(tab) == only_a
+}
+
+test "a ring that there was no room to save is on the shelf, and is saved when there is" {
+  tab = open_page()
+  show(tab, about_to_close(ring_a))
+  tab.set_storage_full(true)
+  tab.click("Close the ring")
+  expect shelved(tab) == only_a
+  tab.set_storage_full(false)
+  if each(true, false) { tab.click("Open it again") } else { start_over(tab) }
+  tab.reload()
+  expect shelved(tab) == only_a
+}
+
+test "a tab that has missed another's ring doesn't save over it" {
+  tab = open_page()
+  close_ring(tab, ring_a)
+  with_a = tab.stored(:local, "shelf")
+  tab.store(:local, "shelf", none)
+  show(tab, about_to_close(ring_c))
+  tab.store(:local, "shelf", with_a, is_heard: false)
+  tab.click("Close the ring")
+  expect shelved(tab)[0] == "Endings found: 2 of 5"
+}
