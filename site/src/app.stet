@@ -12,8 +12,9 @@ import ./page/shelving
 import ./page/stage { Stage }
 import ./print/preview { Preview }
 
-// A tale can't be got back, so the page never starts over without asking.
+// A tale or a ring can't be got back, so the page never gives one up without asking.
 claim before play.start_over() { dialog.confirm returned true }
+claim before shelving.remove(_) { dialog.confirm returned true }
 
 // And nothing else changes what's saved but the four moves and the shelf. What those save is
 // only tested.
@@ -24,6 +25,7 @@ claim never uses Storage.set except [
   play.reopen,
   play.start_over,
   shelving.keep,
+  shelving.remove,
 ]
 
 view Page() {

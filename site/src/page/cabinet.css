@@ -36,6 +36,7 @@ ul, ol { display: grid; margin: 0; padding: 0; list-style: none; }
   border-radius: 0.4rem;
   background: #8a5a36;
   color: var(--ink);
+  outline: none;
 }
 
 .bay {
@@ -77,6 +78,12 @@ ul, ol { display: grid; margin: 0; padding: 0; list-style: none; }
 .tag li { font: 0.875rem/1.3 var(--font-comic); }
 .tag .apprentice { color: var(--blue); }
 .tag .potter { padding-left: 0.6rem; color: #97401f; }
+.in-use { margin-top: 0.35rem; font-size: 0.75rem; color: #5f534c; text-align: center; }
+
+.actions { display: flex; flex-wrap: wrap; gap: 0.25rem; margin-top: 0.5rem; }
+.actions button { flex: auto; padding-inline: 0.4rem; font-size: 0.8125rem; background: #f5e9d2; color: var(--ink); }
+.actions button:hover:enabled { background: #f2d3a8; }
+.actions button:focus-visible { outline-color: var(--ink); }
 
 /* Side by side, the bays' first planks are level. */
 @media (width >= 72rem) {

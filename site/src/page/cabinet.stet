@@ -3,8 +3,10 @@ import icons { Icon }
 import widgets/dialog
 import ../art/bowl { EndingBowl }
 import ../rules/ending { Ending }
-import ../rules/shelf { Kept, places }
+import ../rules/script { Script }
+import ../rules/shelf { Kept, is_closed_on, places }
 import ../story/lines { speaker_at }
+import ./play
 import ./shelving
 
 pub view Cabinet(on.close) {
@@ -19,7 +21,9 @@ pub view Cabinet(on.close) {
     if shelving.shelf.rings.is_empty() {
       <p class="hint">"Each ring that you close will be kept here."</p>
     }
-    <div class="bays">
+
+    // This takes the focus from a ring that's removed, so that keys don't reach the tale behind.
+    <div class="bays" tabindex="-1">
       for ending in places { <Bay ending={ending}/> }
     </div>
   </dialog.Dialog>
@@ -48,6 +52,8 @@ view Bay(ending: Ending) {
 }
 
 view Pot(ring: Kept, ending: Ending) {
+  live is_in_use = is_closed_on(play.tale, ring.script)
+
   <li class="pot">
     <div class="plank">
       <svg class="drawing" viewBox="-50 -48 100 48" aria-hidden="true">
@@ -65,6 +71,21 @@ view Pot(ring: Kept, ending: Ending) {
           </li>
         }
       </ol>
+      <div class="actions">
+        <button disabled={@is_in_use} on.click={await offer_to_remove(ring.script)}>"Remove"</button>
+      </div>
+      if @is_in_use { <p class="in-use">"Your tale is closed on this ring."</p> }
     </div>
   </li>
+}
+
+fn offer_to_remove(script: Script) {
+  if await dialog.confirm(
+    "Remove this ring?",
+    detail: "It will only come back to your shelf if you close it again.",
+    accept: "Remove it",
+    is_destructive: true,
+  ) {
+    shelving.remove(script)
+  }
 }

@@ -1,6 +1,7 @@
 // The shelf, which the browser keeps apart from the tale, so that damage to one spares the other.
 import json { Json }
 import storage
+import ../rules/script { Script }
 import ../rules/shelf { Shelf }
 import ../rules/tale { Tale }
 import ./play
@@ -24,4 +25,10 @@ task keep_first_tale { keep(play.tale) }
 
 pub fn keep(tale: Tale) {
   if tale.is_closed { @saved.change(it => it.shelf.keep(tale)) }
+}
+
+// Another tab may have closed the tale on this ring while the player was being asked.
+pub fn remove(script: Script) {
+  tale = play.newest_tale()
+  @saved.change(it => it.shelf.remove(script, tale))
 }

@@ -147,3 +147,60 @@ test "a tab that has missed another's ring doesn't save over it" {
   tab.click("Close the ring")
   expect shelved(tab)[0] == "Endings found: 2 of 5"
 }
+
+test "tabs share the shelf, and a ring is removed after a question, unless the tale is closed on it" {
+  set_time_limit(120s)
+  (first, second) = (open_page(), open_page())
+  second.click("Shelf")
+  go_round_twice(first)
+  expect second.texts(css(".pot h4")) == ["Closed after 2 laps"] and second.is_disabled("Remove")
+
+  start_over(first)
+  second.click("Remove")
+  second.click("Cancel")
+  expect second.count(css(".pot")) == 1 and shelved(first) == only_a
+
+  second.click("Remove")
+  second.click("Remove it")
+  expect second.is_visible("Endings found: 0 of 5") and shelved(first) == ["Endings found: 0 of 5"]
+  for tab in [first, second] {
+    tab.reload()
+    expect shelved(tab) == ["Endings found: 0 of 5"]
+  }
+}
+
+test "removing takes off that ring alone, and the keys still leave the tale alone" {
+  tab = open_page()
+  for ring in [ring_a, ring_b, ring_c] { close_ring(tab, ring) }
+  tab.click("Open it again")
+  tab.click("Shelf")
+  tab.click(css(".bay:first-child button", text: "Remove"))
+  tab.click("Remove it")
+  tab.press("right")
+  tab.click("Close")
+  expect shelved(tab) == ["Endings found: 2 of 5"] + only_c[1..] + only_a[1..]
+  expect place(tab).ends_with("Lap 5, panel 1 of 10")
+}
+
+test "a ring stays if another tab closes the tale on it while the question is open" {
+  tab = open_page()
+  close_ring(tab, ring_a)
+  start_over(tab)
+  tab.click("Shelf")
+  tab.click("Remove")
+  tab.store(:local, "tale", json.encode(closed_on(ring_a)), is_heard: each(true, false))
+  tab.click("Remove it")
+  show(tab, after_panels(1))
+  tab.reload()
+  expect shelved(tab) == only_a
+}
+
+test "a tab that slept through a removal doesn't bring the ring back" {
+  tab = open_page()
+  close_ring(tab, ring_a)
+  tab.store(:local, "tale", json.encode(after_panels(1)), is_heard: false)
+  tab.store(:local, "shelf", none, is_heard: false)
+  if each(true, false) { tab.click("Open it again") } else { start_over(tab) }
+  tab.reload()
+  expect shelved(tab) == ["Endings found: 0 of 5"]
+}
