@@ -26,6 +26,7 @@ claim never uses Storage.set except [
   play.start_over,
   shelving.keep,
   shelving.remove,
+  shelving.see_notice,
 ]
 
 view Page() {

@@ -25,7 +25,8 @@ h2, h3, h4, p, li { margin: 0; }
 h2 { font: 600 1.3rem var(--font-comic); }
 ul, ol { display: grid; margin: 0; padding: 0; list-style: none; }
 .found { font: 1.05rem var(--font-comic); color: var(--eased); }
-.hint { padding-bottom: 0.75rem; font-size: 0.875rem; color: var(--soft); }
+.hint, .set-aside { padding-bottom: 0.75rem; font-size: 0.875rem; color: var(--soft); }
+.set-aside { color: var(--hurt); }
 
 /* The bays are boards of a pale wall, in a wooden frame that shows between them. */
 .bays {

@@ -18,6 +18,7 @@ pub view Cabinet(on.close) {
       </hgroup>
       <button on.click={on.close()}><Icon name={icons.x}/>"Close"</button>
     </header>
+    if shelving.has_notice { <SetAside/> }
     if shelving.shelf.rings.is_empty() {
       <p class="hint">"Each ring that you close will be kept here."</p>
     }
@@ -27,6 +28,14 @@ pub view Cabinet(on.close) {
       for ending in places { <Bay ending={ending}/> }
     </div>
   </dialog.Dialog>
+}
+
+view SetAside() {
+  task mark_as_seen { shelving.see_notice() }
+
+  <p class="set-aside" role="alert">
+    "Your saved shelf couldn’t be read, so it has been set aside and a new one has begun."
+  </p>
 }
 
 view Bay(ending: Ending) {

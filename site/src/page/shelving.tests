@@ -1,6 +1,6 @@
 import json
 import test_tabs { BrowserTab, css, open_blank_tab }
-import ../helpers { close_ring, open_page, place, play_lap, shelved, show, start_over }
+import ../helpers { close_ring, go_forward, open_page, place, play_lap, shelved, show, start_over }
 import ../rules/ending { Ending, script_for }
 import ../rules/shelf { closed_on, ring_a, ring_b, ring_c }
 import ../rules/tale { about_to_close, after_panels }
@@ -203,4 +203,56 @@ test "a tab that slept through a removal doesn't bring the ring back" {
   if each(true, false) { tab.click("Open it again") } else { start_over(tab) }
   tab.reload()
   expect shelved(tab) == ["Endings found: 0 of 5"]
+}
+
+fn says_damaged(tab: BrowserTab) -> Bool {
+  tab.click("Shelf")
+  says_so = tab.has_text(css(".cabinet"), "Your saved shelf couldn’t be read")
+  tab.click("Close")
+  says_so
+}
+
+test "a damaged shelf is set aside and says so, and the tale goes on" {
+  tab = open_page()
+  close_ring(tab, ring_a)
+  show(tab, after_panels(14))
+  expect not says_damaged(tab)
+  honest = tab.stored(:local, "shelf") else panic("it has a ring")
+  damaged = each("not a shelf", "", `{}`, honest.first_bytes(60), honest.replace("owe", "wood"))
+  tab.store(:local, "shelf", damaged, is_heard: false)
+  tab.reload()
+  expect place(tab).ends_with("Lap 2, panel 5 of 10") and tab.count(css(".set-aside")) == 0
+  expect says_damaged(tab) and shelved(tab) == ["Endings found: 0 of 5"]
+  tab.reload()
+  expect says_damaged(tab) and tab.stored(:local, "shelf.unread") == damaged
+
+  go_forward(tab, 6)
+  tab.reload()
+  expect not says_damaged(tab) and shelved(tab) == only_a
+  expect tab.stored(:local, "shelf.unread") == damaged
+}
+
+test "the shelf says that it was damaged, though a ring was shelved before anyone looked" {
+  tab = open_page()
+  if each(true, false) { show(tab, closed_on(ring_a)) }
+  tab.store(:local, "shelf", "not a shelf", is_heard: false)
+  if each(true, false) { tab.reload() }
+  close_ring(tab, ring_a)
+  close_ring(tab, ring_c)
+  tab.reload()
+  expect says_damaged(tab) and shelved(tab)[0] == "Endings found: 2 of 5"
+  expect tab.stored(:local, "shelf.unread") == "not a shelf"
+}
+
+// This is the text that the first build with a shelf saved, so it doesn't follow a change to Shelf.
+test "a shelf that's already saved still opens" {
+  parts = [
+    `{"shelf":{"rings":[{"script":{"lines":["packed","managed","owe","cheap","made_this",`,
+    `"give_it","shaking","know_by_now","ferry","go_on"]},"laps":2}]},"notice":"absent"}`,
+  ]
+
+  tab = open_page()
+  tab.store(:local, "shelf", parts.join(""))
+  tab.reload()
+  expect shelved(tab) == only_a and not says_damaged(tab)
 }
