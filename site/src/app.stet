@@ -48,10 +48,26 @@ view Page() {
     <Masthead/>
     <main>
       <div class="table">
-        <div><Stage/><Narrator/></div>
+        <div>
+          <Stage
+            script={play.tale.script}
+            heard={play.tale.heard}
+            position={play.position}
+            is_closed={play.tale.is_closed}
+            can_step_back={play.can_step_back}
+            on.step_on={play.step_on()}
+            on.step_back={play.step_back()}
+            on.tap_on={play.tap_on(value)}
+          />
+          <Narrator/>
+        </div>
         <Desk on.print={@shows_preview = true}/>
       </div>
-      <Record/>
+      <Record
+        script={play.tale.script}
+        heard={play.tale.heard}
+        current={if play.tale.is_closed { none } else { play.tale.beat }}
+      />
     </main>
     if @shows_preview and play.tale.is_closed {
       <Preview script={play.tale.script} on.close={@shows_preview = false}/>

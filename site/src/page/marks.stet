@@ -3,7 +3,6 @@ import icons { Icon }
 import ../art/keepsakes { Keepsake }
 import ../rules/hearing { Exchange }
 import ../story/people { Memory }
-import ./play
 
 pub view Medal(memory: Memory) {
   <svg class="drawing medal" viewBox="-33 -33 66 66" aria-hidden="true">
@@ -12,10 +11,10 @@ pub view Medal(memory: Memory) {
 }
 
 // Says what an exchange does, if the player has been on the other end of it.
-pub view KnownEffect(exchange: Exchange) {
+pub view KnownEffect(exchange: Exchange, heard: [Exchange]) {
   live listener = exchange.listener()
 
-  if not play.tale.heard.has(exchange) {
+  if not heard.has(exchange) {
     <small class="effect">"Not yet heard from {@listener.their} side"</small>
     return
   }

@@ -1,27 +1,29 @@
 // The part of the page below the ring: the whole conversation, between the two private histories.
-import ../rules/knowledge { standing_of }
-import ../story/lines { speaker_at }
+import ../rules/hearing { Exchange }
+import ../rules/knowledge { Standing, standing_of }
+import ../rules/script { Script }
+import ../story/lines { Beat, speaker_at }
 import ../story/people { Memory, Role }
 import ./marks { KnownEffect, Medal }
-import ./play
 
-pub view Record() {
+// `current` is the player's beat, until the ring closes.
+pub view Record(script: Script, heard: [Exchange], current: Beat?) {
   <div class="record">
-    <Conversation/>
-    for role in Role.all { <History role={role}/> }
+    <Conversation script={script} heard={heard} current={current}/>
+    for role in Role.all { <History role={role} script={script} heard={heard}/> }
   </div>
 }
 
-view Conversation() {
+view Conversation(script: Script, heard: [Exchange], current: Beat?) {
   <section class="conversation">
     <h2>"The conversation as it stands"</h2>
     <ol>
-      for beat, exchange in play.tale.script.exchanges() key beat {
+      for beat, exchange in script.exchanges() key beat {
         speaker = speaker_at(beat)
-        <li class={speaker.name} aria-current={not play.tale.is_closed and beat == play.tale.beat}>
+        <li class={speaker.name} aria-current={beat == current}>
           <span class="sr-only">"{speaker.person}: "</span>
           <span class="words">{exchange.line.words}</span>
-          <KnownEffect exchange={exchange}/>
+          <KnownEffect exchange={exchange} heard={heard}/>
         </li>
       }
     </ol>
@@ -29,26 +31,26 @@ view Conversation() {
   </section>
 }
 
-view History(role: Role) {
+view History(role: Role, script: Script, heard: [Exchange]) {
   <section class="history of-{role.name}">
     <h2>"What {role.person} never says"</h2>
     <ul>
-      for memory in role.history() { <Remembered memory={memory}/> }
+      for memory in role.history() {
+        <Remembered memory={memory} standing={standing_of(memory, script, heard)}/>
+      }
     </ul>
   </section>
 }
 
-view Remembered(memory: Memory) {
-  live standing = standing_of(memory, play.tale)
-
-  <li class={@standing.name}>
-    if @standing == :unknown {
+view Remembered(memory: Memory, standing: Standing) {
+  <li class={standing.name}>
+    if standing == :unknown {
       <span class="blank" aria-hidden="true">"?"</span>
       <p>"Nothing has touched this yet while you were {memory.owner.person}."</p>
     } else {
       <Medal memory={memory}/>
       <div>
-        <h3>{memory.title} " " <small>{@standing.name}</small></h3>
+        <h3>{memory.title} " " <small>{standing.name}</small></h3>
         <p>{memory.story()}</p>
       </div>
     }

@@ -38,7 +38,7 @@ view Choice(exchange: Exchange) {
     <span class="words">{@line.words}</span>
     <span class="notes" id="effect-{@line.name}">
       if play.tale.lap() > 0 {
-        <KnownEffect exchange={exchange}/>
+        <KnownEffect exchange={exchange} heard={play.tale.heard}/>
         if play.tale.draft().lines.has(@line) { <small class="as-before">"as before"</small> }
       }
     </span>

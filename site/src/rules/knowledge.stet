@@ -3,44 +3,45 @@
 import ../story/people { Effect, Memory }
 import ./ending { ending_of }
 import ./hearing { Exchange }
+import ./script { Script }
 import ./tale { Tale }
 
-fn known_exchanges(tale: Tale) -> List<Exchange> {
-  tale.script.exchanges().filter(exchange => tale.heard.has(exchange))
+fn known_exchanges(script: Script, heard: [Exchange]) -> List<Exchange> {
+  script.exchanges().filter(exchange => heard.has(exchange))
 }
 
 pub fn hurt_count(tale: Tale) -> Int {
   claim result
     == tale.script.exchanges().count(exchange => tale.heard.has(exchange) and exchange.hurts())
 
-  known_exchanges(tale).count(exchange => exchange.hurts())
+  known_exchanges(tale.script, tale.heard).count(exchange => exchange.hurts())
 }
 
 pub fn unheard_count(tale: Tale) -> Int {
   claim result == tale.script.exchanges().count(exchange => not tale.heard.has(exchange))
 
-  tale.script.lines.size - known_exchanges(tale).size
+  tale.script.lines.size - known_exchanges(tale.script, tale.heard).size
 }
 
 pub type Standing = unknown | untouched | sore | eased
 
-spec fn is_known_to(tale: Tale, effect: Effect) -> Bool {
-  any exchange in tale.script.exchanges() {
-    tale.heard.has(exchange) and exchange.effect() == effect
+spec fn is_known_to(script: Script, heard: [Exchange], effect: Effect) -> Bool {
+  any exchange in script.exchanges() {
+    heard.has(exchange) and exchange.effect() == effect
   }
 }
 
 // A memory is unknown until a line has touched it. One that's both hurt and eased is still sore.
-pub fn standing_of(memory: Memory, tale: Tale) -> Standing {
+pub fn standing_of(memory: Memory, script: Script, heard: [Exchange]) -> Standing {
   claim (result == :unknown)
-    == every exchange in tale.heard { exchange.effect().memory() != memory }
-  claim (result == :sore) == is_known_to(tale, :hurts(memory))
-  claim (result == :eased) == (result != :sore and is_known_to(tale, :eases(memory)))
+    == every exchange in heard { exchange.effect().memory() != memory }
+  claim (result == :sore) == is_known_to(script, heard, :hurts(memory))
+  claim (result == :eased) == (result != :sore and is_known_to(script, heard, :eases(memory)))
 
-  effects = known_exchanges(tale).map(exchange => exchange.effect())
+  effects = known_exchanges(script, heard).map(exchange => exchange.effect())
   if effects.has(:hurts(memory)) { return :sore }
   if effects.has(:eases(memory)) { return :eased }
-  if tale.heard.any(exchange => exchange.effect().memory() == memory) {
+  if heard.any(exchange => exchange.effect().memory() == memory) {
     :untouched
   } else {
     :unknown
@@ -49,7 +50,7 @@ pub fn standing_of(memory: Memory, tale: Tale) -> Standing {
 
 // Nobody learns a secret of Jun's without having been Jun.
 pub proof fn his_past_is_private_on_the_first_lap(tale: Tale, memory: Memory) {
-  claim if tale.lap() == 0 and memory.owner == :apprentice { standing_of(memory, tale) == :unknown }
+  claim if tale.lap() == 0 and memory.owner == :apprentice { standing_of(memory, tale.script, tale.heard) == :unknown }
 }
 
 // These are the counts on which the narrator says that both can live with the conversation.
