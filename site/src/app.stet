@@ -1,4 +1,6 @@
 import widgets/dialog
+import ./page/link
+import ./page/linked { Linked }
 import ./page/play
 import ./page/playing { Playing }
 import ./page/shelving
@@ -20,4 +22,6 @@ claim never uses Storage.set except [
   shelving.see_notice,
 ]
 
-view Page() { <Playing/> }
+view Page() {
+  if link.code is some(code) { <Linked code={code} key={(code, link.times_opened)}/> } else { <Playing/> }
+}

@@ -1,5 +1,6 @@
 import json
 import test_tabs { BrowserTab, css, open_tab, wait }
+import ./rules/code { code_of }
 import ./rules/script { Script }
 import ./rules/tale { Tale, about_to_close }
 import ./story/lines { Line }
@@ -57,4 +58,12 @@ pub fn shelved(tab: BrowserTab) -> List<Text> {
   texts = tab.texts(css(".cabinet :is(.found, h3, h4)"))
   tab.click("Close")
   texts
+}
+
+pub fn link_to(script: Script) -> Text { "/?ring={code_of(script)}" }
+
+// Reads the shelf's first ring.
+pub fn read_from_shelf(tab: BrowserTab) {
+  tab.click("Shelf")
+  tab.click(css("section.bay:not(section.bay ~ *) .pot:first-child button", text: "Read"))
 }

@@ -1,8 +1,9 @@
 // The column beside the ring, which says who you are and lets you move.
 import icons { Icon }
 import ../art/figures { Head }
+import ../rules/script { Script }
 import ../story/lines { beat_count }
-import ./finale { Finale }
+import ./finale { Finale, ReadingFinale }
 import ./play
 import ./turns { Listening, Speaking }
 
@@ -26,6 +27,16 @@ pub view Desk(on.print) {
       }
     </div>
     <Steps/>
+  </section>
+}
+
+pub view ReadingDesk(script: Script, edit position: Int, on.print) {
+  <section class="desk" id="desk" aria-label="The ending">
+    <div class="turn"><ReadingFinale script={script} on.print={on.print()}/></div>
+    <footer>
+      <button on.click={@position -= 1}><Icon name={icons.arrow_left}/>"Back"</button>
+      <button class="onward" on.click={@position += 1}>"Next"<Icon name={icons.arrow_right}/></button>
+    </footer>
   </section>
 }
 

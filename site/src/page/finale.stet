@@ -1,12 +1,39 @@
-// What the desk shows once the ring has closed.
+// What the desk shows of a closed ring.
 import icons { Icon }
 import ../art/bowl { EndingBowl }
-import ../rules/ending { ending_of }
+import ../rules/ending { Ending, ending_of }
+import ../rules/script { Script }
+import ./link
 import ./play
+import ./shelving
 
 pub view Finale(on.print) {
   live ending = ending_of(play.tale.script)
 
+  <Outcome ending={@ending} caption="Closed after {play.tale.lap()} laps"/>
+  if @ending == :truce {
+    <p class="aside">"There’s also a way round that eases all six memories."</p>
+  } else if not @ending.is_livable {
+    <p class="aside">"It could still go another way."</p>
+  }
+  <Offers on.print={on.print()}>
+    <button on.click={play.reopen()}>"Open it again"</button>
+  </Offers>
+}
+
+pub view ReadingFinale(script: Script, on.print) {
+  live caption: Text = match shelving.shelf.rings.first_where(ring => ring.script == script) {
+    some(ring) => "Closed after {ring.laps} laps"
+    none => "A gift"
+  }
+
+  <Outcome ending={ending_of(script)} caption={@caption}/>
+  <Offers on.print={on.print()}>
+    <button on.click={link.leave()}>"Back to my tale"</button>
+  </Offers>
+}
+
+view Outcome(ending: Ending, caption: Str) {
   // However the page was scrolled, this shows the ending and as much of the ring as fits.
   task come_into_view {
     Window.scroll("html", 0, 0)
@@ -14,23 +41,21 @@ pub view Finale(on.print) {
   }
 
   <header>
-    <svg class="drawing ending-{@ending.name}" viewBox="-50 -72 100 100" aria-hidden="true">
+    <svg class="drawing ending-{ending.name}" viewBox="-50 -72 100 100" aria-hidden="true">
       <circle class="glow" cy="-22" r="50"/>
-      <EndingBowl ending={@ending}/>
+      <EndingBowl ending={ending}/>
     </svg>
-    <p class="laps">"Closed after {play.tale.lap()} laps"</p>
-    <h2>{@ending.title}</h2>
+    <p class="laps">{caption}</p>
+    <h2>{ending.title}</h2>
   </header>
-  <p class="epilogue">{@ending.epilogue()}</p>
-  if @ending == :truce {
-    <p class="aside">"There’s also a way round that eases all six memories."</p>
-  } else if not @ending.is_livable {
-    <p class="aside">"It could still go another way."</p>
-  }
+  <p class="epilogue">{ending.epilogue()}</p>
+}
+
+view Offers(children: view(), on.print) {
   <div class="row">
     <button class="primary" on.click={on.print()}>
       <Icon name={icons.scissors}/>"Print the ring"
     </button>
-    <button on.click={play.reopen()}>"Open it again"</button>
+    children()
   </div>
 }

@@ -3,11 +3,20 @@ import ../rules/knowledge { hurt_count, unheard_count }
 import ../rules/tale { Tale }
 import ./play
 
+const turn_freely = "Turn it as far as you like, either way."
+
 pub view Narrator() {
   <div class="narrator" class.at-start={play.tale.beat == 0}>
     if play.is_unreadable { <SetAside/> }
     <p class="narration">{narration(play.tale)}</p>
     <p class="closing">{closing_note(play.tale)}</p>
+  </div>
+}
+
+pub view ReadingNarrator() {
+  <div class="narrator at-start">
+    <p class="narration">"You’re reading a closed ring. Your tale can wait."</p>
+    <p class="closing">{turn_freely}</p>
   </div>
 }
 
@@ -50,7 +59,7 @@ fn progress(hurts: Int, unheard: Int) -> Text {
 }
 
 fn closing_note(tale: Tale) -> Text {
-  if tale.is_closed { return "Turn it as far as you like, either way." }
+  if tale.is_closed { return turn_freely }
   if tale.is_closing() {
     other = tale.role().other().person
     return "{other} went round unchanged. If you do too, this lap closes the ring."

@@ -6,11 +6,11 @@ import ../story/lines { Beat, speaker_at }
 import ../story/people { Memory, Role }
 import ./marks { KnownEffect, Medal }
 
-// `current` is the player's beat, until the ring closes.
-pub view Record(script: Script, heard: [Exchange], current: Beat?) {
+// `current` is the player's beat, until the ring closes. `is_read` is for a ring apart from the tale.
+pub view Record(script: Script, heard: [Exchange], current: Beat? = none, is_read: Bool = false) {
   <div class="record">
     <Conversation script={script} heard={heard} current={current}/>
-    for role in Role.all { <History role={role} script={script} heard={heard}/> }
+    for role in Role.all { <History role={role} script={script} heard={heard} is_read={is_read}/> }
   </div>
 }
 
@@ -31,22 +31,26 @@ view Conversation(script: Script, heard: [Exchange], current: Beat?) {
   </section>
 }
 
-view History(role: Role, script: Script, heard: [Exchange]) {
+view History(role: Role, script: Script, heard: [Exchange], is_read: Bool) {
   <section class="history of-{role.name}">
     <h2>"What {role.person} never says"</h2>
     <ul>
       for memory in role.history() {
-        <Remembered memory={memory} standing={standing_of(memory, script, heard)}/>
+        <Remembered memory={memory} standing={standing_of(memory, script, heard)} is_read={is_read}/>
       }
     </ul>
   </section>
 }
 
-view Remembered(memory: Memory, standing: Standing) {
+view Remembered(memory: Memory, standing: Standing, is_read: Bool) {
   <li class={standing.name}>
     if standing == :unknown {
       <span class="blank" aria-hidden="true">"?"</span>
-      <p>"Nothing has touched this yet while you were {memory.owner.person}."</p>
+      if is_read {
+        <p>"No line of this ring touches this."</p>
+      } else {
+        <p>"Nothing has touched this yet while you were {memory.owner.person}."</p>
+      }
     } else {
       <Medal memory={memory}/>
       <div>

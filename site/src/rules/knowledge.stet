@@ -1,5 +1,6 @@
 // What the player knows of the script as it stands. A line that has just been changed, and the one
 // after it, aren't known until they've been heard from the listener's side.
+import ../story/lines { beat_count }
 import ../story/people { Effect, Memory }
 import ./ending { ending_of }
 import ./hearing { Exchange }
@@ -56,4 +57,13 @@ pub proof fn his_past_is_private_on_the_first_lap(tale: Tale, memory: Memory) {
 // These are the counts on which the narrator says that both can live with the conversation.
 pub proof fn good_news_is_true(tale: Tale) {
   claim if hurt_count(tale) == 0 and unheard_count(tale) == 0 { ending_of(tale.script).is_livable }
+}
+
+// A ring that's read has only its own exchanges for what's been heard, so it shows a memory exactly
+// when one of its lines touches that, and never as untouched.
+pub proof fn a_ring_tells_only_what_it_touches(script: Script, memory: Memory) {
+  spec standing = standing_of(memory, script, script.exchanges())
+  claim (standing != :unknown)
+    == any beat in 0..beat_count { script.exchange_at(beat).effect().memory() == memory }
+  claim standing != :untouched
 }
