@@ -5,16 +5,18 @@ import ../story/people { Role }
 import ./cabinet { Cabinet }
 import ./help { Help }
 
-pub view Room(side: Role, tools: view(), children: view(), ...div) {
+pub view Room(side: Role, offers_shelf: Bool = true, tools: view(), children: view(), ...div) {
   var shows_shelf = false
   var shows_help = false
 
   <div class="dark room side-{side.name}" ...>
     <header class="masthead">
       <h1>"The One-Sided Quarrel"</h1>
-      <button class="ghost" aria-label="Shelf" on.click={@shows_shelf = true}>
-        <Icon name={icons.amphora}/><span class="wide-only">"Shelf"</span>
-      </button>
+      if offers_shelf {
+        <button class="ghost" aria-label="Shelf" on.click={@shows_shelf = true}>
+          <Icon name={icons.amphora}/><span class="wide-only">"Shelf"</span>
+        </button>
+      }
       <button class="ghost" aria-label="How to play" on.click={@shows_help = true}>
         <Icon name={icons.circle_question_mark}/><span class="wide-only">"How to play"</span>
       </button>
