@@ -27,6 +27,9 @@
 .masthead { display: flex; align-items: center; gap: 0.25rem; height: 4rem; }
 .masthead h1 { margin: 0 auto 0 0; font-size: clamp(1.2rem, 3vw, 1.7rem); font-weight: 500; }
 
+/* A toast goes over the title, since Back and Next are at the foot. */
+.toasts { --toasts-inset: 0.25rem auto auto var(--gutter); width: auto; }
+
 .table { display: grid; grid-template-columns: minmax(0, 1fr) 23rem; gap: 1.5rem; }
 
 /* However long a turn is, the desk ends on the first screen. */

@@ -1,4 +1,5 @@
 import widgets/dialog
+import ./page/copy_link { BrowserCopier, Copier }
 import ./page/link
 import ./page/linked { Linked }
 import ./page/play
@@ -21,6 +22,8 @@ claim never uses Storage.set except [
   shelving.remove,
   shelving.see_notice,
 ]
+
+with Copier = BrowserCopier {}
 
 view Page() {
   if link.code is some(code) { <Linked code={code} key={(code, link.times_opened)}/> } else { <Playing/> }

@@ -54,7 +54,7 @@ fn expect_in_view(
 }
 
 fn expect_ending_in_view(tab: BrowserTab, phone: Phone) {
-  expect tab.texts(css(".turn button")) == ["Print the ring", "Open it again"]
+  expect tab.texts(css(".turn button")) == ["Print the ring", "Copy link", "Open it again"]
   expect_in_view(tab, phone, [".front", ".turn h2", ".epilogue", ".turn button", "footer button"])
 }
 

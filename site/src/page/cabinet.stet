@@ -6,6 +6,7 @@ import ../rules/ending { Ending }
 import ../rules/script { Script }
 import ../rules/shelf { Kept, is_closed_on, places }
 import ../story/lines { speaker_at }
+import ./copy_link { CopyLink }
 import ./link
 import ./play
 import ./shelving
@@ -83,6 +84,7 @@ view Pot(ring: Kept, ending: Ending) {
       </ol>
       <div class="actions">
         <button on.click={link.open(ring.script)}>"Read"</button>
+        <CopyLink class="copy" script={ring.script}/>
         <button disabled={@is_in_use} on.click={await offer_to_remove(ring.script)}>"Remove"</button>
       </div>
       if @is_in_use { <p class="in-use">"Your tale is closed on this ring."</p> }

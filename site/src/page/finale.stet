@@ -3,6 +3,7 @@ import icons { Icon }
 import ../art/bowl { EndingBowl }
 import ../rules/ending { Ending, ending_of }
 import ../rules/script { Script }
+import ./copy_link { CopyLink }
 import ./link
 import ./play
 import ./shelving
@@ -16,7 +17,7 @@ pub view Finale(on.print) {
   } else if not @ending.is_livable {
     <p class="aside">"It could still go another way."</p>
   }
-  <Offers on.print={on.print()}>
+  <Offers script={play.tale.script} on.print={on.print()}>
     <button on.click={play.reopen()}>"Open it again"</button>
   </Offers>
 }
@@ -28,7 +29,7 @@ pub view ReadingFinale(script: Script, on.print) {
   }
 
   <Outcome ending={ending_of(script)} caption={@caption}/>
-  <Offers on.print={on.print()}>
+  <Offers script={script} on.print={on.print()}>
     <button on.click={link.leave()}>"Back to my tale"</button>
   </Offers>
 }
@@ -51,11 +52,12 @@ view Outcome(ending: Ending, caption: Str) {
   <p class="epilogue">{ending.epilogue()}</p>
 }
 
-view Offers(children: view(), on.print) {
-  <div class="row">
+view Offers(script: Script, children: view(), on.print) {
+  <div class="offers">
     <button class="primary" on.click={on.print()}>
       <Icon name={icons.scissors}/>"Print the ring"
     </button>
+    <CopyLink class="copy" script={script}/>
     children()
   </div>
 }

@@ -1,4 +1,5 @@
 // A ring's link, which is also the page's address while that ring is read.
+import browser
 import router
 import ../rules/code { code_of }
 import ../rules/script { Script }
@@ -10,6 +11,8 @@ pub live code = router.query("ring")
 pub var times_opened = 0
 
 fn address_of(script: Script) -> Href { "/?ring={code_of(script)}" }
+
+pub fn whole_link_to(script: Script) -> Text { "{window.origin}{address_of(script)}" }
 
 pub fn open(script: Script) {
   @times_opened += 1

@@ -60,7 +60,7 @@ test "reading offers nothing that plays, whatever the tale is doing" {
   show(tab, each(after_panels(14), after_panels(19), closed_on(ring_a)))
   saved = tab.stored(:local, "tale")
   expect tab.texts(css("button"))
-    == ["Shelf", "How to play", "Print the ring", "Back to my tale", "Back", "Next"]
+    == ["Shelf", "How to play", "Print the ring", "Copy link", "Back to my tale", "Back", "Next"]
   for key in ["1", "2", "3", "right", "right", "left"] { tab.press(key) }
   expect balloon(tab) == "Nobody asked you to." and tab.stored(:local, "tale") == saved
 }

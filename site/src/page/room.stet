@@ -1,6 +1,7 @@
 // What every screen stands in. `tools` are the screen's own buttons, beside the title.
 import icons { Icon }
 import widgets/dialog
+import widgets/toasts
 import ../story/people { Role }
 import ./cabinet { Cabinet }
 import ./help { Help }
@@ -26,5 +27,6 @@ pub view Room(side: Role, offers_shelf: Bool = true, tools: view(), children: vi
     if @shows_help { <Help on.close={@shows_help = false}/> }
     children()
     <dialog.ConfirmDialog/>
+    <toasts.ToastList/>
   </div>
 }
