@@ -44,6 +44,12 @@
   .table > div { display: contents; }
 }
 
+/* The narrowest phone has to keep the title on one line. */
+@media (width < 22.5rem) {
+  .masthead { gap: 0; }
+  .masthead > button { padding-inline: 0.5rem; }
+}
+
 /* On a short phone, the narrator makes way for the cat's answer, or the note that no change is left. */
 @media (width < 35rem) and (height < 46rem) {
   .table:has(.cat p, .choice:disabled) .narrator { display: none; }

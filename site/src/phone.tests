@@ -1,6 +1,8 @@
 // What a phone or a small window has to show at once.
 import test_tabs { BoundingBox, BrowserTab, css }
-import ./helpers { balloon, go_forward, open_page, play_lap, show }
+import ./helpers {
+  balloon, close_ring, go_forward, link_to, open_page, play_lap, read_from_shelf, show,
+}
 import ./rules/ending { Ending, script_for }
 import ./rules/tale { Tale, about_to_close, after_panels, with_all_heard }
 import ./story/lines { Line, beat_count }
@@ -53,8 +55,9 @@ fn expect_in_view(
   }
 }
 
-fn expect_ending_in_view(tab: BrowserTab, phone: Phone) {
-  expect tab.texts(css(".turn button")) == ["Print the ring", "Copy link", "Open it again"]
+fn expect_ending_in_view(tab: BrowserTab, phone: Phone, way_on: Str = "Open it again") {
+  expect tab.texts(css(".turn button")) == ["Print the ring", "Copy link", way_on]
+  expect not tab.overflows_horizontally(css(".turn"))
   expect_in_view(tab, phone, [".front", ".turn h2", ".epilogue", ".turn button", "footer button"])
 }
 
@@ -172,7 +175,7 @@ test "every turn and dialog opens at its start, however far the last was scrolle
   }
 
   read_from_start(tab, ".turn", ".laps")
-  for button in ["How to play", "Start over", "Print the ring", "How to play"] {
+  for button in ["How to play", "Shelf", "Start over", "Print the ring", "How to play", "Shelf"] {
     tab.click(button)
     read_from_start(tab, "dialog[open]", "h2")
     tab.press("escape")
@@ -284,4 +287,52 @@ test "the notice of an unreadable tale is in view, even if the page had been scr
     targets = [".set-aside", ".front", "footer button"]
     expect_in_view(tab, window, targets, frames: [".stage", ".narrator"])
   }
+}
+
+test "every ending is in view when its ring is read, and so is the question before a gift" {
+  set_time_limit(300s)
+  phone =
+    each(short, sideways, Phone { width: 700, height: 600 }, Phone { width: 960, height: 704 })
+  tab = open_on(phone)
+  for ending in Ending.all {
+    tab.visit(link_to(script_for(ending)))
+    boxes = tab.bounding_boxes(css(".doorstep :is(h2, button)"))
+    expect boxes.count(box => box.y >= 0.0 and box.y + box.height <= F64(phone.height)) == 3
+    tab.click("Read it")
+    expect tab.texts(css(".turn h2, .epilogue")) == [ending.title, ending.epilogue()]
+    expect_ending_in_view(tab, phone, way_on: "Back to my tale")
+  }
+}
+
+test "the shelf fits a phone, and neither it nor a copied link hides the ending" {
+  set_time_limit(120s)
+  phone = each(short, sideways)
+  tab = open_on(phone)
+  close_ring(tab, script_for(:whole))
+  tab.click("Shelf")
+  expect not tab.overflows_horizontally(css(".cabinet"))
+  tab.scroll_by(css(".cabinet"), 0.0, 2000.0)
+  expect is_inside(tab.bounding_box("Close"), tab.bounding_box(css(".cabinet")))
+  tab.click("Close")
+  read_from_shelf(tab)
+  expect_ending_in_view(tab, phone, way_on: "Back to my tale")
+  tab.click("Copy link")
+  expect_in_view(tab, phone, [".toast", ".masthead button", ".front", ".desk"], frames: [".stage"])
+}
+
+test "only a phone has the cue that more lies below, and it covers nothing" {
+  set_time_limit(120s)
+  phone = each(tiny, short, tall, sideways)
+  tab = open_on(phone)
+  for panels in [0, 1, 20] {
+    show(tab, after_panels(panels))
+    expect tab.texts(css(".below")) == ["Conversation and histories below"]
+    expect_in_view(tab, phone, [".below", "footer button", ".masthead > *"], frames: [])
+  }
+
+  expect tab.bounding_box(css("h1")).height < 35.0
+  read_from_shelf(tab)
+  expect tab.is_visible(css(".below"))
+  tab.resize(700, 600)
+  expect not tab.is_visible(css(".below"))
 }

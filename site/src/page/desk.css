@@ -20,6 +20,7 @@ footer { display: flex; gap: 0.6rem; margin-top: auto; }
 footer button { min-height: 2.9rem; font-size: 1rem; }
 footer button:not(.primary) { background: var(--rule); }
 .onward { flex: 1; }
+.below { display: none; }
 
 /* In a narrow or a short window, the ring and all three choices have to share one screen. */
 @media (width < 60rem), (32rem <= height < 44rem) {
@@ -41,4 +42,27 @@ footer button:not(.primary) { background: var(--rule); }
   .turn { gap: 0.35rem; }
   footer { padding: 0 0 0.5rem; }
   footer button { min-height: 2.75rem; }
+}
+
+/* The cue sits on the desk's lower edge, where it takes next to no room from the turn. */
+@media (width < 43.75rem), (width < 60rem) and (height < 32rem) {
+  .desk { position: relative; }
+  footer { padding-bottom: 0.75rem; }
+
+  .below {
+    position: absolute;
+    bottom: -0.25rem;
+    display: flex;
+    align-items: center;
+    align-self: center;
+    gap: 0.2rem;
+    margin: 0;
+    padding-inline: 0.5rem;
+    border-radius: 0.5rem;
+    background: var(--surface);
+    font-size: 0.75rem;
+    line-height: 0.875rem;
+    white-space: nowrap;
+    color: var(--soft);
+  }
 }

@@ -27,6 +27,7 @@ pub view Desk(on.print) {
       }
     </div>
     <Steps/>
+    <Below/>
   </section>
 }
 
@@ -37,7 +38,13 @@ pub view ReadingDesk(script: Script, edit position: Int, on.print) {
       <button on.click={@position -= 1}><Icon name={icons.arrow_left}/>"Back"</button>
       <button class="onward" on.click={@position += 1}>"Next"<Icon name={icons.arrow_right}/></button>
     </footer>
+    <Below/>
   </section>
+}
+
+// On a phone the desk ends where the screen does, so nothing else shows that the page goes on.
+view Below() {
+  <p class="below">"Conversation and histories below"<Icon name={icons.chevron_down}/></p>
 }
 
 view Identity() {

@@ -21,6 +21,9 @@ pub view Help(on.close) {
         "The ring closes when both sides go round unchanged. Try to close it with no line that hurts."
       </li>
     </ol>
+    <p>
+      "Each ring that you close is kept on your shelf, which shows how many endings are left. You can read a ring there, or copy its link to give it to a friend."
+    </p>
     <p>"You can drag the ring, tap either side of it, or use the keys."</p>
     <shortcuts.Sheet commands={keys.commands}/>
     <footer><button class="primary" on.click={on.close()}>"Back to the ring"</button></footer>
