@@ -26,5 +26,9 @@ claim never uses Storage.set except [
 with Copier = BrowserCopier {}
 
 view Page() {
-  if link.code is some(code) { <Linked code={code} key={(code, link.times_opened)}/> } else { <Playing/> }
+  if link.code is some(code) {
+    <Linked code={code} key={(code, link.times_opened)}/>
+  } else {
+    <Playing/>
+  }
 }

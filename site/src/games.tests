@@ -84,8 +84,13 @@ fn expect_listening(tab: BrowserTab, game: Game) {
 
 fn expect_desk(tab: BrowserTab, game: Game) {
   if game.is_closed() {
-    expect tab.texts(css(".laps, .desk h2, .turn button"))
-      == ["Closed after {game.lap} laps", game.ending_title(), "Print the ring", "Copy link", "Open it again"]
+    expect tab.texts(css(".laps, .desk h2, .turn button")) == [
+      "Closed after {game.lap} laps",
+      game.ending_title(),
+      "Print the ring",
+      "Copy link",
+      "Open it again",
+    ]
     return
   }
 

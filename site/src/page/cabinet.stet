@@ -85,7 +85,9 @@ view Pot(ring: Kept, ending: Ending) {
       <div class="actions">
         <button on.click={link.open(ring.script)}>"Read"</button>
         <CopyLink class="copy" script={ring.script}/>
-        <button disabled={@is_in_use} on.click={await offer_to_remove(ring.script)}>"Remove"</button>
+        <button disabled={@is_in_use} on.click={await offer_to_remove(ring.script)}>
+          "Remove"
+        </button>
       </div>
       if @is_in_use { <p class="in-use">"Your tale is closed on this ring."</p> }
     </div>

@@ -36,7 +36,9 @@ pub view ReadingDesk(script: Script, edit position: Int, on.print) {
     <div class="turn"><ReadingFinale script={script} on.print={on.print()}/></div>
     <footer>
       <button on.click={@position -= 1}><Icon name={icons.arrow_left}/>"Back"</button>
-      <button class="onward" on.click={@position += 1}>"Next"<Icon name={icons.arrow_right}/></button>
+      <button class="onward" on.click={@position += 1}>
+        "Next"<Icon name={icons.arrow_right}/>
+      </button>
     </footer>
     <Below/>
   </section>

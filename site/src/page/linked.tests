@@ -1,4 +1,5 @@
-import test_tabs { BrowserTab, css, open_tab }
+import json
+import test_tabs { BrowserTab, css, open_blank_tab, open_tab, wait }
 import ../helpers {
   close_ring, link_to, open_page, place, read_from_shelf, shelved, show, start_over,
 }
@@ -122,4 +123,40 @@ test "opening a link leaves an unreadable tale for the tale's own screen to tell
   expect tab.stored(:local, "tale") == "not a tale" and tab.count(css(".set-aside")) == 0
   tab.click("Back to my tale")
   expect tab.is_visible("Your saved tale couldn’t be read, so a new one has begun.")
+}
+
+// Each of these buttons makes way for something that would change the tale: the ring's right side,
+// a choice or Open it again.
+test "a double click or tap on the way back doesn't land on the tale" {
+  set_time_limit(180s)
+  (button, tale, width) = each(
+    ("Play first", after_panels(1), 1366),
+    ("Play first", after_panels(1), 390),
+    ("Back to my tale", after_panels(1), 390),
+    ("Back to my tale", closed_on(ring_b), 390),
+  )
+
+  is_touch = each(true, false)
+  tab = open_blank_tab()
+  tab.add_touch_screen()
+  tab.store(:local, "tale", json.encode(tale))
+  tab.visit(link_to(ring_c))
+  tab.resize(width, 664)
+  if button != "Play first" { tab.click("Read it") }
+  box = tab.bounding_box(button)
+  (x, y) = (box.x + box.width / 2.0, box.y + 4.0)
+  if is_touch {
+    for _ in 0..2 {
+      tab.finger_down(css("body"), x, y)
+      tab.finger_up()
+      wait(150ms)
+    }
+  } else {
+    tab.double_click(button)
+  }
+
+  expect tab.address() == "/" and tab.stored(:local, "tale") == json.encode(tale)
+  wait(500ms)
+  tab.tap(if tale.is_closed { "Open it again" } else { "Next" })
+  expect tab.stored(:local, "tale") != json.encode(tale)
 }

@@ -6,11 +6,14 @@ import ../story/lines { Beat, speaker_at }
 import ../story/people { Memory, Role }
 import ./marks { KnownEffect, Medal }
 
-// `current` is the player's beat, until the ring closes. `is_read` is for a ring apart from the tale.
+// `current` is the player's beat, until the ring closes. `is_read` is for a ring apart from the
+// tale.
 pub view Record(script: Script, heard: [Exchange], current: Beat? = none, is_read: Bool = false) {
   <div class="record">
     <Conversation script={script} heard={heard} current={current}/>
-    for role in Role.all { <History role={role} script={script} heard={heard} is_read={is_read}/> }
+    for role in Role.all {
+      <History role={role} script={script} heard={heard} is_read={is_read}/>
+    }
   </div>
 }
 
@@ -36,7 +39,11 @@ view History(role: Role, script: Script, heard: [Exchange], is_read: Bool) {
     <h2>"What {role.person} never says"</h2>
     <ul>
       for memory in role.history() {
-        <Remembered memory={memory} standing={standing_of(memory, script, heard)} is_read={is_read}/>
+        <Remembered
+          memory={memory}
+          standing={standing_of(memory, script, heard)}
+          is_read={is_read}
+        />
       }
     </ul>
   </section>

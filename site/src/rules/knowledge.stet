@@ -27,31 +27,26 @@ pub fn unheard_count(tale: Tale) -> Int {
 pub type Standing = unknown | untouched | sore | eased
 
 spec fn is_known_to(script: Script, heard: [Exchange], effect: Effect) -> Bool {
-  any exchange in script.exchanges() {
-    heard.has(exchange) and exchange.effect() == effect
-  }
+  any exchange in script.exchanges() { heard.has(exchange) and exchange.effect() == effect }
 }
 
 // A memory is unknown until a line has touched it. One that's both hurt and eased is still sore.
 pub fn standing_of(memory: Memory, script: Script, heard: [Exchange]) -> Standing {
-  claim (result == :unknown)
-    == every exchange in heard { exchange.effect().memory() != memory }
+  claim (result == :unknown) == every exchange in heard { exchange.effect().memory() != memory }
   claim (result == :sore) == is_known_to(script, heard, :hurts(memory))
   claim (result == :eased) == (result != :sore and is_known_to(script, heard, :eases(memory)))
 
   effects = known_exchanges(script, heard).map(exchange => exchange.effect())
   if effects.has(:hurts(memory)) { return :sore }
   if effects.has(:eases(memory)) { return :eased }
-  if heard.any(exchange => exchange.effect().memory() == memory) {
-    :untouched
-  } else {
-    :unknown
-  }
+  if heard.any(exchange => exchange.effect().memory() == memory) { :untouched } else { :unknown }
 }
 
 // Nobody learns a secret of Jun's without having been Jun.
 pub proof fn his_past_is_private_on_the_first_lap(tale: Tale, memory: Memory) {
-  claim if tale.lap() == 0 and memory.owner == :apprentice { standing_of(memory, tale.script, tale.heard) == :unknown }
+  claim if tale.lap() == 0 and memory.owner == :apprentice {
+    standing_of(memory, tale.script, tale.heard) == :unknown
+  }
 }
 
 // These are the counts on which the narrator says that both can live with the conversation.
