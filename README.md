@@ -46,7 +46,7 @@ The shelf:
 - Rings are grouped by ending: "One side, after all", "It holds water", against Berit, against Jun, "Cracked through". The newest in a group comes first. A group with no ring is a blank place, and "Endings found" counts the others.
 - Only Remove takes a ring off, and it asks first. The ring that your tale is closed on can't be removed. A removed ring's laps are forgotten, so it's new if you close it again.
 - The shelf is saved apart from the tale, and all tabs share it. It outlasts reopening, starting over and an unreadable tale.
-- A damaged shelf is set aside as `shelf.unread`, and a new one begins. The shelf says so until you've seen that and have then shelved a ring.
+- A damaged shelf is set aside as `shelf.unread`, and a new one begins, though a tab that was open already saves the rings that it knew. The shelf says so until you've seen that and have then shelved a ring.
 
 Reading a ring, and links:
 

@@ -18,6 +18,8 @@ pub data Game {
   // How far a closed ring has been turned.
   browsed: Int = 0,
   heard: List<(Line, Line)> = [(:go_on, :packed)],
+  // Each time that a ring has closed, with its laps. Removing a ring forgets all of its closings.
+  closings: List<(List<Line>, Int)> = [],
 }
 
 pub fn side_on(lap: Int) -> Role { Role.all[lap.floor_mod(2)] }
@@ -75,6 +77,7 @@ pub fn Game.go_on(edit self) {
     @calm_laps = if @changes() == 0 { @calm_laps + 1 } else { 0 }
     @at_start = copy @lines
     (@lap, @beat) = (@lap + 1, 0)
+    if @is_closed() { @closings.push((@lines, @lap)) }
   }
 
   @listen()
@@ -86,6 +89,16 @@ pub fn Game.go_back(edit self) {
 }
 
 pub fn Game.reopen(edit self) { (@calm_laps, @browsed) = (0, 0) }
+
+pub fn Game.start_over(edit self) { self = Game { closings: @closings } }
+
+pub fn Game.has_shelved(self, ring: [Line]) -> Bool { @closings.any(closing => closing.0 == ring) }
+
+pub fn Game.can_remove(self, ring: [Line]) -> Bool { not (@is_closed() and @lines == ring) }
+
+pub fn Game.remove(edit self, ring: [Line]) {
+  if @can_remove(ring) { @closings.retain(closing => closing.0 != ring) }
+}
 
 fn Game.listen(edit self) {
   if hearer_of(@beat) == side_on(@lap) { @heard.push((@before(@beat), @lines[@beat])) }
@@ -101,4 +114,41 @@ pub fn Game.ending_title(self) -> Text {
   } else {
     "It holds water"
   }
+}
+
+const groups: List<Text> = [
+  "One side, after all", "It holds water", "One-sided, against Berit", "One-sided, against Jun",
+  "Cracked through",
+]
+
+// The rings of one group, in the order that the shelf shows them.
+fn Game.rings_under(self, title: Str) -> List<List<Line>> {
+  var rings = List<List<Line>>()
+  for (lines, _) in @closings {
+    if Game { lines }.ending_title() == title and not rings.has(lines) { rings.insert(0, lines) }
+  }
+
+  rings
+}
+
+// The shelf's count, and then each group's title, with its rings' laps and lines.
+pub fn Game.shelf_texts(self) -> List<Text> {
+  found = groups.filter(title => not @rings_under(title).is_empty())
+  var texts: List<Text> = ["Endings found: {found.size} of 5"]
+  for title in found {
+    texts.push(title)
+    for ring in @rings_under(title) {
+      laps = @closings.filter(closing => closing.0 == ring).map(closing => closing.1)
+      texts.push("Closed after {laps.sorted()[0]} laps")
+      for line in ring { texts.push(line.words) }
+    }
+  }
+
+  texts
+}
+
+// Where a ring stands, as its group and its place in that, which both count from one.
+pub fn Game.place_of(self, ring: [Line]) -> (Int, Int)? {
+  title = Game { lines: ring }.ending_title()
+  (try groups.find(title) + 1, try @rings_under(title).find_where(other => other == ring) + 1)
 }

@@ -1,9 +1,11 @@
 // Drawn games, played on the page and compared with the model in game_model.tests.
+import json
 import random
 import test_tabs { BrowserTab, css }
 import ./game_model { Game, hearer_of, side_on }
-import ./helpers { balloon, open_page, place, show, thought }
+import ./helpers { balloon, link_to, open_page, place, show, start_over, thought }
 import ./rules/ending { Ending, script_for }
+import ./rules/script { Script }
 import ./rules/tale { Tale }
 import ./story/lines { Line, lines_at }
 import ./story/people { Memory }
@@ -132,6 +134,12 @@ fn expect_front(tab: BrowserTab, game: Game) {
   expect thought(tab) == if is_hearer { game.reading_of(line).thought } else { "" }
 }
 
+fn expect_shelf(tab: BrowserTab, game: Game) {
+  tab.click("Shelf")
+  expect tab.texts(css(".cabinet :is(.found, h3, h4, .words)")) == game.shelf_texts()
+  tab.click("Close")
+}
+
 type Choice = Int where 0 <= it < 3
 type Control = button | key
 type Move = pick(Choice, Control) | on(Control) | back(Control) | reopen | ask | reload
@@ -209,6 +217,7 @@ test "a whole drawn game shows what the model does after every move, whichever w
   expect tab.texts(css(".desk h2")) == [ending.title]
   play_and_compare([:back(:button), :back(:key), :pick(0, :key)], tab, edit game)
   play_and_compare([:on(:key), :reopen] + List.filled(11, Move.on(:key)), tab, edit game)
+  expect_shelf(tab, game)
 }
 
 type Moves = List<Move> where it.size <= 5
@@ -238,4 +247,104 @@ test "from any point of a drawn game, any moves show what the model does" (
   show(tab, tale)
   game.browsed = 0
   play_and_compare(moves, tab, edit game)
+}
+
+// There's a ring for each ending, and two more so that groups have several.
+fn some_rings() -> List<Script> {
+  Ending.all.map(script_for) + [Script.opening().saying(:cold), Script.opening().saying(:wood)]
+}
+
+// Plays on until the ring closes on `aim`. All but the last step of each closing is made off the
+// page.
+fn close_on(aim: Script, tab: BrowserTab, edit game: Game) {
+  while not (game.is_closed() and game.lines == aim.lines) {
+    if game.is_closed() { play_and_compare([:reopen], tab, edit game) }
+    var tale = json.try_decode<Tale>(tab.stored(:local, "tale") else "") else Tale()
+    loop {
+      wanted = aim.lines[game.beat]
+      tale.say(wanted)
+      game.pick(lines_at(game.beat).find(wanted) else panic("it's a choice"))
+      if game.beat == 9 and game.would_close() { break }
+      tale.step_on()
+      game.go_on()
+    }
+
+    show(tab, tale)
+    play_and_compare([:on(:key)], tab, edit game)
+  }
+}
+
+fn remove_and_compare(ring: Script, tab: BrowserTab, edit game: Game) {
+  (group, at) = game.place_of(ring.lines) else return
+  button = css(".bay:nth-child({group}) .pot:nth-child({at}) button", text: "Remove")
+  tab.click("Shelf")
+  expect tab.is_enabled(button) == game.can_remove(ring.lines)
+  if tab.is_enabled(button) {
+    tab.click(button)
+    tab.click("Remove it")
+  }
+
+  tab.click("Close")
+  game.remove(ring.lines)
+}
+
+// A ring that's read looks like a closed tale that has heard its ten lines and nothing else.
+fn read_and_compare(ring: Script, keys: [Str], tab: BrowserTab, game: Game) {
+  saved = tab.stored(:local, "tale")
+  tab.visit(link_to(ring))
+  expect tab.is_visible("Read it") != game.has_shelved(ring.lines)
+  if tab.is_visible("Read it") { tab.click("Read it") }
+  var read = Game { lines: ring.lines, calm_laps: 2 }
+  read.heard = ring.lines.map(line => (read.before(line.beat), line))
+  for key in keys {
+    tab.press(key)
+    if key == "right" { read.go_on() }
+    if key == "left" { read.go_back() }
+  }
+
+  expect tab.texts(css(".desk h2")) == [read.ending_title()]
+  expect_record(tab, read)
+  expect_ring(tab, read)
+  expect_front(tab, read)
+  tab.click("Back to my tale")
+  expect tab.stored(:local, "tale") == saved
+}
+
+test "whatever two tabs do with the tale, the shelf and links, both show what the model does" {
+  set_time_limit(600s)
+  var rng = random.new(u32(each(0..4))), game = Game {}
+  tabs = [open_page(), open_page()]
+  for _ in 0..30 {
+    (tab, ring) = (tabs[rng.below(2)], some_rings()[rng.below(7)])
+    match rng.below(12) {
+      0..=3 => close_on(ring, tab, edit game)
+      4 | 5 => remove_and_compare(ring, tab, edit game)
+      6..=8 => {
+        keys = List.filled_by(6, _ => ["1", "2", "3", "left", "right", "right"][rng.below(6)])
+        read_and_compare(ring, keys, tab, game)
+      }
+      9 => play_and_compare(
+        [:reopen, :on(:key), :pick(rng.below(3), :key), :reload],
+        tab,
+        edit game,
+      )
+      10 => {
+        start_over(tab)
+        game.start_over()
+      }
+      else => {
+        // A tab that's open goes on with the last tale that it could read.
+        tab.store(:local, "tale", "not a tale")
+        for either in tabs { either.reload() }
+        game.start_over()
+        expect tab.count(css(".narrator .set-aside")) == 1
+        play_and_compare([:on(:key)], tab, edit game)
+      }
+    }
+
+    for either in tabs {
+      expect_desk(either, game)
+      expect_shelf(either, game)
+    }
+  }
 }

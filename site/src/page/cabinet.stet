@@ -36,7 +36,7 @@ view SetAside() {
   task mark_as_seen { shelving.see_notice() }
 
   <p class="set-aside" role="alert">
-    "Your saved shelf couldn’t be read, so it has been set aside and a new one has begun."
+    "Your saved shelf couldn’t be read, so it has been set aside."
   </p>
 }
 

@@ -256,3 +256,13 @@ test "a shelf that's already saved still opens" {
   tab.reload()
   expect shelved(tab) == only_a and not says_damaged(tab)
 }
+
+test "a tab that's open when the shelf is damaged saves the rings that it knew" {
+  tab = open_page()
+  close_ring(tab, ring_a)
+  start_over(tab)
+  tab.store(:local, "shelf", "not a shelf")
+  expect says_damaged(tab) and shelved(tab) == only_a
+  tab.reload()
+  expect shelved(tab) == only_a and tab.stored(:local, "shelf.unread") == "not a shelf"
+}
