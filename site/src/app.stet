@@ -5,6 +5,7 @@ import ./page/linked { Linked }
 import ./page/play
 import ./page/playing { Playing }
 import ./page/shelving
+import ./rules/shelf { Shelf }
 
 // A tale or a ring can't be got back, so the page never gives one up without asking.
 claim before play.start_over() { dialog.confirm returned true }
@@ -22,6 +23,16 @@ claim never uses Storage.set except [
   shelving.remove,
   shelving.see_notice,
 ]
+
+// The shelf has no other way to gain a ring or to lose one.
+claim never uses shelving.keep except [
+  play.step_on,
+  play.reopen,
+  play.start_over,
+  shelving.keep_first_tale,
+]
+
+claim never uses Shelf.remove except [shelving.remove]
 
 with Copier = BrowserCopier {}
 

@@ -117,7 +117,10 @@ pub fn Game.ending_title(self) -> Text {
 }
 
 const groups: List<Text> = [
-  "One side, after all", "It holds water", "One-sided, against Berit", "One-sided, against Jun",
+  "One side, after all",
+  "It holds water",
+  "One-sided, against Berit",
+  "One-sided, against Jun",
   "Cracked through",
 ]
 

@@ -41,11 +41,7 @@ pub fn Shelf.has(self, script: Script) -> Bool {
   @rings.any(ring => ring.script == script)
 }
 
-pub fn is_closed_on(tale: Tale, script: Script) -> Bool {
-  claim result == (tale.is_closed and tale.script == script)
-
-  tale.is_closed and tale.script == script
-}
+pub fn is_closed_on(tale: Tale, script: Script) -> Bool { tale.is_closed and tale.script == script }
 
 // This is the only way on to the shelf, and it takes a tale, which a link doesn't hold.
 pub fn Shelf.keep(edit self, tale: Tale) {
