@@ -6,6 +6,7 @@
   border: 1px solid var(--rule);
   border-radius: 1rem;
   background: var(--surface);
+  outline: none;
 }
 
 header { display: flex; align-items: center; gap: 0.8rem; }

@@ -32,7 +32,8 @@ pub view Desk(on.print) {
 }
 
 pub view ReadingDesk(script: Script, edit position: Int, on.print) {
-  <section class="desk" id="desk" aria-label="The ending">
+  // The button that led here has gone, and a screen reader would otherwise be left nowhere.
+  <section class="desk" id="desk" aria-label="The ending" tabindex="-1" autofocus>
     <div class="turn"><ReadingFinale script={script} on.print={on.print()}/></div>
     <footer>
       <button on.click={@position -= 1}><Icon name={icons.arrow_left}/>"Back"</button>

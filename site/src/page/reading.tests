@@ -99,7 +99,7 @@ test "a ring that's read can be pulled round by several panels, and tapped on ei
 
 test "a reload stays on the ring, and the browser's Back leaves it" {
   tab = reading_c()
-  expect tab.address() == link_to(ring_c)
+  expect tab.address() == link_to(ring_c) and tab.is_focused(css(".desk"))
   if each(true, false) { tab.reload() }
   expect tab.texts(css(".desk h2")) == ["It holds water"]
   tab.back()
