@@ -5,7 +5,7 @@ A comic on a paper ring with a half twist. Berit, a potter, is quarreling with J
     stet run --watch    # serves it at http://127.0.0.1:8080
     stet release        # writes the site to site/dist
 
-Travel with Next and Back, with the arrow keys, or by dragging the ring. Pick a line by clicking it, or with 1, 2 or 3. From the third lap you can ask the cat for a hint. Every ring that you close is kept on a shelf, and can be given away by a link. The browser keeps your place, with one limit: if it's killed, it may lose your last moves, up to a minute of them.
+Travel with Next and Back, with the arrow keys, or by dragging the ring. Pick a line by clicking it, or with 1, 2 or 3. From the third lap you can ask the cat for a hint. Every ring that you close is kept on a shelf, and can be given away by a link. The browser keeps your place and your shelf, with one limit: if it's killed, it may lose your last moves, up to a minute of them. If its storage is full, the page says so, and what couldn't be saved lasts only until a reload.
 
 It's written in Stet, whose pages are experimental. It has only been tried in Chromium.
 
@@ -95,10 +95,22 @@ The cat:
 - Take her advice from any of your turns on, wherever it can be taken, and go forward. Then the ring closes within eight laps, counting the present one, and the first ending is the best. This is claimed of `follow_her_from`, a short loop that plays that way with the page's own moves and hints.
 - If you take her advice on your last turn of a lap, and change nothing after it, that lap can't close the ring on any ending but the best. After you take her advice on any turn, she gives the same line again.
 
+The shelf:
+
+- Shelving a tale adds its ring if it's closed, with its laps, and adds no other ring. An open tale leaves the shelf as it was. The same ten lines are there once, and closing them again keeps the fewer laps and moves nothing.
+- Nothing but removing takes a ring off or adds to its laps. Removing takes off that ring alone, and does nothing if the tale that it's given is closed on it.
+- Each ending has one group, which has exactly the rings with that ending, newest first. The count is of the endings that have a ring. The order of the groups is only tested.
+
+Links:
+
+- A ring's ten digits read back as exactly that ring, and no other text does. A text holds a ring exactly if it's ten digits from 1 to 3. Putting them in an address and taking them out is only tested.
+- With only a ring's own exchanges counted as heard, a memory shows exactly when one of its lines touches it. That the page reads a ring that way is only tested.
+
 The page, by Stet's experimental model of pages:
 
 - Asking the cat saves nothing, so it leaves the tale as it was.
-- Only the functions for the four moves and for starting over can save, and starting over is only called after a yes. That each of the four makes its own move, and no other, is only tested.
+- Only the functions for the four moves, for starting over and for the shelf can save, and starting over is only called after a yes. That each of the four makes its own move, and no other, and that the shelf's don't save the tale, is only tested.
+- A ring is only removed after a yes. A tale is only shelved by going on, reopening, starting over or loading the page. That it's your own tale that they shelve is only tested.
 
 ## What's checked as it runs
 
@@ -110,6 +122,8 @@ A saved tale is checked against the claims on `Tale` each time that it's read. I
 
 That doesn't show that it was played. Someone who edits the text can still skip ahead, or mark such a line as heard after any of the three lines that could come before it.
 
+A saved shelf is checked too. Each ring needs a line for every panel and at least two laps, and none may be there twice. Someone who edits the text can still add a ring that they never closed.
+
 ## What's only tested
 
 - That the page shows those rules faithfully: the balloons, thoughts, counts, choices, histories and endings, and that an effect stays hidden until it's been heard. Besides examples, drawn games are played on the page by button and by key, with reloads, and compared with a separate model after every move. Five are whole games, one for each ending, and the rest are a few moves from any point of one.
@@ -117,6 +131,8 @@ That doesn't show that it was played. Someone who edits the text can still skip 
 - That what the cat says of her line comes true, from generated turns, and which stopgap she prefers, from examples.
 - The ring's geometry, dragging, the keys, that quick taps stop at the end of a lap, the layout on a phone and in a sample of larger windows, and where the page, a turn and a dialog are scrolled to.
 - That the browser keeps your place, that two tabs play one tale, and that a tale which fails its check gives way to a new one, and the player is told.
+- That reading a ring or opening a link leaves the saved tale as it was, that a gift asks first and stays off the shelf, and that the shelf is saved, shared and set aside as it should be. Besides examples, two tabs close, remove and read rings, start over and lose their tale in drawn orders, and are compared with the model after every step.
+- Copying a link, and that links which have been given away keep their lines.
 - The printed sheet. All twenty panels are read back, for nine conversations that have all ninety exchanges between them, and are measured on the page. Nobody has yet cut out and glued a real one.
 
 ## The code
@@ -124,10 +140,10 @@ That doesn't show that it was played. Someone who edits the text can still skip 
 | In site/src | What it has |
 |-|-|
 | story/ | The people and their histories, the 30 lines, and the 90 ways to hear them |
-| rules/ | Scripts, laps, endings and hints, with no vars or views. Start at tale.stet. The steps of the cat's proofs are in hint_lemmas.stet |
+| rules/ | Scripts, laps, endings, hints, the shelf and a ring's digits, with no vars or views. Start at tale.stet. The steps of the cat's proofs are in hint_lemmas.stet |
 | art/ | The panels, in SVG |
 | ring/ | The twisted band, and the perspective that puts the panels on it |
-| page/ | The saved tale, and the controls and text around the ring |
+| page/ | The saved tale and shelf, and the controls and text around the ring. Its screens are playing.stet, reading.stet and linked.stet, and the shelf's dialog is cabinet.stet |
 | print/ | The sheet to cut out |
 
-The page uses Stet's look, icons, dialogs, shortcuts and extra/gestures. It leaves extra/zoomable, because the ring is turned and never panned or zoomed, and extra/data_table, because the conversation is a list with nothing to sort. It leaves extra/undo too, since a finished lap isn't meant to be undone.
+The page uses Stet's look, icons, dialogs, toasts, shortcuts and extra/gestures. It leaves extra/zoomable, because the ring is turned and never panned or zoomed, and extra/data_table, because the conversation is a list with nothing to sort. It leaves widgets/tabs for the shelf's groups, since the blank places have to be seen beside the rest. It leaves extra/undo too, since a finished lap isn't meant to be undone.
