@@ -54,7 +54,7 @@ Reading a ring, and links:
 - A ring is read at its link. It starts on Berit's side at panel 1, turns freely, and shows every thought, its ending, its marked conversation and only the memories that its own lines touch.
 - Reading a ring or opening a link never changes your tale, and never puts that ring on your shelf.
 - A ring on your shelf opens at once, and stays open if it's removed meanwhile. Any other is a gift, which asks first each time that it's opened, by a reload, Back or Forward too. While it asks, your tale and your shelf are out of sight as well, since they may share its lines.
-- The second half of a double click or tap on "Back to my tale" or "Play first" does nothing, since it would land on the tale. So for half a second the ring takes no press, and the page takes no finger's.
+- The second half of a double click or tap on "Back to my tale" or "Play first" does nothing, since it would land on the tale. So for half a second the ring takes no press.
 - "Copy link" says "Link copied.", or shows the link to select if the browser won't copy.
 
 On a phone:

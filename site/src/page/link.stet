@@ -13,7 +13,6 @@ pub live code = router.query("ring")
 pub var times_opened = 0
 
 var has_just_left = false
-var is_touched = false
 
 fn address_of(script: Script) -> Href { "/?ring={code_of(script)}" }
 
@@ -33,21 +32,12 @@ pub fn leave() {
   @has_just_left = true
 }
 
-// The tale takes the place of the button that led to it, so the second half of a double click would
-// make a move. Not every browser counts a finger's taps, and nor does the ring.
-task drop_second_click {
+// The tale takes the place of the button that led to it, so the second half of a double click could
+// make a move. Stet drops that if it lands on a button, but the ring hears the press itself.
+task drop_second_press {
   run while @has_just_left
 
-  @is_touched = false
-  window.on_pointerdown(press => {
-    @is_touched = press.pointer_type != "mouse"
-    press.stop_propagation()
-  }, capture: true)
-
-  window.on_click(
-    click => if @is_touched or click.detail > 1 { click.stop_propagation() },
-    capture: true,
-  )
+  window.on_pointerdown(press => press.stop_propagation(), capture: true)
   await sleep(double_click_time)
   @has_just_left = false
 }
