@@ -5,7 +5,7 @@ A comic on a paper ring with a half twist. Berit, a potter, is quarreling with J
     stet run --watch    # serves it at http://127.0.0.1:8080
     stet release        # writes the site to site/dist
 
-Travel with Next and Back, with the arrow keys, or by dragging the ring. Pick a line by clicking it, or with 1, 2 or 3. From the third lap you can ask the cat for a hint. Every ring that you close is kept on a shelf, and can be given away by a link. The browser keeps your place and your shelf, with one limit: if it's killed, it may lose your last moves, up to a minute of them. If its storage is full, the page says so, and what couldn't be saved lasts only until a reload.
+Travel with Next and Back, with the arrow keys, by dragging the ring, or by pressing a line in the conversation below it. Pick a line by clicking it, or with 1, 2 or 3. From the third lap you can ask the cat for a hint. Every ring that you close is kept on a shelf, and can be given away by a link. The browser keeps your place and your shelf, with one limit: if it's killed, it may lose your last moves, up to a minute of them. If its storage is full, the page says so, and what couldn't be saved lasts only until a reload.
 
 It's written in Stet, whose pages are experimental. It has only been tried in Chromium.
 
@@ -30,6 +30,14 @@ Where the brief is silent:
 - When the ring closes, the page scrolls to the ending. Each turn and dialog opens at its start.
 - Starting over asks first. A saved tale that's damaged or breaks one of these rules is set aside, and a new one begins. The old text is kept in the browser as `tale.unread`.
 - The first screen then says "Your saved tale couldn’t be read, so a new one has begun." That's in view without scrolling, and goes when you leave the first panel or start over.
+
+Pressing a line in "The conversation as it stands":
+
+- In an open tale, the ring turns to that line's panel in the present lap, and that place is saved. It never ends the lap, and changes no line and none of your changes left.
+- The ring turns through the panels between, so you hear what's said to you on them, just as you would by Next or Back. Otherwise a ring could close on lines that nobody had heard.
+- On a closed ring, or one that's being read, it turns to that panel on the listener's side. Next and Back go on from there, and nothing is saved.
+- The page scrolls back to the ring and the desk, and the turn to its start, even if you were at that panel already. The desk takes the focus.
+- The second half of a double click or tap does nothing, wherever it lands. That's a press that begins within half a second, at about the same spot on the screen. Keys, and presses elsewhere, work at once.
 
 The cat:
 
