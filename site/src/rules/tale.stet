@@ -94,10 +94,14 @@ pub type Tale {
   }
   claim has_listened(@heard, @drafts.size - 1, @drafts[@drafts.size - 1], @script, @beat)
   claim speaker_at(@beat) == role_on(@drafts.size - 1) or @heard.has(@script.exchange_at(@beat))
-  // A move adds nothing to that but the exchange that it brings the player to, as its listener.
+  // A move adds nothing to that but the exchanges that it brings the player to or on past, as their
+  // listener.
   claim every method {
     every exchange in @heard {
-      (old @heard).has(exchange) or (exchange == @exchange() and exchange.listener() == @role())
+      (old @heard).has(exchange)
+        or (exchange == @script.exchange_at(exchange.line.beat)
+          and exchange.listener() == @role()
+          and (exchange.line.beat == @beat or old @beat < exchange.line.beat < @beat))
     }
   }
   // No move rewrites a lap that's over, or forgets what has been heard.
@@ -216,6 +220,21 @@ pub fn Tale.step_back(edit self) {
   if @is_closed or @beat == 0 { return }
   @beat -= 1
   listen(edit @heard, @script.exchange_at(@beat), role_on(@drafts.size - 1))
+}
+
+// Goes to any panel of this lap, through those between, so that no line goes by unheard.
+pub fn Tale.go_to(edit self, beat: Beat) {
+  claim @beat == if old @is_closed { old @beat } else { beat }
+  claim identical(self, Tale { ..old self, beat: @beat, heard: @heard })
+  claim if @beat == old @beat { identical(self, old self) }
+
+  // It costs the player nothing.
+  claim @script == old @script and @changes_left() == old @changes_left() and @lap() == old @lap()
+  claim terminates
+
+  if @is_closed { return }
+  while @beat < beat { @step_on() }
+  while @beat > beat { @step_back() }
 }
 
 pub fn Tale.reopen(edit self) {

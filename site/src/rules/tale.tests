@@ -135,6 +135,36 @@ test "what your line touched is only heard on the next lap" {
   expect tale.heard.has(said)
 }
 
+test "going to a later panel hears what's said to you on the way, and nothing beyond it" {
+  var tale = Tale()
+  tale.go_to(5)
+  expect tale.beat == 5
+  expect tale.heard.map(exchange => exchange.line) == [:packed, :owe, :made_this]
+}
+
+test "going back to the first panel hears it after your new last line" {
+  var tale = Tale()
+  tale.go_to(9)
+  tale.say(:kiln)
+  answer = Exchange { before: :kiln, line: :packed }
+  tale.go_to(1)
+  expect not tale.heard.has(answer)
+  tale.go_to(0)
+  expect tale.heard.has(answer)
+}
+
+test "a tale that skips to the end of each lap closes as one that's walked does" {
+  var tale = Tale()
+  for lap in 0..2 {
+    for _ in 0..2 { tale.go_to(9) }
+    expect (tale.lap(), tale.beat, tale.is_closed) == (lap, 9, false)
+    tale.step_on()
+  }
+
+  tale.go_to(each(0..beat_count))
+  expect tale.is_closed and tale == after_panels(20)
+}
+
 // The tale after these laps, on which nothing is changed but Berit's last line, on the first.
 fn after_laps(laps: Int) -> Tale {
   var tale = Tale()
@@ -213,7 +243,7 @@ test "a detour leaves a tale that could have been played, at the same turn" {
 }
 
 type Choice = Int where 0 <= it < 3
-type Move = pick(Choice) | on | back | to_seam | reopen
+type Move = pick(Choice) | on | back | go_to(Beat) | to_seam | reopen
 
 // The model keeps each role's five choices, and counts the unchanged laps in a row.
 test "any play agrees with a plain model" (moves: List<Move>) {
@@ -247,6 +277,10 @@ test "any play agrees with a plain model" (moves: List<Move>) {
       :back => {
         tale.step_back()
         beat = max(beat - 1, 0)
+      }
+      :go_to(panel) => {
+        tale.go_to(panel)
+        if not is_closed { beat = panel }
       }
       :reopen => {
         tale.reopen()
