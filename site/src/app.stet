@@ -11,11 +11,12 @@ import ./rules/shelf { Shelf }
 claim before play.start_over() { dialog.confirm returned true }
 claim before shelving.remove(_) { dialog.confirm returned true }
 
-// And nothing else changes what's saved but the four moves and the shelf. What those save is
+// And nothing else changes what's saved but the five moves and the shelf. What those save is
 // only tested.
 claim never uses Storage.set except [
   play.step_on,
   play.step_back,
+  play.go_to,
   play.say,
   play.reopen,
   play.start_over,

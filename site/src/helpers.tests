@@ -18,6 +18,11 @@ pub fn go_forward(tab: BrowserTab, times: Int) {
   for _ in 0..times { tab.click(css(".onward")) }
 }
 
+// A line's button in the conversation.
+pub fn listed(line: Line) -> Text {
+  css(".conversation li:nth-child({line.beat + 1}) button", showing: line.words)
+}
+
 // Reads the panel in front, once the ring has come to rest.
 fn front_text(tab: BrowserTab, selector: Str) -> Text {
   wait(1500ms)

@@ -24,6 +24,9 @@ pub view Help(on.close) {
     <p>
       "Each ring that you close is kept on your shelf, which shows how many endings are left. You can read a ring there, or copy its link to give it to a friend."
     </p>
+    <p>
+      "Press a line in the conversation below the ring to go straight to its panel. On a closed ring, that shows the thought behind it."
+    </p>
     <p>"You can drag the ring, tap either side of it, or use the keys."</p>
     <shortcuts.Sheet commands={keys.commands}/>
     <footer><button class="primary" on.click={on.close()}>"Back to the ring"</button></footer>

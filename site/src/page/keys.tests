@@ -30,6 +30,7 @@ test "the keys leave the ring alone while the help is open" {
   expect tab.count(css("dialog li")) == 5
   expect tab.has_text(css("dialog"), "on your shelf")
     and tab.has_text(css("dialog"), "copy its link")
+  expect tab.has_text(css("dialog"), "Press a line in the conversation")
   tab.press("right")
   tab.click("Back to the ring")
   expect place(tab) == "You are Berit, the potter. Lap 1, panel 1 of 10"

@@ -1,7 +1,7 @@
 // The tale that's being played, which the browser keeps between visits.
 import storage
-import ../rules/tale { Tale, role_on }
-import ../story/lines { Line, beat_count }
+import ../rules/tale { Tale, position_of_thought, role_on }
+import ../story/lines { Beat, Line, beat_count }
 import ./shelving
 
 // A forward tap that comes sooner than this after the one before is part of a run.
@@ -49,6 +49,14 @@ pub fn tap_on(event: PointerEvent) {
 
 pub fn step_back() {
   if @tale.is_closed { @browsed -= 1 } else { @saved.change(it => it.step_back()) }
+}
+
+pub fn go_to(beat: Beat) {
+  if @tale.is_closed {
+    @browsed = position_of_thought(beat) - @tale.lap() * beat_count
+  } else {
+    @saved.change(it => it.go_to(beat))
+  }
 }
 
 pub fn say(line: Line) { @saved.change(it => it.say(line)) }

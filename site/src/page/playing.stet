@@ -53,6 +53,7 @@ pub view Playing() {
         script={play.tale.script}
         heard={play.tale.heard}
         current={if play.tale.is_closed { none } else { play.tale.beat }}
+        on.go_to={play.go_to(value)}
       />
     </main>
     if @shows_preview and play.tale.is_closed {

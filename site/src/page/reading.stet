@@ -2,7 +2,7 @@
 import widgets/shortcuts
 import ../print/preview { Preview }
 import ../rules/script { Script }
-import ../rules/tale { role_on }
+import ../rules/tale { position_of_thought, role_on }
 import ../story/lines { beat_count }
 import ./desk { ReadingDesk }
 import ./keys
@@ -43,7 +43,12 @@ pub view Reading(script: Script) {
         </div>
         <ReadingDesk script={script} position={edit @position} on.print={@shows_preview = true}/>
       </div>
-      <Record script={script} heard={@heard} is_read={true}/>
+      <Record
+        script={script}
+        heard={@heard}
+        is_read={true}
+        on.go_to={@position = position_of_thought(value)}
+      />
     </main>
     if @shows_preview {
       <Preview script={script} on.close={@shows_preview = false}/>

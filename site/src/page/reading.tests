@@ -1,7 +1,7 @@
 import test_tabs { BrowserTab, css }
 import ../helpers {
-  balloon, close_ring, go_forward, link_to, open_page, place, play_lap, read_from_shelf, show,
-  start_over, thought,
+  balloon, close_ring, go_forward, link_to, listed, open_page, place, play_lap, read_from_shelf,
+  show, start_over, thought,
 }
 import ../rules/ending { Ending }
 import ../rules/shelf { closed_on, ring_a, ring_b, ring_c }
@@ -59,10 +59,15 @@ test "reading offers nothing that plays, whatever the tale is doing" {
   tab = reading_c()
   show(tab, each(after_panels(14), after_panels(19), closed_on(ring_a)))
   saved = tab.stored(:local, "tale")
-  expect tab.texts(css("button"))
+  expect tab.texts(css("button:not(.conversation *)"))
     == ["Shelf", "How to play", "Print the ring", "Copy link", "Back to my tale", "Back", "Next"]
   for key in ["1", "2", "3", "right", "right", "left"] { tab.press(key) }
   expect balloon(tab) == "Nobody asked you to." and tab.stored(:local, "tale") == saved
+  expect tab.count(css(".conversation button")) == 10
+  for line in ring_c.lines {
+    tab.click(listed(line))
+    expect balloon(tab) == line.words and tab.stored(:local, "tale") == saved
+  }
 }
 
 test "a ring that's read turns freely both ways, and another tab's play doesn't move it" {

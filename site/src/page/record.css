@@ -22,10 +22,24 @@ ol, ul { display: grid; margin: 0; padding: 0; list-style: none; }
 
 .conversation h2, .again { text-align: center; }
 .conversation ol { gap: 0.3rem; }
-.conversation li { padding: 0.35rem 0.8rem; border: 0 solid; border-radius: 0.3rem; background: var(--surface); }
+.conversation li { border: 0 solid; border-radius: 0.3rem; background: var(--surface); }
 .conversation .potter { justify-self: start; border-color: var(--clay); border-left-width: 3px; }
 .conversation .apprentice { justify-self: end; border-color: #6fa8c9; border-right-width: 3px; }
 .conversation [aria-current="true"] { outline: 1px solid var(--soft); }
+
+.conversation button {
+  display: flex;
+  align-items: center;
+  gap: 0.6rem;
+  padding: 0.35rem 0.6rem 0.35rem 0.8rem;
+  border-radius: inherit;
+  text-align: start;
+  touch-action: manipulation;
+  transition: background-color 0.15s;
+}
+
+.conversation button:hover { background: var(--rule); }
+.sign { flex: none; width: 0.8rem; height: 0.8rem; color: var(--soft); }
 .words { font: 1.05rem var(--font-comic); }
 .again { margin-top: 0.75rem; font: italic 1rem var(--font-comic); color: var(--soft); }
 

@@ -1,4 +1,5 @@
 // The part of the page below the ring: the whole conversation, between the two private histories.
+import icons { Icon }
 import ../rules/hearing { Exchange }
 import ../rules/knowledge { Standing, standing_of }
 import ../rules/script { Script }
@@ -7,26 +8,37 @@ import ../story/people { Memory, Role }
 import ./marks { KnownEffect, Medal }
 
 // `current` is the player's beat, until the ring closes. `is_read` is for a ring apart from the
-// tale.
-pub view Record(script: Script, heard: [Exchange], current: Beat? = none, is_read: Bool = false) {
+// tale. Pressing a line sends `go_to`.
+pub view Record(
+  script: Script,
+  heard: [Exchange],
+  current: Beat? = none,
+  is_read: Bool = false,
+  on.go_to: Beat,
+) {
   <div class="record">
-    <Conversation script={script} heard={heard} current={current}/>
+    <Conversation script={script} heard={heard} current={current} on.go_to={on.go_to(value)}/>
     for role in Role.all {
       <History role={role} script={script} heard={heard} is_read={is_read}/>
     }
   </div>
 }
 
-view Conversation(script: Script, heard: [Exchange], current: Beat?) {
+view Conversation(script: Script, heard: [Exchange], current: Beat?, on.go_to: Beat) {
   <section class="conversation">
     <h2>"The conversation as it stands"</h2>
     <ol>
       for beat, exchange in script.exchanges() key beat {
         speaker = speaker_at(beat)
         <li class={speaker.name} aria-current={beat == current}>
-          <span class="sr-only">"{speaker.person}: "</span>
-          <span class="words">{exchange.line.words}</span>
-          <KnownEffect exchange={exchange} heard={heard}/>
+          <button class="plain" on.click={on.go_to(exchange.line.beat)}>
+            <span>
+              <span class="sr-only">"{speaker.person}: "</span>
+              <span class="words">{exchange.line.words}</span>
+              <KnownEffect exchange={exchange} heard={heard}/>
+            </span>
+            <Icon class="sign" name={icons.arrow_up}/>
+          </button>
         </li>
       }
     </ol>

@@ -1,0 +1,133 @@
+// Going to a panel by pressing its line in the conversation.
+import json
+import test_tabs { BrowserTab, css }
+import ../helpers {
+  balloon, close_ring, go_forward, listed, open_page, place, play_lap, read_from_shelf, show,
+  start_over, thought,
+}
+import ../rules/shelf { closed_on, ring_a, ring_c }
+import ../rules/tale { after_panels }
+
+with test_tabs
+
+fn picked(tab: BrowserTab) -> List<Text> { tab.texts(css(".choice[aria-pressed=true] .words")) }
+
+test "a line takes you to its panel, earlier or later, and a reload keeps the place" {
+  tab = open_page()
+  go_forward(tab, 7)
+  tab.click(listed(:managed))
+  for _ in 0..2 {
+    expect place(tab) == "You are Berit, the potter. Lap 1, panel 2 of 10"
+    expect tab.texts(css(".choice .words"))
+      == ["Nobody asked you to.", "I managed before you came.", "That’s just like you."]
+    expect picked(tab) == ["I managed before you came."]
+    expect balloon(tab) == "I managed before you came."
+    tab.reload()
+  }
+
+  tab.click(listed(:know_by_now))
+  expect place(tab).ends_with("Lap 1, panel 8 of 10")
+}
+
+test "a line can be reached by Tab and pressed by a key, and spends no change" {
+  tab = open_page()
+  go_forward(tab, 19)
+  for _ in 0..3 { tab.press("tab") }
+  expect tab.is_focused(listed(:owe))
+  tab.press(each("enter", "space"))
+  expect place(tab).ends_with("Lap 2, panel 3 of 10")
+  tab.press("2")
+  tab.click(listed(:packed))
+  expect place(tab).ends_with("Lap 2, panel 1 of 10")
+  tab.click(listed(:own_mind))
+  expect place(tab).ends_with("Lap 2, panel 3 of 10") and picked(tab) == ["I make up my own mind."]
+  expect tab.is_visible("You can change 2 more lines on this lap.")
+}
+
+test "the tenth line doesn't end the lap, and a lap that's skipped still counts" {
+  tab = open_page()
+  for _ in 0..2 { play_lap(tab) }
+  tab.click("Open it again")
+  for _ in 0..2 {
+    tab.click(listed(:go_on))
+    expect tab.texts(css(".place, .onward")) == ["Lap 3, panel 10 of 10", "Become Jun"]
+  }
+
+  tab.click("Become Jun")
+  tab.click(listed(:go_on))
+  expect place(tab).ends_with("Lap 4, panel 10 of 10")
+  tab.click("Close the ring")
+  expect tab.texts(css(".laps, .desk h2")) == ["Closed after 4 laps", "Cracked through"]
+}
+
+test "the lines that you go past are heard, and the rest stay hidden" {
+  tab = open_page()
+  tab.click(listed(:give_it))
+  tab.reload()
+  expect place(tab).ends_with("Lap 1, panel 6 of 10")
+  expect tab.texts(css(".conversation li:has(.hurt) .words"))
+    == ["I’ve packed my things.", "I owe you everything.", "I made you this bowl."]
+  expect tab.count(css("defs .thought")) == 3 and tab.count(css(".of-apprentice .unknown")) == 3
+}
+
+test "on a closed ring a line shows its thought, and Back goes on from there" {
+  tab = open_page()
+  close_ring(tab, ring_c)
+  saved = tab.stored(:local, "tale")
+  tab.click(listed(:it_will_do))
+  expect balloon(tab) == "It’ll do."
+  expect thought(tab) == "It’ll do. It isn’t going in the bucket. It’ll do!"
+  tab.click(listed(:ferry))
+  expect thought(tab) == "So it is. Four minutes late, as usual."
+  for _ in 0..2 { tab.click("Back") }
+  expect balloon(tab) == "Your hand is shaking."
+  expect thought(tab)
+    == "He hopes it’s from feeling. It matters so much to him. Well, it is, partly."
+  expect tab.is_visible("Closed after 4 laps") and tab.stored(:local, "tale") == saved
+}
+
+test "every line of a closed ring shows its thought, whichever side it closed on or was turned to" {
+  tab = open_page()
+  script = each(ring_a, ring_a.saying(:cold))
+  show(tab, closed_on(script))
+  for exchange in script.exchanges() {
+    for _ in 0..exchange.line.beat { tab.press("left") }
+    tab.click(listed(exchange.line))
+    expect (balloon(tab), thought(tab)) == (exchange.line.words, exchange.reading().thought)
+    expect tab.count(css(".room.side-{exchange.listener().name}")) == 1
+  }
+}
+
+test "a line of a ring that's read shows its thought, and leaves the tale alone" {
+  tab = open_page()
+  close_ring(tab, ring_c)
+  start_over(tab)
+  go_forward(tab, 3)
+  read_from_shelf(tab)
+  tab.click(listed(:cold))
+  expect thought(tab) == "She has thought about me out there, after I’m out of sight."
+  tab.click("Next")
+  expect balloon(tab) == "I’ve packed my things." and tab.count(css(".room.side-potter")) == 1
+  tab.click("Back to my tale")
+  expect place(tab).ends_with("Lap 1, panel 4 of 10")
+  expect tab.count(css(".of-apprentice .unknown")) == 3
+}
+
+test "a line that's pressed in a tab that has fallen behind doesn't undo another tab's play" {
+  tab = open_page()
+  go_forward(tab, 1)
+  (panels, shown) = each((12, "Lap 2, panel 6 of 10"), (20, "Closed after 2 laps"))
+  tab.store(:local, "tale", json.encode(after_panels(panels)), is_heard: false)
+  tab.click(listed(:give_it))
+  expect tab.texts(css(".place, .laps")) == [shown]
+}
+
+test "the notice of an unreadable tale outlasts the first line, but no other" {
+  tab = open_page()
+  tab.store(:local, "tale", "not a tale")
+  tab.reload()
+  tab.click(listed(:packed))
+  expect tab.count(css(".set-aside")) == 1
+  tab.click(listed(:owe))
+  expect tab.count(css(".set-aside")) == 0 and tab.stored(:local, "tale.unread") == "not a tale"
+}
