@@ -1,9 +1,11 @@
 // What a phone or a small window has to show at once.
 import test_tabs { BoundingBox, BrowserTab, css }
 import ./helpers {
-  balloon, close_ring, go_forward, link_to, open_page, play_lap, read_from_shelf, show,
+  balloon, close_ring, go_forward, link_to, listed, open_page, play_lap, read_from_shelf, show,
 }
 import ./rules/ending { Ending, script_for }
+import ./rules/script { Script }
+import ./rules/shelf { closed_on }
 import ./rules/tale { Tale, about_to_close, after_panels, with_all_heard }
 import ./story/lines { Line, beat_count }
 
@@ -335,4 +337,45 @@ test "only a phone has the cue that more lies below, and it covers nothing" {
   expect tab.is_visible(css(".below"))
   tab.resize(700, 600)
   expect not tab.is_visible(css(".below"))
+}
+
+fn press_from_below(tab: BrowserTab, line: Line) {
+  tab.scroll_by(css(".stage"), 0.0, 700.0)
+  expect tab.bounding_box(css(".stage")).y < 0.0
+  tab.click(listed(line))
+  expect balloon(tab) == line.words
+}
+
+test "pressing a line brings its turn into view, even if you were at that panel already" {
+  set_time_limit(300s)
+  (width, height) = each((390, 664), (844, 390), (700, 600), (700, 768), (960, 600), (1280, 720))
+  window = Phone { width, height }
+  tab = open_on(window)
+  show(tab, after_panels(15))
+  for line in [Line.packed, :packed, :ferry, :ferry] {
+    press_from_below(tab, line)
+    expect_turn_in_view(tab, window)
+    if height >= 600 and width >= 700 { expect_window_shows_all(tab, window) }
+  }
+}
+
+test "pressing a line of a ring that's closed or read brings its panel and ending into view" {
+  set_time_limit(300s)
+  phone = each(short, sideways, Phone { width: 960, height: 704 })
+  tab = open_on(phone)
+  show(tab, closed_on(Script.opening()))
+  press_from_below(tab, :go_on)
+  expect_ending_in_view(tab, phone)
+  read_from_shelf(tab)
+  press_from_below(tab, :go_on)
+  expect_ending_in_view(tab, phone, way_on: "Back to my tale")
+}
+
+test "pressing the line that you're at opens its turn at the start again" {
+  set_time_limit(120s)
+  tab = open_on(tiny)
+  tab.scroll_by(css(".turn"), 0.0, 200.0)
+  expect not is_inside(tab.bounding_boxes(css(".said"))[0], tab.bounding_box(css(".turn")))
+  press_from_below(tab, :packed)
+  read_from_start(tab, ".turn", ".said")
 }

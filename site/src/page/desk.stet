@@ -15,7 +15,7 @@ pub view Desk(on.print) {
     Window.scroll("turn", 0, 0)
   }
 
-  <section class="desk" id="desk" class.speaking={play.tale.is_speaking()} aria-label="Your side">
+  <section class="desk" id="desk" class.speaking={play.tale.is_speaking()} aria-label="Your side" tabindex="-1">
     if not play.tale.is_closed { <Identity/> }
     <div class="turn" id="turn" aria-live="polite">
       if play.tale.is_closed {
@@ -34,7 +34,7 @@ pub view Desk(on.print) {
 pub view ReadingDesk(script: Script, edit position: Int, on.print) {
   // The button that led here has gone, and a screen reader would otherwise be left nowhere.
   <section class="desk" id="desk" aria-label="The ending" tabindex="-1" autofocus>
-    <div class="turn"><ReadingFinale script={script} on.print={on.print()}/></div>
+    <div class="turn" id="turn"><ReadingFinale script={script} on.print={on.print()}/></div>
     <footer>
       <button on.click={@position -= 1}><Icon name={icons.arrow_left}/>"Back"</button>
       <button class="onward" on.click={@position += 1}>
@@ -43,6 +43,15 @@ pub view ReadingDesk(script: Script, edit position: Int, on.print) {
     </footer>
     <Below/>
   </section>
+}
+
+// Shows either desk from the start of its turn, with as much of the ring as fits. The focus comes
+// too, so that it isn't left on something out of sight.
+pub fn return_to_desk() {
+  Window.focus("desk")
+  Window.scroll("turn", 0, 0)
+  Window.scroll("html", 0, 0)
+  Window.scroll_into_view("desk")
 }
 
 // On a phone the desk ends where the screen does, so nothing else shows that the page goes on.

@@ -36,12 +36,24 @@ test "a line can be reached by Tab and pressed by a key, and spends no change" {
   expect tab.is_focused(listed(:owe))
   tab.press(each("enter", "space"))
   expect place(tab).ends_with("Lap 2, panel 3 of 10")
+  expect tab.is_focused(css(".desk"))
   tab.press("2")
   tab.click(listed(:packed))
   expect place(tab).ends_with("Lap 2, panel 1 of 10")
   tab.click(listed(:own_mind))
   expect place(tab).ends_with("Lap 2, panel 3 of 10") and picked(tab) == ["I make up my own mind."]
   expect tab.is_visible("You can change 2 more lines on this lap.")
+}
+
+test "the arrows work straight after a line is pressed, on any ring" {
+  tab = open_page()
+  screen = each("open", "closed", "read")
+  if screen != "open" { close_ring(tab, ring_a) }
+  if screen == "read" { read_from_shelf(tab) }
+  tab.click(listed(:give_it))
+  expect tab.is_focused(css(".desk"))
+  for key in ["right", "right", "left"] { tab.press(key) }
+  expect balloon(tab) == "Your hand is shaking."
 }
 
 test "the tenth line doesn't end the lap, and a lap that's skipped still counts" {

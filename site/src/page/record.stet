@@ -5,6 +5,7 @@ import ../rules/knowledge { Standing, standing_of }
 import ../rules/script { Script }
 import ../story/lines { Beat, speaker_at }
 import ../story/people { Memory, Role }
+import ./desk { return_to_desk }
 import ./marks { KnownEffect, Medal }
 
 // `current` is the player's beat, until the ring closes. `is_read` is for a ring apart from the
@@ -25,13 +26,18 @@ pub view Record(
 }
 
 view Conversation(script: Script, heard: [Exchange], current: Beat?, on.go_to: Beat) {
+  fn press(beat: Beat) {
+    on.go_to(beat)
+    return_to_desk()
+  }
+
   <section class="conversation">
     <h2>"The conversation as it stands"</h2>
     <ol>
       for beat, exchange in script.exchanges() key beat {
         speaker = speaker_at(beat)
         <li class={speaker.name} aria-current={beat == current}>
-          <button class="plain" on.click={on.go_to(exchange.line.beat)}>
+          <button class="plain" on.click={press(exchange.line.beat)}>
             <span>
               <span class="sr-only">"{speaker.person}: "</span>
               <span class="words">{exchange.line.words}</span>
