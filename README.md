@@ -37,7 +37,7 @@ Pressing a line in "The conversation as it stands":
 - The ring turns through the panels between, so you hear what's said to you on them, just as you would by Next or Back. Otherwise a ring could close on lines that nobody had heard.
 - On a closed ring, or one that's being read, it turns to that panel on the listener's side. Next and Back go on from there, and nothing is saved.
 - The page scrolls back to the ring and the desk, and the turn to its start, even if you were at that panel already. The desk takes the focus.
-- The second half of a double click or tap does nothing, wherever it lands. That's a press that begins within half a second, at about the same spot on the screen. Keys, and presses elsewhere, work at once.
+- The second half of a double click or tap does nothing, wherever it lands. So for half a second the ring takes no press. Keys, and buttons elsewhere on the screen, work at once.
 
 The cat:
 

@@ -1,5 +1,5 @@
 // What a phone or a small window has to show at once.
-import test_tabs { BoundingBox, BrowserTab, css }
+import test_tabs { BoundingBox, BrowserTab, css, open_blank_tab, wait }
 import ./helpers {
   balloon, close_ring, go_forward, link_to, listed, open_page, play_lap, read_from_shelf, show,
 }
@@ -356,6 +356,30 @@ test "pressing a line brings its turn into view, even if you were at that panel 
     press_from_below(tab, line)
     expect_turn_in_view(tab, window)
     if height >= 600 and width >= 700 { expect_window_shows_all(tab, window) }
+  }
+}
+
+test "pressing a line twice over on a phone shows its turn, and so does a later tap" {
+  set_time_limit(120s)
+  tab = open_blank_tab()
+  tab.add_touch_screen()
+  tab.visit("/")
+  tab.set_frame_rate(4)
+  tab.resize(short.width, short.height)
+  go_forward(tab, 9)
+  for taps in [2, 1] {
+    tab.scroll_by(css(".stage"), 0.0, 650.0)
+    box = tab.bounding_box(listed(:give_it))
+    for _ in 0..taps {
+      tab.finger_down(css("body"), box.x + 20.0, box.y + 20.0 - tab.bounding_box(css("body")).y)
+      tab.finger_up()
+      wait(150ms)
+    }
+
+    expect balloon(tab) == "Give it here."
+    expect tab.texts(css(".place, .choice[aria-pressed=true] .words"))
+      == ["Lap 1, panel 6 of 10", "Give it here."]
+    expect_turn_in_view(tab, short)
   }
 }
 

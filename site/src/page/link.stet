@@ -3,16 +3,13 @@ import browser
 import router
 import ../rules/code { code_of }
 import ../rules/script { Script }
-
-const double_click_time = 500ms
+import ./double_press
 
 // What the address has in place of a ring. It's none at the tale.
 pub live code = router.query("ring")
 
 // The address stays the same if the ring that's being read is opened again, so this tells.
 pub var times_opened = 0
-
-var has_just_left = false
 
 fn address_of(script: Script) -> Href { "/?ring={code_of(script)}" }
 
@@ -27,17 +24,8 @@ pub fn open(script: Script) {
   }
 }
 
+// The tale takes the place of the button that led to it.
 pub fn leave() {
   router.push("/")
-  @has_just_left = true
-}
-
-// The tale takes the place of the button that led to it, so the second half of a double click could
-// make a move. Stet drops that if it lands on a button, but the ring hears the press itself.
-task drop_second_press {
-  run while @has_just_left
-
-  window.on_pointerdown(press => press.stop_propagation(), capture: true)
-  await sleep(double_click_time)
-  @has_just_left = false
+  double_press.watch()
 }

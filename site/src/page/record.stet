@@ -6,6 +6,7 @@ import ../rules/script { Script }
 import ../story/lines { Beat, speaker_at }
 import ../story/people { Memory, Role }
 import ./desk { return_to_desk }
+import ./double_press
 import ./marks { KnownEffect, Medal }
 
 // `current` is the player's beat, until the ring closes. `is_read` is for a ring apart from the
@@ -29,6 +30,7 @@ view Conversation(script: Script, heard: [Exchange], current: Beat?, on.go_to: B
   fn press(beat: Beat) {
     on.go_to(beat)
     return_to_desk()
+    double_press.watch()
   }
 
   <section class="conversation">

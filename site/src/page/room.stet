@@ -4,13 +4,20 @@ import widgets/dialog
 import widgets/toasts
 import ../story/people { Role }
 import ./cabinet { Cabinet }
+import ./double_press
 import ./help { Help }
 
 pub view Room(side: Role, offers_shelf: Bool = true, tools: view(), children: view(), ...div) {
   var shows_shelf = false
   var shows_help = false
 
-  <div class="dark room side-{side.name}" ...>
+  // The second half of a double click would otherwise select a word, or take the focus. Not every
+  // browser counts a finger's taps, so this goes by the time alone.
+  fn ignore_second_half(event: PointerEvent) {
+    if double_press.may_follow { event.prevent_default() }
+  }
+
+  <div class="dark room side-{side.name}" on.mousedown={ignore_second_half(event)} ...>
     <header class="masthead">
       <h1>"The One-Sided Quarrel"</h1>
       if offers_shelf {

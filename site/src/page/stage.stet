@@ -4,6 +4,7 @@ import ../ring/ring { Ring }
 import ../rules/hearing { Exchange }
 import ../rules/script { Script }
 import ../story/lines { beat_count }
+import ./double_press
 
 // After two laps the ring looks just as it did.
 const full_turn = F64(2 * beat_count)
@@ -65,7 +66,7 @@ pub view Stage(
 
   // The mouse's other buttons are the browser's. A finger or a pen counts as the main one.
   fn grab(event: PointerEvent) {
-    if event.button == 0 { @pointers.press(event) }
+    if event.button == 0 and not double_press.may_follow { @pointers.press(event) }
   }
 
   fn drag(event: PointerEvent) {

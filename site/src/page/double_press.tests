@@ -1,0 +1,138 @@
+// A line's press scrolls the page, so the second half of a double click lands on something else.
+import json
+import test_tabs { BoundingBox, BrowserTab, css, open_blank_tab, wait }
+import ../helpers { balloon, link_to, listed, show }
+import ../rules/shelf { closed_on, ring_a }
+import ../rules/tale { after_panels }
+import ../story/lines { Line }
+
+with test_tabs
+
+type Hand = finger | mouse
+
+// A point on the screen.
+data Spot { x: F64, y: F64 }
+
+fn open_with_touch(width: Int, height: Int) -> BrowserTab {
+  tab = open_blank_tab()
+  tab.add_touch_screen()
+  tab.visit("/")
+  tab.resize(width, height)
+  tab.set_frame_rate(4)
+  tab.set_reduced_motion(true)
+  tab
+}
+
+fn scrolled(tab: BrowserTab) -> F64 { -tab.bounding_box(css("body")).y }
+
+fn is_at(box: BoundingBox, spot: Spot) -> Bool {
+  box.x < spot.x < box.x + box.width and box.y < spot.y < box.y + box.height
+}
+
+// Scrolls until the line is over the target's place on the first screen, and returns a spot in
+// both that's as far to the line's own side as it can be.
+fn put_over(tab: BrowserTab, line: Line, target: Str) -> Spot {
+  (box, under) = (tab.bounding_box(listed(line)), tab.bounding_box(target))
+  x = if line.beat % 2 == 0 {
+    min(box.x + box.width, under.x + under.width) - 12.0
+  } else {
+    max(box.x, under.x) + 12.0
+  }
+
+  spot = Spot { x, y: under.y + under.height / 2.0 }
+  tab.scroll_by(css(".stage"), 0.0, box.y + box.height / 2.0 - spot.y)
+  expect is_at(under, spot) and is_at(tab.bounding_box(listed(line)), spot)
+  spot
+}
+
+fn tap_at(tab: BrowserTab, spot: Spot) {
+  tab.finger_down(css("body"), spot.x, spot.y + scrolled(tab))
+  tab.finger_up()
+}
+
+// A finger doesn't come down twice on quite the same spot.
+fn press_twice(tab: BrowserTab, hand: Hand, line: Line, spot: Spot) {
+  match hand {
+    :finger => {
+      tap_at(tab, spot)
+      wait(200ms)
+      tap_at(tab, Spot { ..spot, x: spot.x + 8.0 })
+    }
+    :mouse => {
+      box = tab.bounding_box(listed(line))
+      tab.point_at(listed(line), spot.x - box.x, spot.y - box.y)
+      tab.double_click(listed(line))
+    }
+  }
+
+  wait(1s)
+}
+
+test "a double click or tap on a line is one press, wherever its second half lands" {
+  set_time_limit(300s)
+  hand = each(Hand.all)
+  tab = open_with_touch(390, 664)
+  for (line, target) in [
+    (Line.give_it, css(".stage")),
+    (Line.made_this, css(".stage")),
+    (Line.give_it, css(".said q")),
+    (Line.give_it, css(".choice", showing: "Take it with you.")),
+    (Line.give_it, css("footer button", text: "Back")),
+    (Line.go_on, css(".onward")),
+    (Line.ferry, css(".masthead button:last-child")),
+  ] {
+    tale = after_panels(line.beat)
+    show(tab, tale)
+    press_twice(tab, hand, line, put_over(tab, line, target))
+    expect (target, tab.stored(:local, "tale")) == (target, json.encode(tale))
+    expect tab.count(css("dialog")) == 0 and scrolled(tab) == 0.0
+    expect tab.is_focused(css(".desk"))
+  }
+}
+
+test "the second half doesn't press another line, in a window that's tall enough to show one" {
+  set_time_limit(120s)
+  tab = open_with_touch(1280, 1200)
+  spot = put_over(tab, :give_it, listed(:cheap))
+  press_twice(tab, each(Hand.all), :give_it, spot)
+  expect tab.texts(css(".place")) == ["Lap 1, panel 6 of 10"]
+}
+
+test "the second half doesn't turn, open or leave a ring that's closed or read" {
+  set_time_limit(300s)
+  (hand, is_read) = (each(Hand.all), each(false, true))
+  tab = open_with_touch(390, 664)
+  show(tab, closed_on(ring_a))
+  if is_read { tab.visit(link_to(ring_a)) }
+  address = tab.address()
+  for target in [css(".stage"), css(".offers > button:last-child"), css(".onward")] {
+    press_twice(tab, hand, :made_this, put_over(tab, :made_this, target))
+    expect balloon(tab) == "I made you this bowl." and tab.address() == address
+    expect tab.stored(:local, "tale") == json.encode(closed_on(ring_a))
+  }
+}
+
+test "after a line's press, keys and other buttons work at once, and the ring in half a second" {
+  set_time_limit(120s)
+  tab = open_with_touch(390, 664)
+  tap_at(tab, put_over(tab, :give_it, css(".stage")))
+  tab.press("2")
+  expect tab.texts(css(".choice[aria-pressed=true] .words")) == ["It’ll do."]
+  tab.tap("Next")
+  expect tab.texts(css(".place")) == ["Lap 1, panel 7 of 10"]
+  wait(500ms)
+  tap_at(tab, Spot { x: 370.0, y: 200.0 })
+  expect tab.texts(css(".place")) == ["Lap 1, panel 8 of 10"]
+}
+
+test "a line's press doesn't keep a run of taps on Next from stopping at the end of the lap" {
+  set_time_limit(120s)
+  tab = open_with_touch(390, 664)
+  tap_at(tab, put_over(tab, :ferry, css(".stage")))
+  for _ in 0..2 {
+    wait(300ms)
+    tab.tap(css(".onward"))
+  }
+
+  expect tab.texts(css(".place")) == ["Lap 1, panel 10 of 10"]
+}
