@@ -88,6 +88,21 @@ pub fn Game.go_back(edit self) {
   @listen()
 }
 
+// Pressing a line saves counting presses of Next or Back. On a closed ring they go on until its
+// listener's side is in front.
+pub fn Game.press_line(edit self, beat: Int) {
+  if @is_closed() {
+    while @browsed.floor_mod(10) != beat
+      or side_on(@lap + @browsed.floor_div(10)) != hearer_of(beat) {
+      @go_on()
+    }
+  } else {
+    while @beat != beat {
+      if @beat < beat { @go_on() } else { @go_back() }
+    }
+  }
+}
+
 pub fn Game.reopen(edit self) { (@calm_laps, @browsed) = (0, 0) }
 
 pub fn Game.start_over(edit self) { self = Game { closings: @closings } }

@@ -3,11 +3,11 @@ import json
 import random
 import test_tabs { BrowserTab, css }
 import ./game_model { Game, hearer_of, side_on }
-import ./helpers { balloon, link_to, open_page, place, show, start_over, thought }
+import ./helpers { balloon, link_to, listed, open_page, place, show, start_over, thought }
 import ./rules/ending { Ending, script_for }
 import ./rules/script { Script }
 import ./rules/tale { Tale }
-import ./story/lines { Line, lines_at }
+import ./story/lines { Beat, Line, lines_at }
 import ./story/people { Memory }
 
 with test_tabs
@@ -142,7 +142,15 @@ fn expect_shelf(tab: BrowserTab, game: Game) {
 
 type Choice = Int where 0 <= it < 3
 type Control = button | key
-type Move = pick(Choice, Control) | on(Control) | back(Control) | reopen | ask | reload
+
+type Move =
+  | pick(Choice, Control)
+  | on(Control)
+  | back(Control)
+  | go_to(Beat, Control)
+  | reopen
+  | ask
+  | reload
 
 fn make_on_page(move: Move, tab: BrowserTab, game: Game) {
   match move {
@@ -153,6 +161,8 @@ fn make_on_page(move: Move, tab: BrowserTab, game: Game) {
     :on(:key) => tab.press("right")
     :back(:button) if game.beat > 0 or game.is_closed() => tab.click("Back")
     :back(_) => tab.press("left")
+    :go_to(beat, :button) => tab.click(listed(game.lines[beat]))
+    :go_to(beat, :key) => tab.press_in(listed(game.lines[beat]), "enter")
     :reopen => if game.is_closed() { tab.click("Open it again") }
     :ask => if game.is_speaking() and game.lap >= 2 { tab.click(css(".cat button")) }
     :reload => tab.reload()
@@ -164,6 +174,7 @@ fn make_in_model(move: Move, edit game: Game) {
     :pick(choice, _) => game.pick(choice)
     :on(_) => game.go_on()
     :back(_) => game.go_back()
+    :go_to(beat, _) => game.press_line(beat)
     :reopen => if game.is_closed() { game.reopen() }
     :ask => {}
     :reload => game.browsed = 0
@@ -191,10 +202,11 @@ fn draw_game(seed: u32, aim: [Line]) -> List<Move> {
     control = Control.all[rng.below(2)]
     is_wild = game.lap < 2
     wanted = lines_at(game.beat).find(aim[game.beat]) else panic("the aim has a line for each beat")
-    drawn: List<Move> = match rng.below(20) {
+    drawn: List<Move> = match rng.below(22) {
       0 | 1 => [:back(control)]
       2 => [:reload]
       3 | 4 => [:ask]
+      20 | 21 => [:go_to(rng.below(10), control)]
       _ if game.is_closed() => [:reopen]
       5..=8 => [:pick(rng.below(3), control)]
       _ if not game.is_speaking() => [:on(control)]
@@ -216,6 +228,7 @@ test "a whole drawn game shows what the model does after every move, whichever w
   play_and_compare(draw_game(u32(Int(ending)), script_for(ending).lines), tab, edit game)
   expect tab.texts(css(".desk h2")) == [ending.title]
   play_and_compare([:back(:button), :back(:key), :pick(0, :key)], tab, edit game)
+  play_and_compare([:go_to(Int(ending), :button), :on(:key)], tab, edit game)
   play_and_compare([:on(:key), :reopen] + List.filled(11, Move.on(:key)), tab, edit game)
   expect_shelf(tab, game)
 }
@@ -238,6 +251,7 @@ test "from any point of a drawn game, any moves show what the model does" (
       :pick(choice, _) => tale.say(lines_at(tale.beat)[choice])
       :on(_) => tale.step_on()
       :back(_) => tale.step_back()
+      :go_to(beat, _) => tale.go_to(beat)
       :reopen => tale.reopen()
       :ask | :reload => {}
     }
@@ -289,7 +303,7 @@ fn remove_and_compare(ring: Script, tab: BrowserTab, edit game: Game) {
 }
 
 // A ring that's read looks like a closed tale that has heard its ten lines and nothing else.
-fn read_and_compare(ring: Script, keys: [Str], tab: BrowserTab, game: Game) {
+fn read_and_compare(ring: Script, beat: Beat, keys: [Str], tab: BrowserTab, game: Game) {
   saved = tab.stored(:local, "tale")
   tab.visit(link_to(ring))
   expect tab.is_visible("Read it") != game.has_shelved(ring.lines)
@@ -306,6 +320,9 @@ fn read_and_compare(ring: Script, keys: [Str], tab: BrowserTab, game: Game) {
   expect_record(tab, read)
   expect_ring(tab, read)
   expect_front(tab, read)
+  tab.click(listed(ring.lines[beat]))
+  read.press_line(beat)
+  expect_front(tab, read)
   tab.click("Back to my tale")
   expect tab.stored(:local, "tale") == saved
 }
@@ -321,10 +338,10 @@ test "whatever two tabs do with the tale, the shelf and links, both show what th
       4 | 5 => remove_and_compare(ring, tab, edit game)
       6..=8 => {
         keys = List.filled_by(6, _ => ["1", "2", "3", "left", "right", "right"][rng.below(6)])
-        read_and_compare(ring, keys, tab, game)
+        read_and_compare(ring, rng.below(10), keys, tab, game)
       }
       9 => play_and_compare(
-        [:reopen, :on(:key), :pick(rng.below(3), :key), :reload],
+        [:reopen, :on(:key), :pick(rng.below(3), :key), :go_to(rng.below(10), :button), :reload],
         tab,
         edit game,
       )
