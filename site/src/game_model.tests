@@ -93,7 +93,7 @@ pub fn Game.go_back(edit self) {
 pub fn Game.press_line(edit self, beat: Int) {
   if @is_closed() {
     while @browsed.floor_mod(10) != beat
-      or side_on(@lap + @browsed.floor_div(10)) != hearer_of(beat) {
+        or side_on(@lap + @browsed.floor_div(10)) != hearer_of(beat) {
       @go_on()
     }
   } else {

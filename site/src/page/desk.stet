@@ -15,7 +15,13 @@ pub view Desk(on.print) {
     Window.scroll("turn", 0, 0)
   }
 
-  <section class="desk" id="desk" class.speaking={play.tale.is_speaking()} aria-label="Your side" tabindex="-1">
+  <section
+    class="desk"
+    id="desk"
+    class.speaking={play.tale.is_speaking()}
+    aria-label="Your side"
+    tabindex="-1"
+  >
     if not play.tale.is_closed { <Identity/> }
     <div class="turn" id="turn" aria-live="polite">
       if play.tale.is_closed {

@@ -3,7 +3,7 @@ import widgets/shortcuts
 import ../print/preview { Preview }
 import ../rules/script { Script }
 import ../rules/tale { position_of_thought, role_on }
-import ../story/lines { beat_count }
+import ../story/lines { Beat, beat_count }
 import ./desk { ReadingDesk }
 import ./keys
 import ./narrator { ReadingNarrator }
@@ -16,6 +16,13 @@ pub view Reading(script: Script) {
   var shows_preview = false
   var position = 0
   live heard = script.exchanges()
+
+  fn go_to(beat: Beat) {
+    // Pressing a line here never changes the tale.
+    claim never uses Storage
+
+    @position = position_of_thought(beat)
+  }
 
   fn press(event: KeyEvent) {
     match @listener.press(event, keys.commands) else return {
@@ -43,12 +50,7 @@ pub view Reading(script: Script) {
         </div>
         <ReadingDesk script={script} position={edit @position} on.print={@shows_preview = true}/>
       </div>
-      <Record
-        script={script}
-        heard={@heard}
-        is_read={true}
-        on.go_to={@position = position_of_thought(value)}
-      />
+      <Record script={script} heard={@heard} is_read={true} on.go_to={go_to(value)}/>
     </main>
     if @shows_preview {
       <Preview script={script} on.close={@shows_preview = false}/>

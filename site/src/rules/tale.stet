@@ -237,8 +237,14 @@ pub fn Tale.go_to(edit self, beat: Beat) {
   claim identical(self, Tale { ..old self, beat: @beat, heard: @heard })
   claim if @beat == old @beat { identical(self, old self) }
 
-  // It costs the player nothing.
+  // It costs the player nothing, and they miss nothing that's said to them on the way.
   claim @script == old @script and @changes_left() == old @changes_left() and @lap() == old @lap()
+  claim every passed: Beat {
+    if old @beat < passed <= @beat and listener_at(passed) == @role() {
+      @heard.has(@script.exchange_at(passed))
+    }
+  }
+
   claim terminates
 
   if @is_closed { return }
