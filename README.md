@@ -86,13 +86,15 @@ Laps:
 - You're Berit first, and the other person on each new lap. No lap changes a line of the other speaker's, so they say what stood at the end of your last lap as them. No move rewrites a lap that's over.
 - All five lines can be picked on the first lap, and no later lap changes more than three. On your turn a line is refused only if it would be a fourth change.
 - Choosing a line changes that line alone, and traveling changes none. Next goes on by one panel, and Back goes back by one, but not over the seam.
+- Going to a panel of an open tale ends on that panel, and leaves every line, your changes left and the lap as they were. Going to the panel that you're on changes nothing at all, and nor does going anywhere in a closed tale.
+- The place that a line has on a closed ring is its own panel, on its listener's side. That the page turns the ring to it is only tested.
 - A closed tale has had an unchanged lap from each side, since it was last opened, and its lines can't be changed while it's closed. Finishing the second of those laps always closes it.
 - Reopening changes no line and keeps your place, and the laps before it no longer count toward closing.
 
 Effects and endings:
 
 - Every pair of neighboring lines has a reading, and a line only touches a memory of the person who hears it. The effect is worked out from those two lines and nothing else, since that's all its function is given.
-- A line counts as heard once you reach its panel as its listener, after that same preceding line, and at no other time. It's never forgotten.
+- A line counts as heard once you reach its panel as its listener, or skip forward past it, after that same preceding line, and at no other time. It's never forgotten.
 - A closed tale has heard all ten of its exchanges, so the printed sheet has nothing to give away.
 - A memory counts as unknown exactly until a line that you've heard has touched it, so all of Jun's are on the first lap.
 - The narrator's counts of lines that hurt, and of lines yet to land, are right. When both are zero, the conversation is livable.
@@ -117,7 +119,8 @@ Links:
 The page, by Stet's experimental model of pages:
 
 - Asking the cat saves nothing, so it leaves the tale as it was.
-- Only the functions for the four moves, for starting over and for the shelf can save, and starting over is only called after a yes. That each of the four makes its own move, and no other, and that the shelf's don't save the tale, is only tested.
+- Only the functions for the five moves, for starting over and for the shelf can save, and starting over is only called after a yes. That each of the five makes its own move, and no other, and that the shelf's don't save the tale, is only tested.
+- The function that turns a ring you're reading to a line saves nothing. That a press there calls nothing else that saves is only tested.
 - A ring is only removed after a yes. A tale is only shelved by going on, reopening, starting over or loading the page. That it's your own tale that they shelve is only tested.
 
 ## What's checked as it runs
@@ -134,10 +137,11 @@ A saved shelf is checked too. Each ring needs a line for every panel and at leas
 
 ## What's only tested
 
-- That the page shows those rules faithfully: the balloons, thoughts, counts, choices, histories and endings, and that an effect stays hidden until it's been heard. Besides examples, drawn games are played on the page by button and by key, with reloads, and compared with a separate model after every move. Five are whole games, one for each ending, and the rest are a few moves from any point of one.
+- That the page shows those rules faithfully: the balloons, thoughts, counts, choices, histories and endings, and that an effect stays hidden until it's been heard. Besides examples, drawn games are played on the page by button, by key and by pressing lines, with reloads, and compared with a separate model after every move. Five are whole games, one for each ending, and the rest are a few moves from any point of one.
 - Which meaning each pair of lines has, and which memory a meaning touches. Those are authored tables, and the tests check samples and their overall shape: every line can hurt and can be harmless, neither person can mend the quarrel alone, and 38 of the 59,049 conversations are livable, 13 of them with the best ending.
 - That what the cat says of her line comes true, from generated turns, and which stopgap she prefers, from examples.
 - The ring's geometry, dragging, the keys, that quick taps stop at the end of a lap, the layout on a phone and in a sample of larger windows, and where the page, a turn and a dialog are scrolled to.
+- That pressing a line goes to that line's panel and no other, brings the ring and the desk into view, and counts once if it's a double click or tap.
 - That the browser keeps your place, that two tabs play one tale, and that a tale which fails its check gives way to a new one, and the player is told.
 - That reading a ring or opening a link leaves the saved tale as it was, that a gift asks first and stays off the shelf, and that the shelf is saved, shared and set aside as it should be. Besides examples, two tabs close, remove and read rings, start over and lose their tale in drawn orders, and are compared with the model after every step.
 - Copying a link, and that links which have been given away keep their lines.
