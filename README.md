@@ -79,49 +79,51 @@ In any window of at least 700 by 600:
 
 ## What's proved
 
-`stet prove` shows these for every tale and every conversation. It takes the story's tables as they're written, and says nothing of what the page draws.
+`stet prove` shows these for every tale and every conversation, with the story's tables as they're written. Apart from the last group, they're about the rules alone. That the page calls the right rule for each press, draws its answer and saves it is only tested.
 
 Laps:
 
 - You're Berit first, and the other person on each new lap. No lap changes a line of the other speaker's, so they say what stood at the end of your last lap as them. No move rewrites a lap that's over.
 - All five lines can be picked on the first lap, and no later lap changes more than three. On your turn a line is refused only if it would be a fourth change.
-- Choosing a line changes that line alone, and traveling changes none. Next goes on by one panel, and Back goes back by one, but not over the seam.
-- Going to a panel of an open tale ends on that panel, and leaves every line, your changes left and the lap as they were. Going to the panel that you're on changes nothing at all, and nor does going anywhere in a closed tale.
-- The place that a line has on a closed ring is its own panel, on its listener's side. That the page turns the ring to it is only tested.
+- Choosing a line changes that line alone, and traveling changes none. In an open tale, Next goes on by one panel, and Back goes back by one, but not into the lap before.
+- Going to a panel of an open tale ends on that panel, and leaves every line, your changes left and the lap as they were. Going to the panel that you're on changes nothing at all.
+- Traveling doesn't change a closed tale. The place that's worked out for a line on a closed ring is its own panel, on its listener's side. Turning a closed ring, to there or anywhere else, is only tested.
 - A closed tale has had an unchanged lap from each side, since it was last opened, and its lines can't be changed while it's closed. Finishing the second of those laps always closes it.
 - Reopening changes no line and keeps your place, and the laps before it no longer count toward closing.
 
 Effects and endings:
 
-- Every pair of neighboring lines has a reading, and a line only touches a memory of the person who hears it. The effect is worked out from those two lines and nothing else, since that's all its function is given.
-- A line counts as heard once you reach its panel as its listener, or skip forward past it, after that same preceding line, and at no other time. It's never forgotten.
-- A closed tale has heard all ten of its exchanges, so the printed sheet has nothing to give away.
-- A memory counts as unknown exactly until a line that you've heard has touched it, so all of Jun's are on the first lap.
-- The narrator's counts of lines that hurt, and of lines yet to land, are right. When both are zero, the conversation is livable.
-- An ending counts as livable exactly when no line hurts, and as the best one exactly when every memory is eased as well. Which of the other three it is depends exactly on who was hurt. That its title names that person is only tested.
+- Every line has a meaning after each line that can come before it, and only touches a memory of the person who hears it. Its effect depends on those two lines and the story's tables, and on nothing else that has happened in your tale.
+- You hear a line when you reach its panel as its listener, or skip forward past it, and at no other time. It then counts as heard only after that same preceding line, and stays so for the rest of the tale.
+- By the time that your tale closes, you've heard all ten of its lines, so its printed sheet has nothing to give away.
+- A memory counts as unknown exactly until a line that you've heard has touched it, so all of Jun's are unknown on the first lap.
+- The narrator's two counts are right: the lines that you've heard and that hurt, and the lines that you've yet to hear. When both are zero, no line hurts.
+- An ending is one that both can live with exactly when no line hurts, and is the best one exactly when every memory is eased as well. Which of the other three it is depends exactly on who was hurt. That its title names that person is only tested.
 
 The cat:
 
-- Take her advice from any of your turns on, wherever it can be taken, and go forward. Then the ring closes within eight laps, counting the present one, and the first ending is the best. This is claimed of `follow_her_from`, a short loop that plays that way with the page's own moves and hints.
-- If you take her advice on your last turn of a lap, and change nothing after it, that lap can't close the ring on any ending but the best. After you take her advice on any turn, she gives the same line again.
+- Start on any of your turns, go on by Next, and take her advice on every turn where it can be taken. Then the ring closes within eight laps, counting the present one, and the first ending is the best. This is proved of `follow_her_from`, a short loop that plays that way. It doesn't cover skipping a turn by pressing a line.
+- If you take her advice on your last turn of a lap, and change nothing after it, that lap can't close the ring on any ending but the best.
+- If you take her advice and ask again straight away, she gives the same line.
 
 The shelf:
 
-- Shelving a tale adds its ring if it's closed, with its laps, and adds no other ring. An open tale leaves the shelf as it was. The same ten lines are there once, and closing them again keeps the fewer laps and moves nothing.
-- Nothing but removing takes a ring off or adds to its laps. Removing takes off that ring alone, and does nothing if the tale that it's given is closed on it.
-- Each ending has one group, which has exactly the rings with that ending, newest first. The count is of the endings that have a ring. The order of the groups is only tested.
+- Shelving a closed tale adds its ring, with its laps, and no other ring. Shelving an open tale does nothing. The same ten lines are there once, and closing them again keeps the fewer laps and moves nothing.
+- Of the shelf's rules, only removing takes a ring off, and none raises a ring's laps. Removing takes off that ring alone, and does nothing if the tale is closed on it. Saving is outside this proof, and full storage or a damaged shelf can still lose rings.
+- Each ending has one group, which has exactly the rings with that ending, newest first. "Endings found" counts the endings that have a ring. The order of the groups is only tested.
 
 Links:
 
 - A ring's ten digits read back as exactly that ring, and no other text does. A text holds a ring exactly if it's ten digits from 1 to 3. Putting them in an address and taking them out is only tested.
-- With only a ring's own exchanges counted as heard, a memory shows exactly when one of its lines touches it. That the page reads a ring that way is only tested.
+- On a ring that's read, a memory counts as known exactly when one of that ring's own lines touches it.
 
 The page, by Stet's experimental model of pages:
 
 - Asking the cat saves nothing, so it leaves the tale as it was.
-- Only the functions for the five moves, for starting over and for the shelf can save, and starting over is only called after a yes. That each of the five makes its own move, and no other, and that the shelf's don't save the tale, is only tested.
-- The function that turns a ring you're reading to a line saves nothing. That a press there calls nothing else that saves is only tested.
-- A ring is only removed after a yes. A tale is only shelved by going on, reopening, starting over or loading the page. That it's your own tale that they shelve is only tested.
+- Only these can save: Next, Back, going to a panel, picking a line, reopening, starting over, shelving a ring, removing one, and seeing the notice of a damaged shelf. What each of them writes is only tested.
+- Starting over and removing a ring only happen after a yes. That it's a yes to the right question, about the right ring, is only tested.
+- Turning to a line of a ring that you're reading saves nothing. That the rest of reading leaves your tale alone is only tested.
+- A tale is only shelved by going on, reopening, starting over or loading the page. That it's your own tale that they shelve is only tested.
 
 ## What's checked as it runs
 
