@@ -42,3 +42,43 @@ All of it was on the built site, in headless Chromium, with emulated touch.
 - A shelf of 2,000 rings, which opens in under 4 seconds.
 - Twenty turns, with the cat asked where she can be, in 19 window sizes. The front panel, the choices, Back and Next were always in view.
 - Printing, which takes one page of A4 or of Letter. The fold and the twist were only followed in thought.
+
+## 2027-01-09, a second look, of 18554da
+
+Two more bugs, both by touch. The code is the same as above, so those two bugs still stand.
+
+### Bugs
+
+**1. On a slow phone, a double tap on one spot of a line changes what's said, ends the lap or closes the ring.**
+
+- Input: at 390 by 664 with touch, in a new tale, go on 13 times, to "Lap 2, panel 4 of 10". Scroll until the middle of "Go on, then." in the conversation is 625 pixels down the screen. Slow the processor 4 times, by Chromium's CPU throttling. Tap twice at (145, 625), for 40 ms each with 150 ms between. Send the second tap on time, without waiting for the page to answer the first.
+- Right: "Lap 2, panel 10 of 10", as it is at full speed. TICKET.md says that a double tap on a line counts as one press, and that pressing a line never changes what's said or the lap. The finger doesn't move here, as it did in bug 2 above.
+- Seen: "Closed after 2 laps", and the ring goes on the shelf. From "Lap 1, panel 4 of 10" it gives "Lap 2, panel 1 of 10". Each happened three times in three, slowed 4 or 6 times.
+- TICKET.md's case 6 fails too, with "Give it here." 555 pixels down and both taps at (115, 555). "Take it with you." is picked, and still is after a reload. It fails when slowed 4, 6 or 10 times, and passes when slowed twice.
+- Slowed 6 times, a double tap on the middle of "Back to my tale" changes the tale as well. With the tale on "Lap 1, panel 10 of 10", it picks "Who’s going to light the kiln?" README.md says that its second half does nothing.
+- A double click by mouse was right at each speed tried.
+
+**2. Touching the ring to stop the page from scrolling ends the lap, or closes the ring.**
+
+- Input: at 390 by 664 with touch, in a new tale, go on 9 times, and scroll 520 pixels down to the conversation. Flick back up, from (340, 300) to (340, 550). While the page is still gliding, 60 ms after the finger lifts, touch (345, 120) to stop it.
+- Right: the page stops, and it's still "Lap 1, panel 10 of 10". That touch isn't a press: when it lands on "Become Jun" or on a choice, it only stops the page. A player who checks the conversation before ending a lap has to scroll back this way, and there's no way back into a lap.
+- Seen: "Lap 2, panel 1 of 10", four times in four, and also after a reload. From "Lap 2, panel 10 of 10" it gives "Closed after 2 laps", and the ring goes on the shelf. On the ring's left side it goes back a panel.
+
+### For the owner to decide
+
+- **Taking the cat's advice on all five turns can close the ring on the worst ending,** if you take them out of order. README.md says that her proof doesn't cover pressing a line, but its rule has no such limit. Leave Berit's lines alone. On lap 2 press keys 2, 1 and 1 on panels 3, 5 and 7, and on lap 4 key 1 on panel 1. On lap 6 press key 1 on panel 3. Then go to panels 9, 7, 5, 3 and 1 by their lines, and take her advice on each. Press the tenth line and "Close the ring", and it's "Cracked through". The ring can be opened again.
+- **The notice that saving has failed covers Back and Next on a phone.** With storage full or blocked, it hides all of both at 390 by 664, and all of Back at 844 by 390. It stays until it's dismissed, and comes again when the ring closes. README.md says that both are in view.
+- **A screen reader gets no thoughts from a closed ring, or one that's being read.** After pressing a line, the thought isn't in Chromium's accessibility tree, and going on a panel changes no text there. In an open tale, the desk gives the thought.
+
+### What was tried
+
+All of it was on the built site, in headless Chromium, with emulated touch. No real phone was tried.
+
+- A slowed processor, under double presses and under runs of taps on Next. The runs stopped on panel 10.
+- Scrolling from the ring, slanting swipes, pinches, panning while zoomed, two fingers, a pull that comes back, and a drag that leaves the ring.
+- Keys behind the shelf, the help and both questions, also after Tab and after a ring is removed. Held Enter, modifier keys, the number pad, and presses outside a dialog.
+- Blocked storage, and storage that another tab clears. Closing, reopening, removing and reading with storage full, which lost nothing while the page stayed open.
+- A tale of 1,000 laps, which is as quick as one of 100.
+- The cat on each of the 13 best conversations, in a model. She never heads away from one.
+- Two laps with no change left and the cat asked, and three endings, in 17 window sizes, many at the layout's breakpoints. Nothing that README.md promises was out of view. High contrast was readable too.
+- All 90 thoughts and 30 lines fit their boxes. The sheet prints clean from a phone's scrolled preview, in dark mode, and with a toast or the storage notice showing.
