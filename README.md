@@ -42,7 +42,7 @@ Pressing a line in "The conversation as it stands":
 The cat:
 
 - She can be asked on your own turns, from the third lap. Asking changes no line, and marks nothing as heard.
-- Take her advice from any turn on, wherever it can be taken, and the ring closes on the best ending within eight laps, counting the present one, and on no other first. Asking again after taking it gives the same line.
+- Take her advice from any turn on, wherever it can be taken, and the ring closes on the best ending within eight laps, counting the present one, and on no other first. That promise is for turns that are taken in order, going on by Next. Asking again after taking it gives the same line.
 - She heads for the best-ending conversation that's nearest in its first eight lines. If her line can't be picked now, she says that it's for your next lap as this person, and to carry on. If it's marked as hurting, she says that it will land differently once the line before it changes.
 - She sits on a stopgap, and says that it's only for now, in two cases. If her line would close the ring too soon, she takes another, one that isn't marked as hurting if she can. If her line can't be picked now and your next lap's three changes won't get to it either, she keeps the line that you have.
 - A stopgap can be marked as hurting when the line before it is going to stay. Then it wouldn't be true that it will land differently, so she doesn't say that.
@@ -54,7 +54,8 @@ The shelf:
 - Rings are grouped by ending: "One side, after all", "It holds water", against Berit, against Jun, "Cracked through". The newest in a group comes first. A group with no ring is a blank place, and "Endings found" counts the others.
 - Only Remove takes a ring off, and it asks first. The ring that your tale is closed on can't be removed. A removed ring's laps are forgotten, so it's new if you close it again.
 - The shelf is saved apart from the tale, and all tabs share it. It outlasts reopening, starting over and an unreadable tale.
-- A damaged shelf is set aside as `shelf.unread`, and a new one begins, though a tab that was open already saves the rings that it knew. The shelf says so until you've seen that and have then shelved a ring.
+- A damaged shelf is set aside as `shelf.unread`, and a new one begins, though a tab that was open already saves the rings that it knew. The shelf says so until you've seen that and have then shelved a ring. A shelf that's set aside can't be got back from the page.
+- Rings that were closed while storage was full may be lost at a reload, even once there's room.
 
 Reading a ring, and links:
 
@@ -71,6 +72,7 @@ On a phone:
 - A small cue at the foot of the desk says that the conversation and the histories lie below.
 - On your turn, the whole front panel, all three choices, Back and Next are in view together, at 390 by 664 and at 844 by 390.
 - The ring and the desk share the first screen, side by side if the phone is held sideways. To make room, the back of the ring is cropped, and on a short upright screen the narrator makes way when the cat answers or no change is left. If a turn still doesn't fit, it scrolls above Back and Next.
+- The notice that saving has failed may cover Back and Next until it's dismissed.
 
 In any window of at least 700 by 600:
 
