@@ -1,5 +1,5 @@
 import json
-import test_tabs { BrowserTab, css, open_tab, wait }
+import test_tabs { BrowserTab, css, open_blank_tab, open_tab, wait }
 import ./rules/code { code_of }
 import ./rules/script { Script }
 import ./rules/tale { Tale, about_to_close }
@@ -71,4 +71,32 @@ pub fn link_to(script: Script) -> Text { "/?ring={code_of(script)}" }
 pub fn read_from_shelf(tab: BrowserTab) {
   tab.click("Shelf")
   tab.click(css("section.bay:not(section.bay ~ *) .pot:first-child button", text: "Read"))
+}
+
+// A point on the screen.
+pub data Spot { x: F64, y: F64 }
+
+pub fn open_with_touch(width: Int, height: Int) -> BrowserTab {
+  tab = open_blank_tab()
+  tab.add_touch_screen()
+  tab.visit("/")
+  tab.resize(width, height)
+  tab.set_frame_rate(4)
+  tab.set_reduced_motion(true)
+  tab
+}
+
+pub fn scrolled(tab: BrowserTab) -> F64 { -tab.bounding_box(css("body")).y }
+
+pub fn finger_down_at(tab: BrowserTab, spot: Spot) {
+  tab.finger_down(css("body"), spot.x, spot.y + scrolled(tab))
+}
+
+pub fn finger_move_to(tab: BrowserTab, spot: Spot) {
+  tab.finger_move(css("body"), spot.x, spot.y + scrolled(tab))
+}
+
+pub fn tap_at(tab: BrowserTab, spot: Spot) {
+  finger_down_at(tab, spot)
+  tab.finger_up()
 }

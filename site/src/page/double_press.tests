@@ -1,7 +1,7 @@
 // A line's press scrolls the page, so the second half of a double click lands on something else.
 import json
-import test_tabs { BoundingBox, BrowserTab, css, open_blank_tab, wait }
-import ../helpers { balloon, link_to, listed, show }
+import test_tabs { BoundingBox, BrowserTab, css, wait }
+import ../helpers { Spot, balloon, link_to, listed, open_with_touch, scrolled, show, tap_at }
 import ../rules/shelf { closed_on, ring_a }
 import ../rules/tale { after_panels }
 import ../story/lines { Line }
@@ -9,21 +9,6 @@ import ../story/lines { Line }
 with test_tabs
 
 type Hand = finger | mouse
-
-// A point on the screen.
-data Spot { x: F64, y: F64 }
-
-fn open_with_touch(width: Int, height: Int) -> BrowserTab {
-  tab = open_blank_tab()
-  tab.add_touch_screen()
-  tab.visit("/")
-  tab.resize(width, height)
-  tab.set_frame_rate(4)
-  tab.set_reduced_motion(true)
-  tab
-}
-
-fn scrolled(tab: BrowserTab) -> F64 { -tab.bounding_box(css("body")).y }
 
 fn is_at(box: BoundingBox, spot: Spot) -> Bool {
   box.x < spot.x < box.x + box.width and box.y < spot.y < box.y + box.height
@@ -43,11 +28,6 @@ fn put_over(tab: BrowserTab, line: Line, target: Str) -> Spot {
   tab.scroll_by(css(".stage"), 0.0, box.y + box.height / 2.0 - spot.y)
   expect is_at(under, spot) and is_at(tab.bounding_box(listed(line)), spot)
   spot
-}
-
-fn tap_at(tab: BrowserTab, spot: Spot) {
-  tab.finger_down(css("body"), spot.x, spot.y + scrolled(tab))
-  tab.finger_up()
 }
 
 // A finger doesn't come down twice on quite the same spot.
