@@ -73,12 +73,7 @@ class Tab {
   slow(rate) { return this.send("Emulation.setCPUThrottlingRate", { rate }) }
 
   async goOn(times) {
-    for (let i = 0; i < times; i++) {
-      for (const type of ["keyDown", "keyUp"]) {
-        await this.send("Input.dispatchKeyEvent", { type, key: "ArrowRight", code: "ArrowRight" })
-      }
-    }
-    await this.settle()
+    await this.perform(Array.from({ length: times }, () => key(0, "ArrowRight")).flat())
   }
 
   async scrollBy(pixels) {
@@ -112,6 +107,10 @@ class Tab {
     return this.run(() => [...document.querySelectorAll(".place, .laps, .choice[aria-pressed=true] .words")]
       .map(element => element.textContent).join(": "))
   }
+}
+
+export function key(at, key) {
+  return ["keyDown", "keyUp"].map(type => [at, "Input.dispatchKeyEvent", { type, key, code: key }])
 }
 
 export function touch(at, type, [x, y] = []) {

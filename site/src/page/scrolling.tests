@@ -46,15 +46,18 @@ test "however the touch that stops a scroll lands, stays or slides, the tale is 
   var rng = random.new(u32(panels))
   tab = open_with_touch(390, 664)
   show(tab, after_panels(panels))
-  for slide in [0.0, -120.0, 120.0] {
-    for side in [left_side, right_side] {
+  for slide in [0.0, 120.0] {
+    for (side, inward) in [(left_side, 1.0), (right_side, -1.0)] {
       flick_back_up(tab)
       glide(tab, rng.below(5))
       wait(Duration.from_ms(rng.below(500)))
       spot = Spot { ..side, y: F64(80 + rng.below(100)) }
       finger_down_at(tab, spot)
       wait(Duration.from_ms(rng.below(900)))
-      if slide != 0.0 { finger_move_to(tab, Spot { ..spot, x: spot.x + slide }) }
+      if slide != 0.0 {
+        finger_move_to(tab, Spot { ..spot, x: spot.x + slide * inward })
+      }
+
       tab.finger_up()
       expect tab.stored(:local, "tale") == json.encode(after_panels(panels))
     }

@@ -5,6 +5,7 @@ import ../rules/hearing { Exchange }
 import ../rules/script { Script }
 import ../story/lines { beat_count }
 import ./double_press
+import ./scrolling
 
 // After two laps the ring looks just as it did.
 const full_turn = F64(2 * beat_count)
@@ -66,7 +67,8 @@ pub view Stage(
 
   // The mouse's other buttons are the browser's. A finger or a pen counts as the main one.
   fn grab(event: PointerEvent) {
-    if event.button == 0 and not double_press.may_follow { @pointers.press(event) }
+    is_ignored = double_press.may_follow or scrolling.may_be_stopped_by(event)
+    if event.button == 0 and not is_ignored { @pointers.press(event) }
   }
 
   fn drag(event: PointerEvent) {
