@@ -119,11 +119,6 @@ export function touch(at, type, [x, y] = []) {
 
 export function tap(at, spot) { return [touch(at, "touchStart", spot), touch(at + 40, "touchEnd")] }
 
-export function click(at, [x, y], clickCount = 1) {
-  const mouse = (at, type) => [at, "Input.dispatchMouseEvent", { type, x, y, button: "left", clickCount }]
-  return [mouse(at, "mousePressed"), mouse(at + 40, "mouseReleased")]
-}
-
 // Runs a case on a new tale, in a browser context of its own.
 export async function check(title, screen, steps) {
   const { browserContextId } = await send("Target.createBrowserContext")

@@ -1,4 +1,5 @@
-// A line's press scrolls the page, so the second half of a double click lands on something else.
+// Some presses change what's under the pointer, so a second half lands on something else. The page
+// answers at once in these tests, so test/slow_phone.mjs tries one that's late.
 import json
 import test_tabs { BoundingBox, BrowserTab, css, wait }
 import ../helpers { Spot, balloon, link_to, listed, open_with_touch, scrolled, show, tap_at }
@@ -115,4 +116,73 @@ test "a line's press doesn't keep a run of taps on Next from stopping at the end
   }
 
   expect tab.texts(css(".place")) == ["Lap 1, panel 10 of 10"]
+}
+
+fn place_and_line(tab: BrowserTab) -> List<Text> {
+  tab.texts(css(".place, .laps, .choice[aria-pressed=true] .words"))
+}
+
+fn middle_of(box: BoundingBox) -> Spot {
+  Spot { x: box.x + box.width / 2.0, y: box.y + box.height / 2.0 }
+}
+
+fn double_tap_line(tab: BrowserTab, line: Line, spot: Spot) {
+  tab.scroll_by(css(".stage"), 0.0, middle_of(tab.bounding_box(listed(line))).y - spot.y)
+  tap_at(tab, spot)
+  wait(150ms)
+  tap_at(tab, Spot { ..spot, x: spot.x + 30.0 })
+}
+
+test "a double tap on a line picks no other if the finger moves, but a later tap does" {
+  set_time_limit(120s)
+  tab = open_with_touch(390, 664)
+  show(tab, after_panels(9))
+  double_tap_line(tab, :give_it, Spot { x: 115.0, y: 555.0 })
+  expect place_and_line(tab) == ["Lap 1, panel 6 of 10", "Give it here."]
+  wait(1s)
+  tap_at(tab, Spot { x: 145.0, y: 555.0 })
+  expect place_and_line(tab) == ["Lap 1, panel 6 of 10", "Take it with you."]
+}
+
+test "a double tap on the last line doesn't close the ring if the finger moves" {
+  set_time_limit(120s)
+  tab = open_with_touch(390, 664)
+  show(tab, after_panels(13))
+  double_tap_line(tab, :go_on, Spot { x: 145.0, y: 625.0 })
+  expect place_and_line(tab) == ["Lap 2, panel 10 of 10"] and tab.stored(:local, "shelf") is none
+}
+
+test "a double click on either answer to Start over is only that answer" {
+  set_time_limit(120s)
+  (panels, answer, shown, after_key) = each(
+    (19, "Cancel", "Lap 2, panel 10 of 10", "Closed after 2 laps"),
+    (9, "Forget it all", "Lap 1, panel 1 of 10", "Lap 1, panel 2 of 10"),
+  )
+
+  tab = open_with_touch(1280, 800)
+  show(tab, after_panels(panels))
+  tab.click("Start over")
+  tab.double_click(answer)
+  expect place_and_line(tab) == [shown] and tab.stored(:local, "shelf") is none
+  tab.press("right")
+  expect place_and_line(tab)[0] == after_key
+}
+
+test "a double tap or click on the shelf's Close doesn't end the lap" {
+  set_time_limit(120s)
+  (hand, width, height) = each((Hand.finger, 390, 664), (Hand.mouse, 800, 1000))
+  tab = open_with_touch(width, height)
+  show(tab, after_panels(9))
+  tab.click("Shelf")
+  match hand {
+    :finger => {
+      spot = middle_of(tab.bounding_box("Close"))
+      tab.tap("Close")
+      wait(150ms)
+      tap_at(tab, spot)
+    }
+    :mouse => tab.double_click("Close")
+  }
+
+  expect place_and_line(tab) == ["Lap 1, panel 10 of 10", "Go on, then."]
 }

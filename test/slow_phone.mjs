@@ -1,0 +1,55 @@
+#!/usr/bin/env node
+// A double tap is one press, however late the page answers its first half.
+import { equal } from "node:assert/strict"
+import { setTimeout as sleep } from "node:timers/promises"
+import { check, finish, phone, tap } from "./support/chromium.mjs"
+
+function doubleTap(spot) { return [...tap(0, spot), ...tap(190, spot)] }
+
+async function bringLineTo(tab, words, y) { await tab.scrollBy((await tab.middleOf(words))[1] - y) }
+
+async function press(tab, words) { await tab.perform(tap(0, await tab.middleOf(words))) }
+
+for (const rate of [4, 6]) {
+  await check(`a double tap on a line picks no other, slowed ${rate} times`, phone, async tab => {
+    await tab.goOn(9)
+    await bringLineTo(tab, "Give it here.", 555)
+    await tab.slow(rate)
+    await tab.perform(doubleTap([115, 555]))
+    equal(await tab.shows(), "Lap 1, panel 6 of 10: Give it here.")
+    await sleep(1000)
+    await tab.perform(tap(0, [115, 555]))
+    equal(await tab.shows(), "Lap 1, panel 6 of 10: Take it with you.")
+  })
+}
+
+await check("a double tap on the last line doesn't close the ring", phone, async tab => {
+  await tab.goOn(13)
+  await bringLineTo(tab, "Go on, then.", 625)
+  await tab.slow(4)
+  await tab.perform(doubleTap([145, 625]))
+  equal(await tab.shows(), "Lap 2, panel 10 of 10")
+  equal(await tab.run(() => localStorage.shelf), undefined)
+})
+
+await check("a double tap on Back to my tale picks no line", phone, async tab => {
+  await tab.goOn(9)
+  await tab.visit("/?ring=2122131332")
+  await press(tab, "Read it")
+  await tab.slow(6)
+  await tab.perform(doubleTap(await tab.middleOf("Back to my tale")))
+  equal(await tab.shows(), "Lap 1, panel 10 of 10: Go on, then.")
+})
+
+for (const [opener, closer] of [["Shelf", "Close"], ["Start over", "Cancel"]]) {
+  await check(`a double tap on ${closer} only closes its dialog`, phone, async tab => {
+    await tab.goOn(9)
+    await press(tab, opener)
+    await tab.slow(6)
+    await tab.perform([...tap(0, await tab.middleOf(closer)), ...tap(190, [345, 120])])
+    equal(await tab.shows(), "Lap 1, panel 10 of 10: Go on, then.")
+    equal(await tab.run(() => document.querySelector("dialog[open]")), null)
+  })
+}
+
+await finish()
