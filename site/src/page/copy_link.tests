@@ -42,9 +42,9 @@ test "a ring has one link, which opens at once for its maker and asks anyone els
   expect address_in(copy_from(friend, ".turn")) == address_in(whole)
 }
 
-type Refusing {}
+pub data Refusing {}
 
-Refusing is Copier {
+pub Refusing is Copier {
   fn write(self, _text: Str) -> Copier.write { :refused }
 }
 
