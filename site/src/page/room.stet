@@ -6,6 +6,7 @@ import ../story/people { Role }
 import ./cabinet { Cabinet }
 import ./double_press
 import ./help { Help }
+import ./scrolling
 
 pub view Room(side: Role, offers_shelf: Bool = true, tools: view(), children: view(), ...div) {
   var shows_shelf = false
@@ -17,7 +18,14 @@ pub view Room(side: Role, offers_shelf: Bool = true, tools: view(), children: vi
     if double_press.may_follow { event.prevent_default() }
   }
 
-  <div class="dark room side-{side.name}" on.mousedown={ignore_second_half(event)} ...>
+  <div
+    class="dark room side-{side.name}"
+    on.pointerdown={scrolling.land(event)}
+    on.pointerup={scrolling.lift(event)}
+    on.pointercancel={scrolling.cancel()}
+    on.mousedown={ignore_second_half(event)}
+    ...
+  >
     <header class="masthead">
       <h1>"The One-Sided Quarrel"</h1>
       if offers_shelf {

@@ -14,21 +14,22 @@ var is_by_finger = false
 var moved_ms: F64? = none
 
 task listen {
-  window.on_pointerdown(event => @landed = (event.client_x, event.client_y), capture: true)
-  window.on_pointerup(event => end_touch(is_scroll: is_flick(event)), capture: true)
-  window.on_pointercancel(_ => end_touch(is_scroll: true), capture: true)
   window.on_scroll(_ => if @is_by_finger { note_move() }, capture: true)
 }
 
-// A busy page gets no pointercancel for a flick, and only hears that it lifted higher or lower.
-fn is_flick(lift: browser.PointerEvent) -> Bool {
-  (across, down) = (lift.client_x - @landed.0, lift.client_y - @landed.1)
-  lift.pointer_type != "mouse" and down.abs() > max(across.abs(), slack)
+pub fn land(event: PointerEvent) { @landed = (event.client_x, event.client_y) }
+
+// The browser cancels a touch that it takes for a scroll.
+pub fn cancel() {
+  @is_by_finger = true
+  note_move()
 }
 
-fn end_touch(is_scroll: Bool = false) {
-  @is_by_finger = is_scroll
-  if is_scroll { note_move() }
+// A busy page isn't told that, and only hears that the finger lifted higher or lower.
+pub fn lift(event: PointerEvent) {
+  (across, down) = (event.client_x - @landed.0, event.client_y - @landed.1)
+  @is_by_finger = (event.touch or event.pen) and down.abs() > max(across.abs(), slack)
+  if @is_by_finger { note_move() }
 }
 
 // Scrolls are heard once a frame, so this runs until a whole frame has gone by without one. On a
