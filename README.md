@@ -38,7 +38,12 @@ Pressing a line in "The conversation as it stands":
 - The ring turns through the panels between, so you hear what's said to you on them, just as you would by Next or Back. Otherwise a ring could close on lines that nobody had heard.
 - On a closed ring, or one that's being read, it turns to that panel on the listener's side. Next and Back go on from there, and nothing is saved.
 - The page scrolls back to the ring and the desk, and the turn to its start, even if you were at that panel already. The desk takes the focus.
-- The second half of a double click or tap does nothing, wherever it lands. So for half a second the ring takes no press. Keys, and buttons elsewhere on the screen, work at once.
+
+Double presses:
+
+- For half a second after you press a line of the conversation, "Back to my tale", "Play first" or anything that closes a dialog, no tap does anything, wherever it lands, and nor does the second half of a double click. That includes Escape, and a press outside a dialog.
+- It's the time from the end of the first press to the start of the second, however late the page answers. A press that's ignored doesn't make it longer.
+- Keys and scrolling work at once, and so does a mouse's single click on a button. The ring takes no press at all in that time.
 
 The cat:
 
@@ -64,7 +69,6 @@ Reading a ring, and links:
 - A ring is read at its link. It starts on Berit's side at panel 1, turns freely, and shows every thought, its ending, its marked conversation and only the memories that its own lines touch.
 - Reading a ring or opening a link never changes your tale, and never puts that ring on your shelf.
 - A ring on your shelf opens at once, and stays open if it's removed meanwhile. Any other is a gift, which asks first each time that it's opened, by a reload, Back or Forward too. While it asks, your tale and your shelf are out of sight as well, since they may share its lines.
-- The second half of a double click or tap on "Back to my tale" or "Play first" does nothing, since it would land on the tale. So for half a second the ring takes no press.
 - "Copy link" says "Link copied.", or shows the link to select if the browser won't copy.
 
 On a phone:

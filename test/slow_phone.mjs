@@ -2,7 +2,7 @@
 // A double tap is one press, however late the page answers its first half.
 import { equal } from "node:assert/strict"
 import { setTimeout as sleep } from "node:timers/promises"
-import { check, finish, phone, tap } from "./support/chromium.mjs"
+import { check, finish, key, phone, tap } from "./support/chromium.mjs"
 
 function doubleTap(spot) { return [...tap(0, spot), ...tap(190, spot)] }
 
@@ -30,6 +30,15 @@ await check("a double tap on the last line doesn't close the ring", phone, async
   await tab.perform(doubleTap([145, 625]))
   equal(await tab.shows(), "Lap 2, panel 10 of 10")
   equal(await tab.run(() => localStorage.shelf), undefined)
+})
+
+// The ring is still turning, so the page hears both taps land before it answers the first.
+await check("a double tap on a line is one press on a page that's busy already", phone, async tab => {
+  await tab.goOn(8)
+  await bringLineTo(tab, "Give it here.", 555)
+  await tab.slow(10)
+  await tab.perform([...key(0, "ArrowRight"), ...doubleTap([115, 555])])
+  equal(await tab.shows(), "Lap 1, panel 6 of 10: Give it here.")
 })
 
 await check("a double tap on Back to my tale picks no line", phone, async tab => {

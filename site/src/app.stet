@@ -2,6 +2,7 @@ import widgets/dialog
 import ./page/copy_link { BrowserCopier, Copier }
 import ./page/link
 import ./page/linked { Linked }
+import ./page/modal
 import ./page/play
 import ./page/playing { Playing }
 import ./page/shelving
@@ -34,6 +35,10 @@ claim never uses shelving.keep except [
 ]
 
 claim never uses Shelf.remove except [shelving.remove]
+
+// Every dialog guards against a double press as it closes.
+claim never uses dialog.Dialog except [modal.Modal]
+claim never uses dialog.confirm except [modal.confirm]
 
 with Copier = BrowserCopier {}
 

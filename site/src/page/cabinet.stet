@@ -1,6 +1,5 @@
 // The dialog that shows the shelf. Each ending has a bay, and each ring is a bowl with a label.
 import icons { Icon }
-import widgets/dialog
 import ../art/bowl { EndingBowl }
 import ../rules/ending { Ending }
 import ../rules/script { Script }
@@ -8,11 +7,12 @@ import ../rules/shelf { Kept, is_closed_on, places }
 import ../story/lines { speaker_at }
 import ./copy_link { CopyLink }
 import ./link
+import ./modal { Modal }
 import ./play
 import ./shelving
 
 pub view Cabinet(on.close) {
-  <dialog.Dialog class="cabinet" aria-label="Shelf" on.close={on.close()}>
+  <Modal class="cabinet" aria-label="Shelf" on.close={on.close()}>
     <header>
       <hgroup>
         <h2 tabindex="-1" autofocus>"Shelf"</h2>
@@ -29,7 +29,7 @@ pub view Cabinet(on.close) {
     <div class="bays" tabindex="-1">
       for ending in places { <Bay ending={ending}/> }
     </div>
-  </dialog.Dialog>
+  </Modal>
 }
 
 view SetAside() {
@@ -95,11 +95,10 @@ view Pot(ring: Kept, ending: Ending) {
 }
 
 fn offer_to_remove(script: Script) {
-  if await dialog.confirm(
+  if await modal.confirm(
     "Remove this ring?",
     detail: "It will only come back to your shelf if you close it again.",
     accept: "Remove it",
-    is_destructive: true,
   ) {
     shelving.remove(script)
   }

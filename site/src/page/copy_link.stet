@@ -1,8 +1,8 @@
 import browser
-import widgets/dialog
 import widgets/toasts
 import ../rules/script { Script }
 import ./link
+import ./modal { Modal }
 
 // The clipboard is behind a port of our own, so that a test can be a browser that won't copy.
 pub port Copier {
@@ -35,12 +35,12 @@ pub view CopyLink(script: Script, ...button) {
 }
 
 view LinkToSelect(whole: Str, on.close) {
-  <dialog.Dialog aria-label="The ring’s link" on.close={on.close()}>
+  <Modal aria-label="The ring’s link" on.close={on.close()}>
     <h2>"The ring’s link"</h2>
     <label>
       "This browser wouldn’t copy it. Select it, and copy it yourself."
       <input readonly autofocus value={whole} on.mount={element.select()}/>
     </label>
     <footer><button class="primary" on.click={on.close()}>"Done"</button></footer>
-  </dialog.Dialog>
+  </Modal>
 }

@@ -2,7 +2,10 @@
 // answers at once in these tests, so test/slow_phone.mjs tries one that's late.
 import json
 import test_tabs { BoundingBox, BrowserTab, css, wait }
-import ../helpers { Spot, balloon, link_to, listed, open_with_touch, scrolled, show, tap_at }
+import ../helpers {
+  Spot, balloon, finger_down_at, finger_move_to, link_to, listed, open_with_touch, scrolled, show,
+  tap_at,
+}
 import ../rules/shelf { closed_on, ring_a }
 import ../rules/tale { after_panels }
 import ../story/lines { Line }
@@ -93,17 +96,25 @@ test "the second half doesn't turn, open or leave a ring that's closed or read" 
   }
 }
 
-test "after a line's press, keys and other buttons work at once, and the ring in half a second" {
+test "after a line's press, keys, scrolling and one click work at once, and a tap in half a second" {
   set_time_limit(120s)
   tab = open_with_touch(390, 664)
   tap_at(tab, put_over(tab, :give_it, css(".stage")))
   tab.press("2")
   expect tab.texts(css(".choice[aria-pressed=true] .words")) == ["It’ll do."]
   tab.tap("Next")
-  expect tab.texts(css(".place")) == ["Lap 1, panel 7 of 10"]
+  expect tab.texts(css(".place")) == ["Lap 1, panel 6 of 10"]
+  tab.press_in("Next", "enter")
+  tab.click("Next")
+  expect tab.texts(css(".place")) == ["Lap 1, panel 8 of 10"]
   wait(500ms)
   tap_at(tab, Spot { x: 370.0, y: 200.0 })
-  expect tab.texts(css(".place")) == ["Lap 1, panel 8 of 10"]
+  expect tab.texts(css(".place")) == ["Lap 1, panel 9 of 10"]
+
+  tab.click(listed(:ferry))
+  finger_down_at(tab, Spot { x: 340.0, y: 550.0 })
+  finger_move_to(tab, Spot { x: 340.0, y: 300.0 })
+  expect scrolled(tab) > 200.0
 }
 
 test "a line's press doesn't keep a run of taps on Next from stopping at the end of the lap" {

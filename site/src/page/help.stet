@@ -1,9 +1,9 @@
-import widgets/dialog
 import widgets/shortcuts
 import ./keys
+import ./modal { Modal }
 
 pub view Help(on.close) {
-  <dialog.Dialog aria-label="How to play" on.close={on.close()}>
+  <Modal aria-label="How to play" on.close={on.close()}>
     // The focus would otherwise start on the button, and scroll a phone past the rules.
     <h2 tabindex="-1" autofocus>"How to play"</h2>
     <ol>
@@ -30,5 +30,5 @@ pub view Help(on.close) {
     <p>"You can drag the ring, tap either side of it, or use the keys."</p>
     <shortcuts.Sheet commands={keys.commands}/>
     <footer><button class="primary" on.click={on.close()}>"Back to the ring"</button></footer>
-  </dialog.Dialog>
+  </Modal>
 }

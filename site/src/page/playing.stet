@@ -1,10 +1,10 @@
 // The screen on which the tale is played.
 import icons { Icon }
-import widgets/dialog
 import widgets/shortcuts
 import ../print/preview { Preview }
 import ./desk { Desk }
 import ./keys
+import ./modal
 import ./narrator { Narrator }
 import ./play
 import ./record { Record }
@@ -64,12 +64,7 @@ pub view Playing() {
 
 fn offer_to_start_over() {
   detail = "Your lines, and all that you’ve learned about the two of them, will be forgotten. Your shelf stays."
-  if await dialog.confirm(
-    "Start over?",
-    detail: detail,
-    accept: "Forget it all",
-    is_destructive: true,
-  ) {
+  if await modal.confirm("Start over?", detail: detail, accept: "Forget it all") {
     play.start_over()
   }
 }

@@ -12,18 +12,16 @@ pub view Room(side: Role, offers_shelf: Bool = true, tools: view(), children: vi
   var shows_shelf = false
   var shows_help = false
 
-  // The second half of a double click would otherwise select a word, or take the focus. Not every
-  // browser counts a finger's taps, so this goes by the time alone.
-  fn ignore_second_half(event: PointerEvent) {
-    if double_press.may_follow { event.prevent_default() }
-  }
-
   <div
     class="dark room side-{side.name}"
-    on.pointerdown={scrolling.land(event)}
+    on.pointerdown={
+      scrolling.land(event)
+      double_press.land(event)
+    }
     on.pointerup={scrolling.lift(event)}
     on.pointercancel={scrolling.cancel()}
-    on.mousedown={ignore_second_half(event)}
+    on.mousedown={double_press.press(event)}
+    on.mouseup={double_press.release(event)}
     ...
   >
     <header class="masthead">

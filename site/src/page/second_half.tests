@@ -90,7 +90,11 @@ test "for half a second after a line, a way back or a dialog's button, no tap do
   number = each(0..ways().size)
   way = ways()[number]
   tab = open_on(way.screen)
-  for press in way.presses { tab.tap(press) }
+  for press in way.presses {
+    wait(500ms)
+    tab.tap(press)
+  }
+
   expect_no_tap_to_count(tab, number)
 }
 
@@ -127,4 +131,16 @@ test "a double click on any of them does what one click does" {
   }
 
   expect outcomes[0] == outcomes[1]
+}
+
+test "a second half doesn't dismiss the notice that saving has failed" {
+  set_time_limit(120s)
+  tab = open_on(:open)
+  tab.set_storage_full(true)
+  tab.tap(listed(:give_it))
+  for (gap, notices) in [(499ms, 1), (1ms, 0)] {
+    wait(gap)
+    tab.tap("Dismiss")
+    expect tab.count("Dismiss") == notices
+  }
 }

@@ -67,7 +67,7 @@ pub view Stage(
 
   // The mouse's other buttons are the browser's. A finger or a pen counts as the main one.
   fn grab(event: PointerEvent) {
-    is_ignored = double_press.may_follow or scrolling.may_be_stopped_by(event)
+    is_ignored = double_press.is_too_soon(event.time_stamp) or scrolling.may_be_stopped_by(event)
     if event.button == 0 and not is_ignored { @pointers.press(event) }
   }
 

@@ -1,10 +1,10 @@
 // A dialog that shows the sheet. While it's open, the sheet is all that a printer is given.
-import widgets/dialog
+import ../page/modal { Modal }
 import ../rules/script { Script }
 import ./sheet { Sheet, instructions }
 
 pub view Preview(script: Script, on.close) {
-  <dialog.Dialog class="preview" aria-label="Make the ring" on.close={on.close()}>
+  <Modal class="preview" aria-label="Make the ring" on.close={on.close()}>
     <div class="guide">
       <h2>"Make the ring"</h2>
       <p>"Print this on one side of one sheet, in landscape. You’ll need scissors and glue."</p>
@@ -17,5 +17,5 @@ pub view Preview(script: Script, on.close) {
       </div>
     </div>
     <div class="page"><Sheet script={script}/></div>
-  </dialog.Dialog>
+  </Modal>
 }

@@ -1,0 +1,19 @@
+// The page's dialogs. However one closes, what was behind it comes under the pointer.
+import widgets/dialog
+import ./double_press
+
+pub view Modal(on.close, children: view(), ...dialog) {
+  task watch_on_closing {
+    on_exit(() => double_press.watch())
+    await until false
+  }
+
+  <dialog.Dialog on.close={on.close()} ...>children()</dialog.Dialog>
+}
+
+// Asks before something that can't be undone.
+pub fn confirm(title: Str, detail: Str = "", accept: Str = "") -> Bool {
+  is_accepted = await dialog.confirm(title, detail: detail, accept: accept, is_destructive: true)
+  double_press.watch()
+  is_accepted
+}
