@@ -3,6 +3,7 @@ import icons { Icon }
 import ../art/figures { Head }
 import ../rules/script { Script }
 import ../story/lines { beat_count }
+import ./double_press
 import ./finale { Finale, ReadingFinale }
 import ./play
 import ./turns { Listening, Speaking }
@@ -89,6 +90,11 @@ view Steps() {
     play.step_on(is_repeat: event.click_count > 1)
   }
 
+  // A tap that's too soon never comes as a click.
+  fn lift(event: PointerEvent) {
+    if @is_touched and double_press.is_too_soon(event.time_stamp) { play.count_tap(event) }
+  }
+
   <footer>
     <button disabled={not play.can_step_back} on.click={play.step_back()}>
       <Icon name={icons.arrow_left}/>"Back"
@@ -97,6 +103,7 @@ view Steps() {
       class="onward"
       class.primary={not play.tale.is_closed}
       on.pointerdown={@is_touched = event.touch or event.pen}
+      on.pointerup={lift(event)}
       on.click={go_on(event)}
     >
       {onward_label()}<Icon name={icons.arrow_right}/>

@@ -16,8 +16,9 @@ var is_tap = false
 // Starts the half second from the press that's being answered.
 pub fn watch() { @watched_ms = @pressed_ms }
 
+// Whether the press that's under way at this time began in the half second.
 pub fn is_too_soon(time: F64) -> Bool {
-  @watched_ms is some(first) and time - first < double_press_ms
+  @watched_ms is some(first) and (@landed_ms else time) - first < double_press_ms
 }
 
 // The room sends these three. A tap's mousedown and mouseup come with its click, after it lifts.
@@ -55,6 +56,5 @@ task listen {
 // A click that comes from a key has no count, and not every browser counts a finger's taps in a
 // row.
 fn is_second_half(click_count: Int) -> Bool {
-  (click_count > 1 or (click_count == 1 and @is_tap))
-    and is_too_soon(@landed_ms else window.performance.now())
+  (click_count > 1 or (click_count == 1 and @is_tap)) and is_too_soon(window.performance.now())
 }

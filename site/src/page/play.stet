@@ -43,9 +43,12 @@ pub fn step_on(is_repeat: Bool = false) {
 // when the tap was made, since a busy page may hear of it late.
 pub fn tap_on(event: PointerEvent) {
   is_in_run = @last_tap_ms is some(last) and event.time_stamp - last < pause_ms
-  @last_tap_ms = event.time_stamp
+  count_tap(event)
   step_on(is_repeat: is_in_run)
 }
+
+// So does one that's ignored for coming too soon after another press or a scroll.
+pub fn count_tap(event: PointerEvent) { @last_tap_ms = event.time_stamp }
 
 pub fn step_back() {
   if @tale.is_closed { @browsed -= 1 } else { @saved.change(it => it.step_back()) }

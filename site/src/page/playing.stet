@@ -44,6 +44,7 @@ pub view Playing() {
             on.step_on={play.step_on()}
             on.step_back={play.step_back()}
             on.tap_on={play.tap_on(value)}
+            on.ignored_tap={play.count_tap(value)}
           />
           <Narrator/>
         </div>

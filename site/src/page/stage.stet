@@ -17,8 +17,13 @@ const stand_height = 1.62
 // A pull that's shorter than this part of a panel springs back.
 const least_pull = 0.2
 
-// `position` is how many panels have gone by. A tap on the right sends `tap_on`, and a pull sends
-// `step_on` or `step_back` for each panel.
+// How far the pointer is to the right of the stand's middle.
+fn panels_across(event: PointerEvent) -> F64 {
+  (event.x - event.width / 2.0) * stand_height / event.height
+}
+
+// `position` is how many panels have gone by. A tap on the right sends `tap_on`, or `ignored_tap`
+// if it's too soon, and a pull sends `step_on` or `step_back` for each panel.
 pub view Stage(
   script: Script,
   heard: [Exchange],
@@ -28,6 +33,7 @@ pub view Stage(
   on.step_on,
   on.step_back,
   on.tap_on: PointerEvent,
+  on.ignored_tap: PointerEvent,
 ) {
   // Where the ring would be if nobody held it, which trails its position.
   var shown = F64(position)
@@ -35,6 +41,9 @@ pub view Stage(
   // How many panels the hand has moved, while it's dragging.
   var dragged: F64? = none
   var pointers = gestures.Pointers.new()
+
+  // Whether the latest press came too soon after another, or after a scroll.
+  var is_ignored = false
 
   // Until the ring is closed, a pull goes one panel at most, so that no line is skipped.
   live reach = if is_closed { full_turn } else { 1.0 }
@@ -67,8 +76,9 @@ pub view Stage(
 
   // The mouse's other buttons are the browser's. A finger or a pen counts as the main one.
   fn grab(event: PointerEvent) {
-    is_ignored = double_press.is_too_soon(event.time_stamp) or scrolling.may_be_stopped_by(event)
-    if event.button == 0 and not is_ignored { @pointers.press(event) }
+    if event.button != 0 { return }
+    @is_ignored = double_press.is_too_soon(event.time_stamp) or scrolling.may_be_stopped_by(event)
+    if not @is_ignored { @pointers.press(event) }
   }
 
   fn drag(event: PointerEvent) {
@@ -77,6 +87,7 @@ pub view Stage(
   }
 
   fn let_go(event: PointerEvent) {
+    if @is_ignored and panels_across(event) > 0.5 { on.ignored_tap(event) }
     if @pointers.lift(event) { return tap(event) }
     if @pointers.count() > 0 { return }
     panels = @pull
@@ -94,9 +105,8 @@ pub view Stage(
   }
 
   fn tap(event: PointerEvent) {
-    panels_across = (event.x - event.width / 2.0) * stand_height / event.height
-    if panels_across > 0.5 { on.tap_on(event) }
-    if panels_across < -0.5 { on.step_back() }
+    if panels_across(event) > 0.5 { on.tap_on(event) }
+    if panels_across(event) < -0.5 { on.step_back() }
   }
 
   fn cancel(event: PointerEvent) {

@@ -1,7 +1,7 @@
 // A run of quick taps stops at the end of a lap.
 import random
 import test_tabs { BrowserTab, css, open_blank_tab, wait }
-import ../helpers { balloon, show }
+import ../helpers { balloon, listed, show }
 import ../rules/tale { after_panels }
 
 with test_tabs
@@ -133,4 +133,16 @@ test "no run of quick taps ends a lap, however they're mixed, and each moves a p
 
     wait(Duration.from_ms(rng.below(400)))
   }
+}
+
+test "a run that begins too soon after a line's press still waits at the end of the lap" {
+  set_time_limit(120s)
+  tap = each(Tap.all)
+  tab = open_with_touch()
+  tab.click(listed(:go_on))
+  tap_often(tab, tap, 4, 300ms)
+  expect place_and_button(tab) == ["Lap 1, panel 10 of 10", "Become Jun"]
+  wait(100ms)
+  tap_once(tab, tap)
+  expect place_and_button(tab) == ["Lap 2, panel 1 of 10", "Next"]
 }
