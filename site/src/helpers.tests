@@ -33,6 +33,11 @@ pub fn balloon(tab: BrowserTab) -> Text { front_text(tab, ".speech") }
 
 pub fn thought(tab: BrowserTab) -> Text { front_text(tab, ".thought text") }
 
+// What a screen reader is told of the ring, whenever that changes.
+pub fn told(tab: BrowserTab) -> Text {
+  tab.texts(css(".stage [aria-live=polite][aria-atomic=true]:not([aria-hidden] *)")).join(" ")
+}
+
 pub fn place(tab: BrowserTab) -> Text { tab.texts(css(".desk header :is(h2, p)")).join(". ") }
 
 // Goes round one lap from its start, and picks each of these lines as its beat comes up.
