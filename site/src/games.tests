@@ -3,7 +3,7 @@ import json
 import random
 import test_tabs { BrowserTab, css }
 import ./game_model { Game, hearer_of, side_on }
-import ./helpers { balloon, link_to, listed, open_page, place, show, start_over, thought }
+import ./helpers { balloon, link_to, listed, open_page, place, show, start_over, thought, told }
 import ./rules/ending { Ending, script_for }
 import ./rules/script { Script }
 import ./rules/tale { Tale }
@@ -129,9 +129,16 @@ fn expect_ring(tab: BrowserTab, game: Game) {
 fn expect_front(tab: BrowserTab, game: Game) {
   position = game.lap * 10 + game.beat + game.browsed
   line = game.lines[position.floor_mod(10)]
-  is_hearer = hearer_of(line.beat) == side_on(position.floor_div(10))
+  side = side_on(position.floor_div(10))
+  is_hearer = hearer_of(line.beat) == side
   expect balloon(tab) == line.words
   expect thought(tab) == if is_hearer { game.reading_of(line).thought } else { "" }
+
+  // In an open tale, the desk tells of the turn.
+  var telling = "Panel {line.beat + 1} of 10, on {side.person}’s side. "
+  telling += "{hearer_of(line.beat + 1).person} says: {line.words}"
+  if is_hearer { telling += " {side.person} thinks: {game.reading_of(line).thought}" }
+  expect told(tab) == if game.is_closed() { telling } else { "" }
 }
 
 fn expect_shelf(tab: BrowserTab, game: Game) {

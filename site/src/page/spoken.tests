@@ -1,7 +1,9 @@
 // What a screen reader is told as a closed ring turns.
 import test_tabs { css }
-import ../helpers { go_forward, link_to, listed, open_page, told }
-import ../rules/shelf { ring_c }
+import ../helpers {
+  balloon, go_forward, link_to, listed, open_page, read_from_shelf, show, thought, told,
+}
+import ../rules/shelf { closed_on, ring_a, ring_c }
 
 with test_tabs
 
@@ -24,4 +26,26 @@ test "so does a tale, once it has closed" {
   tab.click(listed(:give_it))
   expect told(tab)
     == "Panel 6 of 10, on Jun’s side. Berit says: Give it here. Jun thinks: I know those words. Next comes the bucket."
+}
+
+test "all the way round, a screen reader gets each line and thought that's drawn, and no other" {
+  set_time_limit(120s)
+
+  // The second closes on Jun's side.
+  (script, key) = each((ring_c, "right"), (ring_a.saying(:cold), "left"))
+  tab = open_page()
+  show(tab, closed_on(script))
+  if each(false, true) { read_from_shelf(tab) }
+  var tellings = Set<Text>()
+  for _ in 0..20 {
+    tab.press(key)
+    (said, thinking) = (told(tab), thought(tab))
+    tellings.add(said)
+    expect said.contains(balloon(tab)) and said.ends_with(thinking)
+    expect said.contains("thinks") == (thinking != "")
+    expect said.contains("Jun’s side") == (tab.count(css(".front .side-apprentice")) == 1)
+  }
+
+  // Each turn changes the text, or nothing would be read out.
+  expect tellings.size == 20
 }
