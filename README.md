@@ -25,6 +25,7 @@ Where the brief is silent:
 - A line's effect is hidden until you've heard it as its listener, after that same preceding line. A memory is hidden until a line touches it.
 - Any two unchanged laps in a row close the tale, however badly it's going, and there are five endings. Both can live with it if no line hurts. The best ending also eases all six memories.
 - A closed ring can be printed, or opened again. Then it takes two new unchanged laps to close.
+- Each time that a ring turns which is closed or being read, a screen reader is told which panel is in front, whose side that is, who says what, and the thought if that side has one. None of that shows on the page.
 - Pulling an open ring moves it one panel at most, the way that the hand went. Only the mouse's main button turns it.
 - A forward tap that comes less than 400 ms after the forward tap before it never ends a lap. That's a tap on the ring's right side, by finger or mouse, or on Next by finger, whatever that button reads. A pen counts as a finger. A tap that's stopped, by this rule or for coming too soon after another press or a scroll, still counts as the tap before, and isn't carried out later, so a run waits on panel 10 until you pause. A held key and a double click on Next stop there too.
 - A touch that stops a scroll does nothing else. The ring can't tell one for certain, so it takes no tap or pull from a finger until the page has been still for half a second after a finger's scroll. The limit is that a touch which was meant is lost too if it comes that soon, and a busy page may take longer to see that it's still.

@@ -137,7 +137,10 @@ fn expect_front(tab: BrowserTab, game: Game) {
   // In an open tale, the desk tells of the turn.
   var telling = "Panel {line.beat + 1} of 10, on {side.person}’s side. "
   telling += "{hearer_of(line.beat + 1).person} says: {line.words}"
-  if is_hearer { telling += " {side.person} thinks: {game.reading_of(line).thought}" }
+  if is_hearer {
+    telling += " {side.person} thinks: {game.reading_of(line).thought}"
+  }
+
   expect told(tab) == if game.is_closed() { telling } else { "" }
 }
 

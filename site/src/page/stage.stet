@@ -3,7 +3,8 @@ import extra/gestures
 import ../ring/ring { Ring }
 import ../rules/hearing { Exchange }
 import ../rules/script { Script }
-import ../story/lines { beat_count }
+import ../rules/tale { role_on }
+import ../story/lines { beat_count, speaker_at }
 import ./double_press
 import ./scrolling
 
@@ -125,5 +126,20 @@ pub view Stage(
     >
       <Ring script={script} heard={heard} position={@shown + @pull}/>
     </div>
+
+    // A screen reader can't see the ring. In an open tale the desk tells of each turn.
+    <p class="sr-only" aria-live="polite" aria-atomic="true">
+      if is_closed { {panel_in_words(script, position)} }
+    </p>
   </div>
+}
+
+// Every line of a closed ring has been heard, so its listener's side always has the thought.
+fn panel_in_words(script: Script, position: Int) -> Text {
+  (beat, side) = (position.floor_mod(beat_count), role_on(position.floor_div(beat_count)))
+  exchange = script.exchange_at(beat)
+  var words = "Panel {beat + 1} of {beat_count}, on {side.person}’s side. "
+  words += "{speaker_at(beat).person} says: {exchange.line.words}"
+  if exchange.listener() == side { words += " {side.person} thinks: {exchange.reading().thought}" }
+  words
 }
