@@ -178,3 +178,18 @@ test "a tale that's already saved opens in the same place, and isn't called unre
   expect tab.texts(css(".said q")) == ["I could take a later boat.", "Nobody asked you to."]
   expect not tab.is_visible(notice)
 }
+
+test "a tab whose saved tale is damaged carries on with no notice, and saves at its next move" {
+  tab = open_page()
+  go_forward(tab, 14)
+  tab.store(:local, "tale", "not a tale")
+  expect place(tab).ends_with("Lap 2, panel 5 of 10") and not tab.is_visible(notice)
+  go_forward(tab, 1)
+  tab.reload()
+  expect place(tab).ends_with("Lap 2, panel 6 of 10") and not tab.is_visible(notice)
+  expect tab.stored(:local, "tale.unread") == "not a tale"
+
+  tab.store(:local, "tale", "not a tale")
+  tab.reload()
+  expect place(tab) == first_panel and tab.is_visible(notice)
+}
