@@ -1,6 +1,8 @@
 import json
+import random
 import test_tabs { BrowserTab, css }
-import ../helpers { balloon, open_page, place, play_lap, go_forward, show }
+import ../helpers { balloon, listed, open_page, place, play_lap, go_forward, show }
+import ../rules/tale { after_panels }
 
 with test_tabs
 
@@ -192,4 +194,70 @@ test "a tab whose saved tale is damaged carries on with no notice, and saves at 
   tab.store(:local, "tale", "not a tale")
   tab.reload()
   expect place(tab) == first_panel and tab.is_visible(notice)
+}
+
+type Happening = damage | unheard_damage | other_tale | on | back | load | start_again
+
+// These are drawn by hand, since a generated list seldom damages a tale twice.
+test "the notice shows only while the tale is one that a load has begun in place of a damaged one" {
+  set_time_limit(120s)
+  var rng = random.new(u32(each(0..6))), model = Tale(), is_damaged = false, has_begun = false
+  tab = open_page()
+  for _ in 0..40 {
+    happening = Happening.all[rng.below(Happening.all.size)]
+    before = copy model
+    match happening {
+      :damage | :unheard_damage => {
+        tab.store(:local, "tale", "not a tale", is_heard: happening == :damage)
+        is_damaged = true
+      }
+      :other_tale => {
+        model = after_panels(rng.below(2) * 4)
+        show(tab, model)
+      }
+      :on => {
+        tab.press("right")
+        model.step_on()
+      }
+      :back => {
+        tab.press("left")
+        model.step_back()
+      }
+      :load => {
+        tab.reload()
+        if is_damaged { (model, has_begun) = (Tale(), true) }
+      }
+      :start_again => {
+        helpers.start_over(tab)
+        model = Tale()
+      }
+    }
+
+    if happening is :other_tale | :start_again or (happening is :on | :back and model != before) {
+      (is_damaged, has_begun) = (false, false)
+      expect json.decode<Tale>(tab.stored(:local, "tale") else json.encode(Tale())) == model
+    }
+
+    expect place(tab).ends_with("Lap {model.lap() + 1}, panel {model.beat + 1} of 10")
+    expect (happening, tab.is_visible(notice)) == (happening, has_begun)
+  }
+}
+
+test "each kind of move saves the tale that the tab had in place of the damaged one" {
+  (panels, button) = each(
+    (14, css("button", text: "Back")),
+    (14, css(".choice:first-of-type")),
+    (14, listed(:ferry)),
+    (19, css(".onward")),
+    (20, css("button", text: "Open it again")),
+  )
+
+  tab = open_page()
+  show(tab, after_panels(panels))
+  tab.click(button)
+  expected = tab.stored(:local, "tale")
+  show(tab, after_panels(panels))
+  tab.store(:local, "tale", "not a tale", is_heard: each(true, false))
+  tab.click(button)
+  expect tab.stored(:local, "tale") == expected and not tab.is_visible(notice)
 }
