@@ -30,8 +30,9 @@ Where the brief is silent:
 - A forward tap that comes less than 400 ms after the forward tap before it never ends a lap. That's a tap on the ring's right side, by finger or mouse, or on Next by finger, whatever that button reads. A pen counts as a finger. A tap that's stopped, by this rule or for coming too soon after another press or a scroll, still counts as the tap before, and isn't carried out later, so a run waits on panel 10 until you pause. A held key and a double click on Next stop there too.
 - A touch that stops a scroll does nothing else. The ring can't tell one for certain, so it takes no tap or pull from a finger until the page has been still for half a second after a finger's scroll. The limit is that a touch which was meant is lost too if it comes that soon, and a busy page may take longer to see that it's still.
 - When the ring closes, the page scrolls to the ending. Each turn and dialog opens at its start.
-- Starting over asks first. A saved tale that's damaged or breaks one of these rules is set aside, and a new one begins. The old text is kept in the browser as `tale.unread`.
+- Starting over asks first. If the page is loaded on a saved tale that's damaged or breaks one of these rules, that's set aside, and a new one begins. The old text is kept in the browser as `tale.unread`.
 - The first screen then says "Your saved tale couldn’t be read, so a new one has begun." That's in view without scrolling, and goes when you leave the first panel or start over.
+- A tab that's open when the saved tale is damaged carries on without that sentence, and saves its own tale at your next move. Turning a closed ring isn't a move.
 
 Pressing a line in "The conversation as it stands":
 

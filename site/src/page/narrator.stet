@@ -7,7 +7,7 @@ const turn_freely = "Turn it as far as you like, either way."
 
 pub view Narrator() {
   <div class="narrator" class.at-start={play.tale.beat == 0}>
-    if play.is_unreadable { <SetAside/> }
+    if play.has_begun_anew { <SetAside/> }
     <p class="narration">{narration(play.tale)}</p>
     <p class="closing">{closing_note(play.tale)}</p>
   </div>

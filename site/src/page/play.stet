@@ -10,9 +10,16 @@ const pause_ms = 400.0
 live saved = storage.slot("tale", Tale(), on.outside_change: @browsed = 0)
 pub live tale = @saved.value
 
-// A new tale stands in for one that can't be read. It takes that one's place at the first step,
-// even if the step can't be saved.
-pub live is_unreadable = @saved.is_unreadable and not @saved.has_failed
+// A new tale stands in for one that can't be read as the page loads. A tab that's open already
+// carries on with the tale that it has.
+pub var has_begun_anew = @saved.is_unreadable
+
+// The new tale takes the old one's place at the first step, even if the step can't be saved.
+task take_its_place {
+  run while not @saved.is_unreadable or @saved.has_failed
+
+  @has_begun_anew = false
+}
 
 // A closed ring can be turned freely, which is no part of the tale.
 var browsed = 0
@@ -81,7 +88,7 @@ pub fn start_over() {
   last = newest_tale()
 
   // The slot only saves a tale that has changed, so it takes a step to set the old text aside.
-  if @is_unreadable { @saved.change(it => it.step_on()) }
+  if @saved.is_unreadable and last == Tale() { @saved.change(it => it.step_on()) }
   @saved.set(Tale())
 
   // If there was no room to save its ring, there may be now.

@@ -108,10 +108,15 @@ test "starting over takes the notice away" {
   expect place(tab) == first_panel and not tab.is_visible(notice)
 }
 
-test "the notice comes and goes in every open tab" {
+test "the notice comes to each tab as it loads, and goes from them all at a step" {
   (first, second) = (open_page(), open_page())
   go_forward(first, each(0, 2))
   first.store(:local, "tale", "not a tale")
+  for tab in [first, second] {
+    expect not tab.is_visible(notice)
+    tab.reload()
+  }
+
   expect first.is_visible(notice) and second.is_visible(notice)
   go_forward(second, 1)
   expect not first.is_visible(notice) and not second.is_visible(notice)
@@ -260,4 +265,14 @@ test "each kind of move saves the tale that the tab had in place of the damaged 
   tab.store(:local, "tale", "not a tale", is_heard: each(true, false))
   tab.click(button)
   expect tab.stored(:local, "tale") == expected and not tab.is_visible(notice)
+}
+
+test "a tale that's damaged while a link is open is still there afterward, with no notice" {
+  tab = open_page()
+  panels = each(0, 14)
+  go_forward(tab, panels)
+  tab.visit("/?ring=")
+  tab.store(:local, "tale", "not a tale")
+  tab.click("Back to my tale")
+  expect place(tab).ends_with("panel {panels % 10 + 1} of 10") and not tab.is_visible(notice)
 }
