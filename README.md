@@ -133,6 +133,7 @@ The page, by Stet's experimental model of pages:
 - Starting over and removing a ring only happen after a yes. That it's a yes to the right question, about the right ring, is only tested.
 - Turning to a line of a ring that you're reading saves nothing. That the rest of reading leaves your tale alone is only tested.
 - A tale is only shelved by going on, reopening, starting over or loading the page. That it's your own tale that they shelve is only tested.
+- Stet's `Dialog` and `confirm` are only used through page/modal.stet. That closing one there starts the half second is only tested.
 
 ## What's checked as it runs
 
@@ -152,8 +153,11 @@ A saved shelf is checked too. Each ring needs a line for every panel and at leas
 - Which meaning each pair of lines has, and which memory a meaning touches. Those are authored tables, and the tests check samples and their overall shape: every line can hurt and can be harmless, neither person can mend the quarrel alone, and 38 of the 59,049 conversations are livable, 13 of them with the best ending.
 - That what the cat says of her line comes true, from generated turns, and which stopgap she prefers, from examples.
 - The ring's geometry, dragging, the keys, that quick taps stop at the end of a lap, the layout on a phone and in a sample of larger windows, and where the page, a turn and a dialog are scrolled to.
-- That pressing a line goes to that line's panel and no other, brings the ring and the desk into view, and counts once if it's a double click or tap.
-- That the browser keeps your place, that two tabs play one tale, and that a tale which fails its check gives way to a new one, and the player is told.
+- That pressing a line goes to that line's panel and no other, and brings the ring and the desk into view.
+- That the second half of a double press does nothing. A line, each way back and each dialog's button are tried against both sides of the ring and every button on the screen, up to 499 ms.
+- That a touch which stops a scroll leaves the tale alone, from drawn touches. Scripts in test/ try a real glide, and double taps on a slowed processor. Touch and slowness are emulated there, and no real phone has been tried.
+- What a screen reader is told of a closed or read ring, which is compared with all twenty panels as they're drawn, and with the model. No real screen reader has been tried.
+- That the browser keeps your place, that two tabs play one tale, and that a tale which fails its check gives way to a new one, and the player is told only then, over drawn orders of damage, moves and loads.
 - That reading a ring or opening a link leaves the saved tale as it was, that a gift asks first and stays off the shelf, and that the shelf is saved, shared and set aside as it should be. Besides examples, two tabs close, remove and read rings, start over and lose their tale in drawn orders, and are compared with the model after every step.
 - Copying a link, and that links which have been given away keep their lines.
 - The printed sheet. All twenty panels are read back, for nine conversations that have all ninety exchanges between them, and are measured on the page. Nobody has yet cut out and glued a real one.
