@@ -12,7 +12,7 @@ pub view Modal(on.close, children: view(), ...dialog) {
 }
 
 // Asks before something that can't be undone.
-pub fn confirm(title: Str, detail: Str = "", accept: Str = "") -> Bool {
+pub fn confirm(title: Str, detail: Str = "", accept: Str? = none) -> Bool {
   is_accepted = await dialog.confirm(title, detail: detail, accept: accept, is_destructive: true)
   double_press.watch()
   is_accepted

@@ -140,6 +140,9 @@ fn panel_in_words(script: Script, position: Int) -> Text {
   exchange = script.exchange_at(beat)
   var words = "Panel {beat + 1} of {beat_count}, on {side.person}’s side. "
   words += "{speaker_at(beat).person} says: {exchange.line.words}"
-  if exchange.listener() == side { words += " {side.person} thinks: {exchange.reading().thought}" }
+  if exchange.listener() == side {
+    words += " {side.person} thinks: {exchange.reading().thought}"
+  }
+
   words
 }
