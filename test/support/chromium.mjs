@@ -119,6 +119,10 @@ export function touch(at, type, [x, y] = []) {
 
 export function tap(at, spot) { return [touch(at, "touchStart", spot), touch(at + 40, "touchEnd")] }
 
+export function mouse(at, type, [x, y], clickCount) {
+  return [at, "Input.dispatchMouseEvent", { type, x, y, button: "left", clickCount }]
+}
+
 // Runs a case on a new tale, in a browser context of its own.
 export async function check(title, screen, steps) {
   const { browserContextId } = await send("Target.createBrowserContext")

@@ -55,6 +55,6 @@ task listen {
 
 // A click that comes from a key has no count, and not every browser counts a finger's taps in a
 // row.
-fn is_second_half(click_count: Int) -> Bool {
+pub fn is_second_half(click_count: Int) -> Bool {
   (click_count > 1 or (click_count == 1 and @is_tap)) and is_too_soon(window.performance.now())
 }

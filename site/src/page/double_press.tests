@@ -1,5 +1,5 @@
 // Some presses change what's under the pointer, so a second half lands on something else. The page
-// answers at once in these tests, so test/slow_phone.mjs tries one that's late.
+// answers at once in these tests, so test/double_press.mjs tries one that's late.
 import json
 import test_tabs { BoundingBox, BrowserTab, css, wait }
 import ../helpers {

@@ -43,8 +43,8 @@ pub view Stage(
   var dragged: F64? = none
   var pointers = gestures.Pointers.new()
 
-  // Whether the latest press came too soon after another, or after a scroll.
-  var is_ignored = false
+  // Whether the latest press came too soon to be a tap, after another or after a scroll.
+  var is_too_soon = false
 
   // Until the ring is closed, a pull goes one panel at most, so that no line is skipped.
   live reach = if is_closed { full_turn } else { 1.0 }
@@ -78,8 +78,15 @@ pub view Stage(
   // The mouse's other buttons are the browser's. A finger or a pen counts as the main one.
   fn grab(event: PointerEvent) {
     if event.button != 0 { return }
-    @is_ignored = double_press.is_too_soon(event.time_stamp) or scrolling.may_be_stopped_by(event)
-    if not @is_ignored { @pointers.press(event) }
+    @is_too_soon = double_press.is_too_soon(event.time_stamp) or scrolling.may_be_stopped_by(event)
+
+    // A finger can slide without meaning to, so then only a mouse may pull.
+    if not (@is_too_soon and (event.touch or event.pen)) { @pointers.press(event) }
+  }
+
+  // A mouse's clicks in a row are only counted at its mousedown.
+  fn drop_second_half(event: PointerEvent) {
+    if double_press.is_second_half(event.click_count) { @pointers = gestures.Pointers.new() }
   }
 
   fn drag(event: PointerEvent) {
@@ -88,8 +95,8 @@ pub view Stage(
   }
 
   fn let_go(event: PointerEvent) {
-    if @is_ignored and panels_across(event) > 0.5 { on.ignored_tap(event) }
-    if @pointers.lift(event) { return tap(event) }
+    if @is_too_soon and panels_across(event) > 0.5 { on.ignored_tap(event) }
+    if @pointers.lift(event) and not @is_too_soon { return tap(event) }
     if @pointers.count() > 0 { return }
     panels = @pull
     end_drag()
@@ -120,6 +127,7 @@ pub view Stage(
       class="stand"
       class.dragging={@dragged is not none}
       on.pointerdown={grab(event)}
+      on.mousedown={drop_second_half(event)}
       on.pointermove={drag(event)}
       on.pointerup={let_go(event)}
       on.pointercancel={cancel(event)}
