@@ -43,8 +43,8 @@ Pressing a line in "The conversation as it stands":
 
 Double presses:
 
-- For half a second after you press a line of the conversation, "Back to my tale", "Play first" or anything that closes a dialog, no tap does anything, wherever it lands, and nor does the second half of a double click. That includes Escape, and a press outside a dialog.
-- It's the time from the end of the first press to the start of the second, however late the page answers. A press that's ignored doesn't make it longer.
+- For half a second after you press a line of the conversation, "Back to my tale", "Play first" or anything that closes a dialog, no tap does anything, wherever it lands, and nor does the second half of a double click. Closing a dialog by Escape, or by a press outside it, starts the half second too.
+- It's the time from the end of the first press to the start of the second, however late the page answers. Only a key, and a press on the notice that saving has failed, count from when the page hears them. A press that's ignored doesn't make it longer.
 - Keys and scrolling work at once, and so do a mouse's single click on a button and its pull on the ring. Any click on the ring counts as a tap, and so does a finger that slides on it.
 
 The cat:
