@@ -2,7 +2,7 @@
 // A double press is one press, however late the page answers its first half.
 import { equal } from "node:assert/strict"
 import { setTimeout as sleep } from "node:timers/promises"
-import { check, finish, key, mouse, phone, tap } from "./support/chromium.mjs"
+import { check, click, finish, key, laptop, mouse, phone, tap } from "./support/chromium.mjs"
 
 function doubleTap(spot) { return [...tap(0, spot), ...tap(190, spot)] }
 
@@ -63,10 +63,9 @@ for (const [opener, closer] of [["Shelf", "Close"], ["Start over", "Cancel"]]) {
 
 for (const [clickCount, shown] of [[2, "Lap 1, panel 9 of 10"], [1, "Lap 1, panel 10 of 10: Go on, then."]]) {
   const title = `a mouse's pull just after Cancel ${clickCount > 1 ? "is dropped if it's a second half" : "counts"}`
-  await check(title, { width: 1280, height: 800 }, async tab => {
-    const click = (at, spot) => [mouse(at, "mousePressed", spot, 1), mouse(at + 40, "mouseReleased", spot, 1)]
+  await check(title, laptop, async tab => {
     await tab.goOn(8)
-    await tab.perform(click(0, await tab.middleOf("Start over")))
+    await tab.click("Start over")
     const [x, y] = await tab.middleOf("Cancel")
     await tab.perform([
       ...click(0, [x, y]),

@@ -14,8 +14,10 @@ pub fn open_page() -> BrowserTab {
 // The page takes this up as it would another tab's play.
 pub fn show(tab: BrowserTab, tale: Tale) { tab.store(:local, "tale", json.encode(tale)) }
 
-pub fn go_forward(tab: BrowserTab, times: Int) {
-  for _ in 0..times { tab.click(css(".onward")) }
+pub fn go_forward(tab: BrowserTab, times: Int, by_key: Bool = false) {
+  for _ in 0..times {
+    if by_key { tab.press("right") } else { tab.click(css(".onward")) }
+  }
 }
 
 // A line's button in the conversation.

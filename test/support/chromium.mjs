@@ -9,6 +9,7 @@ import { extname, join } from "node:path"
 import { setTimeout as sleep } from "node:timers/promises"
 
 export const phone = { width: 390, height: 664, mobile: true }
+export const laptop = { width: 1280, height: 800 }
 
 const types = { ".html": "text/html", ".js": "text/javascript", ".css": "text/css" }
 const server = createServer((request, response) => {
@@ -91,6 +92,8 @@ class Tab {
     }, words)
   }
 
+  async click(words) { await this.perform(click(0, await this.middleOf(words))) }
+
   // Each event is [milliseconds, method, parameters]. It's sent on time without waiting for the
   // page, and says when it was made, so a busy machine doesn't change the gaps.
   async perform(events) {
@@ -101,6 +104,8 @@ class Tab {
     }))
     await this.settle()
   }
+
+  place() { return this.run(() => document.querySelector(".place").textContent) }
 
   // The place, or the laps of a closed ring, and then the line that's picked.
   shows() {
@@ -119,8 +124,13 @@ export function touch(at, type, [x, y] = []) {
 
 export function tap(at, spot) { return [touch(at, "touchStart", spot), touch(at + 40, "touchEnd")] }
 
-export function mouse(at, type, [x, y], clickCount) {
-  return [at, "Input.dispatchMouseEvent", { type, x, y, button: "left", clickCount }]
+export function mouse(at, type, [x, y], clickCount, pointerType = "mouse") {
+  return [at, "Input.dispatchMouseEvent", { type, x, y, button: "left", clickCount, pointerType }]
+}
+
+// A single press, by the "mouse" or a "pen".
+export function click(at, spot, pointerType) {
+  return [mouse(at, "mousePressed", spot, 1, pointerType), mouse(at + 40, "mouseReleased", spot, 1, pointerType)]
 }
 
 // Runs a case on a new tale, in a browser context of its own.

@@ -3,8 +3,8 @@
 import json
 import test_tabs { BoundingBox, BrowserTab, css, wait }
 import ../helpers {
-  Spot, balloon, finger_down_at, finger_move_to, link_to, listed, open_with_touch, scrolled, show,
-  tap_at,
+  Spot, balloon, finger_down_at, finger_move_to, go_forward, link_to, listed, open_with_touch,
+  scrolled, show, tap_at, told,
 }
 import ../rules/shelf { closed_on, ring_a }
 import ../rules/tale { after_panels }
@@ -196,4 +196,31 @@ test "a double tap or click on the shelf's Close doesn't end the lap" {
   }
 
   expect place_and_line(tab) == ["Lap 1, panel 10 of 10", "Go on, then."]
+}
+
+test "Read it doesn't start the half second, and a run of taps goes right round what's read" {
+  set_time_limit(120s)
+  tab = open_with_touch(390, 664)
+  tab.visit("/?ring=2122223132")
+  tab.tap("Read it")
+  wait(300ms)
+  tap_at(tab, Spot { x: 360.0, y: 120.0 })
+  expect told(tab).starts_with("Panel 2 of 10, on Berit’s side.")
+  wait(1s)
+  for _ in 0..12 {
+    tab.tap("Next")
+    wait(250ms)
+  }
+
+  expect told(tab).starts_with("Panel 4 of 10, on Jun’s side.")
+}
+
+test "Open it again doesn't start the half second" {
+  set_time_limit(120s)
+  tab = open_with_touch(390, 664)
+  go_forward(tab, 20, by_key: true)
+  tab.tap("Open it again")
+  wait(300ms)
+  tap_at(tab, Spot { x: 360.0, y: 120.0 })
+  expect tab.texts(css(".place")) == ["Lap 3, panel 2 of 10"]
 }

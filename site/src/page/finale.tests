@@ -1,4 +1,4 @@
-import test_tabs { css }
+import test_tabs { BrowserTab, css }
 import ../helpers { balloon, open_page, place, play_lap, go_forward, show, thought }
 import ../rules/script { Script }
 import ../rules/tale { about_to_close }
@@ -91,4 +91,43 @@ test "closing the ring in a narrow window doesn't scroll away from the ending" {
   tab.click("Close the ring")
   title = tab.bounding_box(css(".desk h2", text: "Cracked through"))
   expect title.y >= 0.0 and title.y + title.height <= 600.0
+}
+
+test "a closed tale is told that it could go another way, and a ring that's read isn't" {
+  tab = open_page()
+  turn_freely = "Turn it as far as you like, either way."
+  go_forward(tab, 20, by_key: true)
+  expect tab.texts(css(".turn h2, .epilogue ~ p"))
+    == ["Cracked through", "It could still go another way."]
+  expect tab.texts(css(".narrator p"))
+    == ["The ring is closed. It has only one side, and no last panel.", turn_freely]
+
+  tab.visit("/?ring=2213213231")
+  expect tab.count(css(".epilogue ~ *")) == 1 and tab.count(css(".epilogue + .offers")) == 1
+  expect tab.texts(css(".narrator p"))
+    == ["You’re reading a closed ring. Your tale can wait.", turn_freely]
+}
+
+// Goes round one lap by the keys, and presses these on the panels that they stand at.
+fn key_lap(tab: BrowserTab, keys: Str) {
+  for key in keys.chars {
+    if key != '-' { tab.press("{key}") }
+    tab.press("right")
+  }
+}
+
+test "of the two livable endings, only the lesser says that there's a better" {
+  (first_lap, second_lap, shown) = each(
+    (
+      "-1-2-2-1-2",
+      "--2-------",
+      "It holds water / There’s also a way round that eases all six memories.",
+    ),
+    ("-1-2-3-3-2", "--2-1-1---", "One side, after all"),
+  )
+
+  tab = open_page()
+  for keys in [first_lap, second_lap] { key_lap(tab, keys) }
+  go_forward(tab, 20, by_key: true)
+  expect tab.texts(css(".turn h2, .epilogue ~ p")).join(" / ") == shown
 }

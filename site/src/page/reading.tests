@@ -151,3 +151,13 @@ test "a tale that can't be saved is still there after a ring is read" {
   tab.click("Back to my tale")
   expect place(tab).ends_with("Lap 1, panel 4 of 10")
 }
+
+test "a closed tale stays where it was turned to while a ring is read" {
+  tab = open_page()
+  close_ring(tab, ring_c)
+  go_forward(tab, 3)
+  read_from_shelf(tab)
+  go_forward(tab, 5)
+  tab.click("Back to my tale")
+  expect balloon(tab) == "I’ve nothing left to teach you."
+}

@@ -1,5 +1,5 @@
 import test_tabs { css }
-import ../helpers { go_forward, open_page, play_lap }
+import ../helpers { go_forward, listed, open_page, play_lap }
 
 with test_tabs
 
@@ -52,4 +52,24 @@ test "the conversation lists each line with what it's known to do" {
     "Hurts Berit: the blue jug",
     "Not yet heard from his side",
   ]
+}
+
+test "an unknown memory says why, which differs in a tale and on a ring that's read" {
+  tab = open_page()
+  expect tab.texts(css(".history .unknown p"))
+    == List.filled(2, Text("Nothing has touched this yet while you were Berit."))
+      + List.filled(3, Text("Nothing has touched this yet while you were Jun."))
+  tab.visit("/?ring=2122223132")
+  tab.click("Read it")
+  expect tab.texts(css(".history .unknown p")) == ["No line of this ring touches this."]
+  expect not tab.screen().contains("Nothing has touched this yet")
+}
+
+test "the line that you're at is marked as the current one, until the ring closes" {
+  tab = open_page()
+  current = css(".conversation [aria-current=true] .words")
+  tab.click(listed(:give_it))
+  expect tab.texts(current) == ["Give it here."]
+  go_forward(tab, 15, by_key: true)
+  expect tab.is_visible("Closed after 2 laps") and tab.count(current) == 0
 }

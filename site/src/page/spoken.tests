@@ -1,4 +1,4 @@
-// What a screen reader is told as a closed ring turns.
+// What a screen reader is told as the ring turns.
 import test_tabs { css }
 import ../helpers {
   balloon, go_forward, link_to, listed, open_page, read_from_shelf, show, thought, told,
@@ -48,4 +48,31 @@ test "all the way round, a screen reader gets each line and thought that's drawn
 
   // Each turn changes the text, or nothing would be read out.
   expect tellings.size == 20
+}
+
+test "a ring that closed on Jun's side starts there, but is read from Berit's" {
+  tab = open_page()
+  go_forward(tab, 9, by_key: true)
+  tab.press("2")
+  go_forward(tab, 21, by_key: true)
+  first = "Panel 1 of 10, on Jun’s side. Jun says: I’ve packed my things."
+  expect told(tab) == first
+  tab.press("left")
+  expect told(tab) == "Panel 10 of 10, on Berit’s side. Berit says: It’ll be cold on the water."
+  tab.reload()
+  expect told(tab) == first
+
+  tab.visit("/?ring=2213213232")
+  tab.press("left")
+  expect told(tab)
+    == "Panel 10 of 10, on Jun’s side. Berit says: It’ll be cold on the water. Jun thinks: She has thought about me out there, after I’m out of sight."
+}
+
+test "in an open tale, the desk tells of a thought on your turns to listen, and on no other" {
+  tab = open_page()
+  spoken = css(".turn[aria-live=polite] .sr-only")
+  expect tab.texts(spoken)
+    == ["You think: He was only waiting to be told. He can’t get out of this shed fast enough."]
+  tab.press("right")
+  expect tab.count(spoken) == 0 and not tab.has_text(css(".desk"), "You think")
 }

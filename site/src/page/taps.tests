@@ -1,7 +1,8 @@
 // A run of quick taps stops at the end of a lap.
 import random
 import test_tabs { BrowserTab, css, open_blank_tab, wait }
-import ../helpers { balloon, listed, show }
+import ../helpers { balloon, close_ring, listed, read_from_shelf, show }
+import ../rules/shelf { ring_c }
 import ../rules/tale { after_panels }
 
 with test_tabs
@@ -144,5 +145,21 @@ test "a run that begins too soon after a line's press still waits at the end of 
   expect place_and_button(tab) == ["Lap 1, panel 10 of 10", "Become Jun"]
   wait(100ms)
   tap_once(tab, tap)
+  expect place_and_button(tab) == ["Lap 2, panel 1 of 10", "Next"]
+}
+
+test "a tap on a ring that's read is no part of a run on the tale" {
+  set_time_limit(120s)
+  tap = each(Tap.all)
+  tab = open_with_touch()
+  close_ring(tab, ring_c)
+  show(tab, after_panels(9))
+  read_from_shelf(tab)
+  wait(1s)
+  tap_once(tab, tap)
+  tab.back()
+
+  // Stet itself would drop a tap on the tale's Next, which is another button in the same place.
+  tap_once(tab, :ring_by_finger)
   expect place_and_button(tab) == ["Lap 2, panel 1 of 10", "Next"]
 }
