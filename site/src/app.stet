@@ -12,8 +12,8 @@ import ./rules/shelf { Shelf }
 claim before play.start_over() { dialog.confirm returned true }
 claim before shelving.remove(_) { dialog.confirm returned true }
 
-// And nothing else changes what's saved but the five moves and the shelf. What those save is
-// only tested.
+// And nothing changes what's saved but the five moves, starting over and the shelf. What those save
+// is only tested.
 claim never uses Storage.set except [
   play.step_on,
   play.step_back,

@@ -168,11 +168,9 @@ pub fn Tale.is_closing(self) -> Bool {
 }
 
 pub fn Tale.can_say(self, line: Line) -> Bool {
-  // On their own turn the player is never stuck: they can spend a change, or take one back.
+  // On their own turn the player is never stuck: they can spend a change, and with none left they
+  // can still keep the line, or pick again at a beat that they've already changed.
   spec is_own_turn = not @is_closed and speaker_at(line.beat) == @role() and line.beat == @beat
-  claim if is_own_turn and (@changes_left() > 0 or line == @draft().lines[@beat]) { result }
-
-  // With no change left, they can still pick again at a beat that they've already changed.
   spec is_changed = @script.lines[@beat] != @draft().lines[@beat]
   claim result
     == (is_own_turn and (@changes_left() > 0 or is_changed or line == @script.lines[@beat]))
@@ -185,7 +183,6 @@ pub fn Tale.can_say(self, line: Line) -> Bool {
 
 // Does nothing if the line can't be said now.
 pub fn Tale.say(edit self, line: Line) {
-  claim if old @is_closed { @script == old @script }
   claim if old @can_say(line) {
     @script == (old @script).saying(line)
   } else {
@@ -222,7 +219,6 @@ pub fn Tale.step_on(edit self) {
 
 // A lap that's over stays over, so this stops at the seam.
 pub fn Tale.step_back(edit self) {
-  claim @script == old @script and @drafts == old @drafts and @is_closed == old @is_closed
   claim @beat == if old @is_closed { old @beat } else { max(old @beat - 1, 0) }
   claim identical(self, Tale { ..old self, beat: @beat, heard: @heard })
 

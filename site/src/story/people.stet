@@ -1,8 +1,8 @@
 // The two people, what each has never told the other, and what words do to them.
 
-pub table Role | person: Str | trade: Str       | them: Str | their: Str {
-  potter       | "Berit"     | "the potter"     | "her"     | "her"
-  apprentice   | "Jun"       | "the apprentice" | "him"     | "his"
+pub table Role | person: Str | trade: Str       | their: Str {
+  potter       | "Berit"     | "the potter"     | "her"
+  apprentice   | "Jun"       | "the apprentice" | "his"
 }
 
 pub table Role.other(self) -> Role {
