@@ -6,6 +6,7 @@ import ../story/lines { beat_count }
 import ./double_press
 import ./finale { Finale, ReadingFinale }
 import ./play
+import ./travel { Travel, can_go_back }
 import ./turns { Listening, Speaking }
 
 pub view Desk(on.print) {
@@ -38,13 +39,13 @@ pub view Desk(on.print) {
   </section>
 }
 
-pub view ReadingDesk(script: Script, edit position: Int, on.print) {
+pub view ReadingDesk(script: Script, on.travel: Travel, on.print) {
   // The button that led here has gone, and a screen reader would otherwise be left nowhere.
   <section class="desk" id="desk" aria-label="The ending" tabindex="-1" autofocus>
     <div class="turn" id="turn"><ReadingFinale script={script} on.print={on.print()}/></div>
     <footer>
-      <button on.click={@position -= 1}><Icon name={icons.arrow_left}/>"Back"</button>
-      <button class="onward" on.click={@position += 1}>
+      <button on.click={on.travel(:back)}><Icon name={icons.arrow_left}/>"Back"</button>
+      <button class="onward" on.click={on.travel(:onward(is_repeat: false))}>
         "Next"<Icon name={icons.arrow_right}/>
       </button>
     </footer>
@@ -87,7 +88,7 @@ view Steps() {
   fn go_on(event: PointerEvent) {
     // A click that comes from a key has no count.
     if @is_touched and event.click_count > 0 { return play.tap_on(event) }
-    play.step_on(is_repeat: event.click_count > 1)
+    play.travel(:onward(is_repeat: event.click_count > 1))
   }
 
   // A tap that's too soon never comes as a click.
@@ -96,7 +97,10 @@ view Steps() {
   }
 
   <footer>
-    <button disabled={not play.can_step_back} on.click={play.step_back()}>
+    <button
+      disabled={not can_go_back(play.position, play.tale.is_closed)}
+      on.click={play.travel(:back)}
+    >
       <Icon name={icons.arrow_left}/>"Back"
     </button>
     <button

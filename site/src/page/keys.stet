@@ -1,7 +1,6 @@
 // The keyboard's shortcuts.
 import widgets/shortcuts { Command }
-import ../story/lines { lines_at }
-import ./play
+import ./travel { Travel }
 
 pub type Key = onward | back | pick(Int)
 
@@ -13,10 +12,15 @@ pub const commands: List<Command<Key>> = [
   Command { id: :pick(2), label: "Say the third", keys: "3" },
 ]
 
-pub fn run(key: Key, is_repeat: Bool) {
-  match key {
-    :onward => play.step_on(is_repeat: is_repeat)
-    :back => play.step_back()
-    :pick(index) => play.say(lines_at(play.tale.beat)[index])
+// `pick` is sent with a line's place among the three, from zero.
+pub helper shortcut_keys(on.travel: Travel, on.pick: Int) {
+  var listener = shortcuts.Listener()
+
+  pub fn press(event: KeyEvent) {
+    match @listener.press(event, commands) else return {
+      :onward => on.travel(:onward(is_repeat: event.repeat))
+      :back => on.travel(:back)
+      :pick(index) => on.pick(index)
+    }
   }
 }

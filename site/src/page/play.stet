@@ -1,13 +1,14 @@
 // The tale that's being played, which the browser keeps between visits.
 import storage
-import ../rules/tale { Tale, position_of_thought, role_on }
+import ../rules/tale { Tale }
 import ../story/lines { Beat, Line, beat_count }
 import ./shelving
+import ./travel { Travel, closed_ring }
 
 // A forward tap that comes sooner than this after the one before is part of a run.
 const pause_ms = 400.0
 
-live saved = storage.slot("tale", Tale(), on.outside_change: @browsed = 0)
+live saved = storage.slot("tale", Tale(), on.outside_change: @closed.reset())
 pub live tale = @saved.value
 
 // A new tale stands in for one that can't be read as the page loads. A tab that's open already
@@ -21,28 +22,23 @@ task take_its_place {
   @has_begun_anew = false
 }
 
-// A closed ring can be turned freely, which is no part of the tale.
-var browsed = 0
+live closed = closed_ring(@tale.lap() * beat_count)
 
-// How many panels have gone by.
-pub live position = @tale.lap() * beat_count + (if @tale.is_closed { @browsed } else { @tale.beat })
-
-// The side of the paper that's in front.
-pub live side = role_on(@position.floor_div(beat_count))
-
-pub live can_step_back = @tale.is_closed or @tale.beat > 0
+pub live position = if @tale.is_closed {
+  @closed.position
+} else {
+  @tale.lap() * beat_count + @tale.beat
+}
 
 var last_tap_ms: F64? = none
 
-// There's no way back over the seam, so a held key, a run of taps or the second half of a double
-// click stops there.
-pub fn step_on(is_repeat: Bool = false) {
-  if is_repeat and @tale.is_at_seam() { return }
-  if @tale.is_closed {
-    @browsed += 1
-  } else {
-    @saved.change(it => it.step_on())
-    shelving.keep(@tale)
+pub fn travel(way: Travel) {
+  if @tale.is_closed { return @closed.turn(way) }
+  match way {
+    // There's no way back over the seam, so a repeat stops there.
+    :onward(is_repeat) => if not (is_repeat and @tale.is_at_seam()) { step_on() }
+    :back => step_back()
+    :to_line(beat) => go_to(beat)
   }
 }
 
@@ -51,23 +47,20 @@ pub fn step_on(is_repeat: Bool = false) {
 pub fn tap_on(event: PointerEvent) {
   is_in_run = @last_tap_ms is some(last) and event.time_stamp - last < pause_ms
   count_tap(event)
-  step_on(is_repeat: is_in_run)
+  travel(:onward(is_repeat: is_in_run))
 }
 
 // So does one that's ignored for coming too soon after another press or a scroll.
 pub fn count_tap(event: PointerEvent) { @last_tap_ms = event.time_stamp }
 
-pub fn step_back() {
-  if @tale.is_closed { @browsed -= 1 } else { @saved.change(it => it.step_back()) }
+fn step_on() {
+  @saved.change(it => it.step_on())
+  shelving.keep(@tale)
 }
 
-pub fn go_to(beat: Beat) {
-  if @tale.is_closed {
-    @browsed = position_of_thought(beat) - @tale.lap() * beat_count
-  } else {
-    @saved.change(it => it.go_to(beat))
-  }
-}
+fn step_back() { @saved.change(it => it.step_back()) }
+
+fn go_to(beat: Beat) { @saved.change(it => it.go_to(beat)) }
 
 pub fn say(line: Line) { @saved.change(it => it.say(line)) }
 
@@ -78,13 +71,13 @@ pub fn newest_tale() -> Tale {
 }
 
 pub fn reopen() {
-  @browsed = 0
+  @closed.reset()
   shelving.keep(newest_tale())
   @saved.change(it => it.reopen())
 }
 
 pub fn start_over() {
-  @browsed = 0
+  @closed.reset()
   last = newest_tale()
 
   // The slot only saves a tale that has changed, so it takes a step to set the old text aside.

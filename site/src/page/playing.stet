@@ -1,9 +1,10 @@
 // The screen on which the tale is played.
 import icons { Icon }
-import widgets/shortcuts
 import ../print/preview { Preview }
+import ../rules/position { side_at }
+import ../story/lines { lines_at }
 import ./desk { Desk }
-import ./keys
+import ./keys { shortcut_keys }
 import ./modal
 import ./narrator { Narrator }
 import ./play
@@ -12,7 +13,9 @@ import ./room { Room }
 import ./stage { Stage }
 
 pub view Playing() {
-  var listener = shortcuts.Listener()
+  live keys =
+    shortcut_keys(on.travel: play.travel(value), on.pick: play.say(lines_at(play.tale.beat)[value]))
+
   var shows_preview = false
 
   // Another tab can reopen the ring while its sheet is showing.
@@ -22,11 +25,7 @@ pub view Playing() {
     @shows_preview = false
   }
 
-  fn press(event: KeyEvent) {
-    if @listener.press(event, keys.commands) is some(key) { keys.run(key, is_repeat: event.repeat) }
-  }
-
-  <Room side={play.side} on.keydown={press(event)}>
+  <Room side={side_at(play.position)} on.keydown={@keys.press(event)}>
     view tools() {
       <button class="ghost" aria-label="Start over" on.click={await offer_to_start_over()}>
         <Icon name={icons.rotate_ccw}/><span class="wide-only">"Start over"</span>
@@ -40,9 +39,7 @@ pub view Playing() {
             heard={play.tale.heard}
             position={play.position}
             is_closed={play.tale.is_closed}
-            can_step_back={play.can_step_back}
-            on.step_on={play.step_on()}
-            on.step_back={play.step_back()}
+            on.travel={play.travel(value)}
             on.tap_on={play.tap_on(value)}
             on.ignored_tap={play.count_tap(value)}
           />
@@ -54,7 +51,7 @@ pub view Playing() {
         script={play.tale.script}
         heard={play.tale.heard}
         current={if play.tale.is_closed { none } else { play.tale.beat }}
-        on.go_to={play.go_to(value)}
+        on.go_to={play.travel(:to_line(value))}
       />
     </main>
     if @shows_preview and play.tale.is_closed {

@@ -2,11 +2,12 @@
 import extra/gestures
 import ../ring/ring { Ring }
 import ../rules/hearing { Exchange }
+import ../rules/position { beat_at, side_at }
 import ../rules/script { Script }
-import ../rules/tale { role_on }
 import ../story/lines { beat_count, speaker_at }
 import ./double_press
 import ./scrolling
+import ./travel { Travel, can_go_back }
 
 // After two laps the ring looks just as it did.
 const full_turn = F64(2 * beat_count)
@@ -23,16 +24,14 @@ fn panels_across(event: PointerEvent) -> F64 {
   (event.x - event.width / 2.0) * stand_height / event.height
 }
 
-// `position` is how many panels have gone by. A tap on the right sends `tap_on`, or `ignored_tap`
-// if it's too soon, and a pull sends `step_on` or `step_back` for each panel.
+// A tap on the right sends `tap_on`, or `ignored_tap` if it's too soon, and a pull sends `travel`
+// for each panel.
 pub view Stage(
   script: Script,
   heard: [Exchange],
   position: Int,
   is_closed: Bool,
-  can_step_back: Bool,
-  on.step_on,
-  on.step_back,
+  on.travel: Travel,
   on.tap_on: PointerEvent,
   on.ignored_tap: PointerEvent,
 ) {
@@ -48,7 +47,7 @@ pub view Stage(
 
   // Until the ring is closed, a pull goes one panel at most, so that no line is skipped.
   live reach = if is_closed { full_turn } else { 1.0 }
-  live reach_back = if can_step_back { @reach } else { least_pull / 2.0 }
+  live reach_back = if can_go_back(position, is_closed) { @reach } else { least_pull / 2.0 }
   live pull = (@dragged else 0.0).clamp(-@reach_back, @reach)
 
   task follow_position {
@@ -101,7 +100,7 @@ pub view Stage(
     panels = @pull
     end_drag()
     for _ in 0..(panels.abs() - least_pull).ceil().to_int_clamped() {
-      if panels > 0.0 { on.step_on() } else { on.step_back() }
+      on.travel(if panels > 0.0 { :onward(is_repeat: false) } else { :back })
     }
   }
 
@@ -114,7 +113,7 @@ pub view Stage(
 
   fn tap(event: PointerEvent) {
     if panels_across(event) > 0.5 { on.tap_on(event) }
-    if panels_across(event) < -0.5 { on.step_back() }
+    if panels_across(event) < -0.5 { on.travel(:back) }
   }
 
   fn cancel(event: PointerEvent) {
@@ -144,7 +143,7 @@ pub view Stage(
 
 // Every line of a closed ring has been heard, so its listener's side always has the thought.
 fn panel_in_words(script: Script, position: Int) -> Text {
-  (beat, side) = (position.floor_mod(beat_count), role_on(position.floor_div(beat_count)))
+  (beat, side) = (beat_at(position), side_at(position))
   exchange = script.exchange_at(beat)
   var words = "Panel {beat + 1} of {beat_count}, on {side.person}’s side. "
   words += "{speaker_at(beat).person} says: {exchange.line.words}"

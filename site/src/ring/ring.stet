@@ -2,9 +2,8 @@
 // its own, which CSS warps into place. One em is the width of a panel.
 import ../art/panel { Panel, panel_size }
 import ../rules/hearing { Exchange }
+import ../rules/position { beat_at, side_at }
 import ../rules/script { Script }
-import ../rules/tale { role_on }
-import ../story/lines { beat_count }
 import ../story/people { Role }
 import ./band { Slice, slices_at, slices_per_panel }
 import ./quad { Quad }
@@ -49,11 +48,10 @@ view Faces(script: Script, heard: [Exchange]) {
 }
 
 view Front(script: Script, heard: [Exchange], position: Int) {
-  live exchange = script.exchange_at(position.floor_mod(beat_count))
-  live side = role_on(position.floor_div(beat_count))
+  live exchange = script.exchange_at(beat_at(position))
 
   <svg class="front" viewBox="0 0 {panel_size} {panel_size}">
-    <Panel side={@side} exchange={@exchange} is_heard={heard.has(@exchange)}/>
+    <Panel side={side_at(position)} exchange={@exchange} is_heard={heard.has(@exchange)}/>
   </svg>
 }
 

@@ -13,15 +13,6 @@ pub fn role_on(lap: Int) -> Role {
   if lap % 2 == 0 { :potter } else { :apprentice }
 }
 
-// How many panels go by on a closed ring, from Berit's first, before this beat's thought is in
-// front.
-pub fn position_of_thought(beat: Beat) -> Int {
-  claim result.floor_mod(beat_count) == beat
-  claim role_on(result.floor_div(beat_count)) == listener_at(beat)
-
-  if listener_at(beat) == role_on(0) { beat } else { beat_count + beat }
-}
-
 // On the first lap the player chooses all five of their lines. After that they may change a few.
 pub fn allowance_on(lap: Int) -> Int {
   claim result == if lap == 0 { beat_count / 2 } else { 3 }
