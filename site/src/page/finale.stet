@@ -8,7 +8,7 @@ import ./link
 import ./play
 import ./shelving
 
-pub view Finale(on.print) {
+pub view Finale() {
   live ending = ending_of(play.tale.script)
 
   <Outcome ending={@ending} caption="Closed after {play.tale.lap()} laps"/>
@@ -17,21 +17,15 @@ pub view Finale(on.print) {
   } else if not @ending.is_livable {
     <p class="aside">"It could still go another way."</p>
   }
-  <Offers script={play.tale.script} on.print={on.print()}>
-    <button on.click={play.reopen()}>"Open it again"</button>
-  </Offers>
 }
 
-pub view ReadingFinale(script: Script, on.print) {
+pub view ReadingFinale(script: Script) {
   live caption: Text = match shelving.shelf.rings.first_where(ring => ring.script == script) {
     some(ring) => "Closed after {ring.laps} laps"
     none => "A gift"
   }
 
   <Outcome ending={ending_of(script)} caption={@caption}/>
-  <Offers script={script} on.print={on.print()}>
-    <button on.click={link.leave()}>"Back to my tale"</button>
-  </Offers>
 }
 
 view Outcome(ending: Ending, caption: Str) {
@@ -52,7 +46,7 @@ view Outcome(ending: Ending, caption: Str) {
   <p class="epilogue">{ending.epilogue()}</p>
 }
 
-view Offers(script: Script, children: view(), on.print) {
+pub view Offers(script: Script, children: view(), on.print) {
   <div class="offers">
     <button class="primary" on.click={on.print()}>
       <Icon name={icons.scissors}/>"Print the ring"
@@ -61,3 +55,7 @@ view Offers(script: Script, children: view(), on.print) {
     children()
   </div>
 }
+
+pub view OpenAgain() { <button on.click={play.reopen()}>"Open it again"</button> }
+
+pub view BackToTale() { <button on.click={link.leave()}>"Back to my tale"</button> }

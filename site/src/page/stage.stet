@@ -7,7 +7,7 @@ import ../rules/script { Script }
 import ../story/lines { beat_count, speaker_at }
 import ./double_press
 import ./scrolling
-import ./travel { Travel, can_go_back }
+import ./travel { Travel }
 
 // After two laps the ring looks just as it did.
 const full_turn = F64(2 * beat_count)
@@ -31,6 +31,7 @@ pub view Stage(
   heard: [Exchange],
   position: Int,
   is_closed: Bool,
+  can_go_back: Bool,
   on.travel: Travel,
   on.tap_on: PointerEvent,
   on.ignored_tap: PointerEvent,
@@ -47,7 +48,7 @@ pub view Stage(
 
   // Until the ring is closed, a pull goes one panel at most, so that no line is skipped.
   live reach = if is_closed { full_turn } else { 1.0 }
-  live reach_back = if can_go_back(position, is_closed) { @reach } else { least_pull / 2.0 }
+  live reach_back = if can_go_back { @reach } else { least_pull / 2.0 }
   live pull = (@dragged else 0.0).clamp(-@reach_back, @reach)
 
   task follow_position {

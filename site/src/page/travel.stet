@@ -1,11 +1,9 @@
 // The ways to go round a ring, and what they do to one that's closed.
-import ../rules/position { beat_at, position_of_thought }
+import ../rules/position { position_of_thought }
 import ../story/lines { Beat }
 
 // A repeat is a held key, the second half of a double click, or a tap in a run.
 pub type Travel = onward(is_repeat: Bool) | back | to_line(Beat)
-
-pub fn can_go_back(position: Int, is_closed: Bool) -> Bool { is_closed or beat_at(position) > 0 }
 
 // A closed ring turns freely, whether it's the tale's or is being read, and that's never saved.
 pub helper closed_ring(start: Int) {
