@@ -3,18 +3,11 @@ import icons { Icon }
 import ../art/figures { Head }
 import ../rules/tale { Tale }
 import ../story/lines { beat_count }
-import ./double_press
+import ./presses/presses { judge }
 import ./travel { Travel }
 
 // `tale` is none for a ring that's being read. The children are the turn, or the ending.
-pub view Desk(
-  tale: Tale?,
-  can_go_back: Bool,
-  children: view(),
-  on.travel: Travel,
-  on.tap_on: PointerEvent,
-  on.ignored_tap: PointerEvent,
-) {
+pub view Desk(tale: Tale?, can_go_back: Bool, presses: judge, children: view(), on.travel: Travel) {
   live is_read = tale is none
 
   // A turn scrolls on a small screen, and the box stays from one to the next.
@@ -38,13 +31,19 @@ pub view Desk(
     <div class="turn" id="turn" aria-live={if not @is_read { "polite" }}>
       children()
     </div>
-    <Steps
-      tale={tale}
-      can_go_back={can_go_back}
-      on.travel={on.travel(value)}
-      on.tap_on={on.tap_on(value)}
-      on.ignored_tap={on.ignored_tap(value)}
-    />
+    <footer>
+      <button disabled={not can_go_back} on.click={on.travel(:back)}>
+        <Icon name={icons.arrow_left}/>"Back"
+      </button>
+      <button
+        class="onward"
+        class.primary={tale?.is_closed == false}
+        on.pointerup={presses.lift_from_next(event)}
+        on.click={presses.click_next(event)}
+      >
+        {tale.map(onward_label) else "Next"}<Icon name={icons.arrow_right}/>
+      </button>
+    </footer>
     <Below/>
   </section>
 }
@@ -75,40 +74,6 @@ view Identity(tale: Tale) {
       <p class="place">"Lap {tale.lap() + 1}, panel {tale.beat + 1} of {beat_count}"</p>
     </hgroup>
   </header>
-}
-
-view Steps(tale: Tale?, can_go_back: Bool, on.travel: Travel, on.tap_on: PointerEvent, on.ignored_tap: PointerEvent) {
-  live is_open = tale is some(played) and not played.is_closed
-
-  // Not every browser says what made a click, so this is taken from the press before it.
-  var is_touched = false
-
-  fn go_on(event: PointerEvent) {
-    // A click that comes from a key has no count.
-    if @is_touched and event.click_count > 0 { return on.tap_on(event) }
-    on.travel(:onward(is_repeat: event.click_count > 1))
-  }
-
-  // A tap that's too soon never comes as a click.
-  fn lift(event: PointerEvent) {
-    if @is_touched and double_press.is_too_soon(event.time_stamp) { on.ignored_tap(event) }
-  }
-
-  <footer>
-    <button disabled={not can_go_back} on.click={on.travel(:back)}>
-      <Icon name={icons.arrow_left}/>"Back"
-    </button>
-    <button
-      class="onward"
-      class.primary={@is_open}
-      on.pointerdown={@is_touched = event.touch or event.pen}
-      on.pointerup={lift(event)}
-      on.click={go_on(event)}
-    >
-      {if tale is some(played) { onward_label(played) } else { "Next" }}
-      <Icon name={icons.arrow_right}/>
-    </button>
-  </footer>
 }
 
 fn onward_label(tale: Tale) -> Text {

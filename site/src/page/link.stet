@@ -3,7 +3,7 @@ import browser
 import router
 import ../rules/code { code_of }
 import ../rules/script { Script }
-import ./double_press
+import ./presses/half_second
 
 // What the address has in place of a ring. It's none at the tale.
 pub live code = router.query("ring")
@@ -27,5 +27,5 @@ pub fn open(script: Script) {
 // The tale takes the place of the button that led to it.
 pub fn leave() {
   router.push("/")
-  double_press.watch()
+  half_second.start()
 }

@@ -1,10 +1,10 @@
 // The page's dialogs. However one closes, what was behind it comes under the pointer.
 import widgets/dialog
-import ./double_press
+import ./presses/half_second
 
 pub view Modal(on.close, children: view(), ...dialog) {
-  task watch_on_closing {
-    on_exit(() => double_press.watch())
+  task guard_closing {
+    on_exit(() => half_second.start())
     await until false
   }
 
@@ -14,6 +14,6 @@ pub view Modal(on.close, children: view(), ...dialog) {
 // Asks before something that can't be undone.
 pub fn confirm(title: Str, detail: Str = "", accept: Str? = none) -> Bool {
   is_accepted = await dialog.confirm(title, detail: detail, accept: accept, is_destructive: true)
-  double_press.watch()
+  half_second.start()
   is_accepted
 }

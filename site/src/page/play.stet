@@ -5,9 +5,6 @@ import ../story/lines { Beat, Line, beat_count }
 import ./shelving
 import ./travel { Travel, closed_ring }
 
-// A forward tap that comes sooner than this after the one before is part of a run.
-const pause_ms = 400.0
-
 live saved = storage.slot("tale", Tale(), on.outside_change: @closed.reset())
 pub live tale = @saved.value
 
@@ -30,8 +27,6 @@ pub live position = if @tale.is_closed {
   @tale.lap() * beat_count + @tale.beat
 }
 
-var last_tap_ms: F64? = none
-
 pub fn travel(way: Travel) {
   if @tale.is_closed { return @closed.turn(way) }
   match way {
@@ -41,17 +36,6 @@ pub fn travel(way: Travel) {
     :to_line(beat) => go_to(beat)
   }
 }
-
-// A tap that's stopped still counts, so a run waits at the seam until the player pauses. It goes by
-// when the tap was made, since a busy page may hear of it late.
-pub fn tap_on(event: PointerEvent) {
-  is_in_run = @last_tap_ms is some(last) and event.time_stamp - last < pause_ms
-  count_tap(event)
-  travel(:onward(is_repeat: is_in_run))
-}
-
-// So does one that's ignored for coming too soon after another press or a scroll.
-pub fn count_tap(event: PointerEvent) { @last_tap_ms = event.time_stamp }
 
 fn step_on() {
   @saved.change(it => it.step_on())

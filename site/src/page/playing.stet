@@ -19,8 +19,6 @@ pub view Playing() {
     way_out={OpenAgain}
     on.travel={play.travel(value)}
     on.pick={play.say(lines_at(play.tale.beat)[value])}
-    on.tap_on={play.tap_on(value)}
-    on.ignored_tap={play.count_tap(value)}
   >
     if play.tale.is_closed {
       <Finale/>

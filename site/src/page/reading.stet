@@ -23,7 +23,6 @@ pub view Reading(script: Script) {
     narrator={ReadingNarrator}
     way_out={BackToTale}
     on.travel={travel(value)}
-    on.tap_on={travel(:onward(is_repeat: false))}
   >
     <ReadingFinale script={script}/>
   </Screen>

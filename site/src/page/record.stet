@@ -6,8 +6,8 @@ import ../rules/script { Script }
 import ../story/lines { Beat, speaker_at }
 import ../story/people { Memory, Role }
 import ./desk { return_to_desk }
-import ./double_press
 import ./marks { KnownEffect, Medal }
+import ./presses/half_second
 
 // `current` is the player's beat, until the ring closes. `is_read` is for a ring apart from the
 // tale. Pressing a line sends `go_to`.
@@ -30,7 +30,7 @@ view Conversation(script: Script, heard: [Exchange], current: Beat?, on.go_to: B
   fn press(beat: Beat) {
     on.go_to(beat)
     return_to_desk()
-    double_press.watch()
+    half_second.start()
   }
 
   <section class="conversation">

@@ -4,26 +4,14 @@ import widgets/dialog
 import widgets/toasts
 import ../story/people { Role }
 import ./cabinet { Cabinet }
-import ./double_press
 import ./help { Help }
-import ./scrolling
+import ./presses/presses { HearsPresses }
 
 pub view Room(side: Role, offers_shelf: Bool = true, tools: view(), children: view(), ...div) {
   var shows_shelf = false
   var shows_help = false
 
-  <div
-    class="dark room side-{side.name}"
-    on.pointerdown={
-      scrolling.land(event)
-      double_press.land(event)
-    }
-    on.pointerup={scrolling.lift(event)}
-    on.pointercancel={scrolling.cancel()}
-    on.mousedown={double_press.press(event)}
-    on.mouseup={double_press.release(event)}
-    ...
-  >
+  <HearsPresses class="dark room side-{side.name}" ...>
     <header class="masthead">
       <h1>"The One-Sided Quarrel"</h1>
       if offers_shelf {
@@ -41,5 +29,5 @@ pub view Room(side: Role, offers_shelf: Bool = true, tools: view(), children: vi
     children()
     <dialog.ConfirmDialog/>
     <toasts.ToastList/>
-  </div>
+  </HearsPresses>
 }

@@ -8,6 +8,7 @@ import ../rules/tale { Tale }
 import ./desk { Desk }
 import ./finale { Offers }
 import ./keys { shortcut_keys }
+import ./presses/presses { judge }
 import ./record { Record }
 import ./room { Room }
 import ./stage { Stage }
@@ -26,13 +27,12 @@ pub view Screen(
   way_out: view(),
   on.travel: Travel,
   on.pick: Int,
-  on.tap_on: PointerEvent,
-  on.ignored_tap: PointerEvent,
 ) {
   var shows_preview = false
   live is_read = tale is none
   live is_closed = tale?.is_closed else true
   live can_go_back = @is_closed or beat_at(position) > 0
+  live presses = judge(@is_read, on.travel: on.travel(value))
   live keys = shortcut_keys(on.travel: on.travel(value), on.pick: on.pick(value))
 
   // Another tab can reopen the ring while its sheet is showing.
@@ -52,18 +52,16 @@ pub view Screen(
             position={position}
             is_closed={@is_closed}
             can_go_back={@can_go_back}
+            presses={@presses}
             on.travel={on.travel(value)}
-            on.tap_on={on.tap_on(value)}
-            on.ignored_tap={on.ignored_tap(value)}
           />
           narrator()
         </div>
         <Desk
           tale={tale}
           can_go_back={@can_go_back}
+          presses={@presses}
           on.travel={on.travel(value)}
-          on.tap_on={on.tap_on(value)}
-          on.ignored_tap={on.ignored_tap(value)}
         >
           children()
           if @is_closed {

@@ -5,8 +5,7 @@ import ../rules/hearing { Exchange }
 import ../rules/position { beat_at, side_at }
 import ../rules/script { Script }
 import ../story/lines { beat_count, speaker_at }
-import ./double_press
-import ./scrolling
+import ./presses/presses { RingPart, judge }
 import ./travel { Travel }
 
 // After two laps the ring looks just as it did.
@@ -19,22 +18,21 @@ const stand_height = 1.62
 // A pull that's shorter than this part of a panel springs back.
 const least_pull = 0.2
 
-// How far the pointer is to the right of the stand's middle.
-fn panels_across(event: PointerEvent) -> F64 {
-  (event.x - event.width / 2.0) * stand_height / event.height
+// The front panel is in the middle of the stand.
+fn part_under(event: PointerEvent) -> RingPart {
+  panels_across = (event.x - event.width / 2.0) * stand_height / event.height
+  if panels_across > 0.5 { :right } else if panels_across < -0.5 { :left } else { :front }
 }
 
-// A tap on the right sends `tap_on`, or `ignored_tap` if it's too soon, and a pull sends `travel`
-// for each panel.
+// A pull sends `travel` for each panel.
 pub view Stage(
   script: Script,
   heard: [Exchange],
   position: Int,
   is_closed: Bool,
   can_go_back: Bool,
+  presses: judge,
   on.travel: Travel,
-  on.tap_on: PointerEvent,
-  on.ignored_tap: PointerEvent,
 ) {
   // Where the ring would be if nobody held it, which trails its position.
   var shown = F64(position)
@@ -42,9 +40,6 @@ pub view Stage(
   // How many panels the hand has moved, while it's dragging.
   var dragged: F64? = none
   var pointers = gestures.Pointers.new()
-
-  // Whether the latest press came too soon to be a tap, after another or after a scroll.
-  var is_too_soon = false
 
   // Until the ring is closed, a pull goes one panel at most, so that no line is skipped.
   live reach = if is_closed { full_turn } else { 1.0 }
@@ -75,28 +70,14 @@ pub view Stage(
     @shown = target
   }
 
-  // The mouse's other buttons are the browser's. A finger or a pen counts as the main one.
-  fn grab(event: PointerEvent) {
-    if event.button != 0 { return }
-    @is_too_soon = double_press.is_too_soon(event.time_stamp) or scrolling.may_be_stopped_by(event)
-
-    // A finger can slide without meaning to, so then only a mouse may pull.
-    if not (@is_too_soon and (event.touch or event.pen)) { @pointers.press(event) }
-  }
-
-  // A mouse's clicks in a row are only counted at its mousedown.
-  fn drop_second_half(event: PointerEvent) {
-    if double_press.is_second_half(event.click_count) { @pointers = gestures.Pointers.new() }
-  }
-
   fn drag(event: PointerEvent) {
     motion = @pointers.move(event) else return
     @dragged = (@dragged else 0.0) - motion.dx * stand_height / event.height
   }
 
   fn let_go(event: PointerEvent) {
-    if @is_too_soon and panels_across(event) > 0.5 { on.ignored_tap(event) }
-    if @pointers.lift(event) and not @is_too_soon { return tap(event) }
+    is_still = @pointers.lift(event)
+    if presses.lift_from_ring(event, part_under(event), is_still) { return }
     if @pointers.count() > 0 { return }
     panels = @pull
     end_drag()
@@ -112,11 +93,6 @@ pub view Stage(
     swing_into_place()
   }
 
-  fn tap(event: PointerEvent) {
-    if panels_across(event) > 0.5 { on.tap_on(event) }
-    if panels_across(event) < -0.5 { on.travel(:back) }
-  }
-
   fn cancel(event: PointerEvent) {
     @pointers.cancel(event)
     end_drag()
@@ -126,8 +102,8 @@ pub view Stage(
     <div
       class="stand"
       class.dragging={@dragged is not none}
-      on.pointerdown={grab(event)}
-      on.mousedown={drop_second_half(event)}
+      on.pointerdown={if presses.land_on_ring(event) { @pointers.press(event) }}
+      on.mousedown={if presses.must_let_go(event) { @pointers = gestures.Pointers.new() }}
       on.pointermove={drag(event)}
       on.pointerup={let_go(event)}
       on.pointercancel={cancel(event)}

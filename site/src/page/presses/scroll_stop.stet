@@ -1,6 +1,8 @@
-// Nothing marks the touch that stops a scroll, so the ring goes by how lately a finger has moved
-// the page. It can't wait for a click as a button does, since Chromium makes none after a pull.
+// The rule of a touch that stops a scroll, which mustn't turn the ring. Nothing marks that touch,
+// so this goes by how lately a finger has moved the page. The ring can't wait for a click as a
+// button does, since Chromium makes none after a pull.
 import browser
+import ./pointer
 
 const rest_ms = 500.0
 
@@ -28,7 +30,7 @@ pub fn cancel() {
 // A busy page isn't told that, and only hears that the finger lifted higher or lower.
 pub fn lift(event: PointerEvent) {
   (across, down) = (event.client_x - @landed.0, event.client_y - @landed.1)
-  @is_by_finger = (event.touch or event.pen) and down.abs() > max(across.abs(), slack)
+  @is_by_finger = pointer.is_finger and down.abs() > max(across.abs(), slack)
   if @is_by_finger { note_move() }
 }
 
@@ -41,7 +43,8 @@ action note_move() {
   for _ in 0..2 { _ = await Window.next_frame() }
 }
 
-pub fn may_be_stopped_by(event: PointerEvent) -> Bool {
+// Whether this press, which has just landed, may be stopping a scroll.
+pub fn covers(event: PointerEvent) -> Bool {
   is_soon = @moved_ms is some(moved) and event.time_stamp - moved < rest_ms
-  (event.touch or event.pen) and (is_soon or note_move.running)
+  pointer.is_finger and (is_soon or note_move.running)
 }
