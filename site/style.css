@@ -1,6 +1,10 @@
 @import "stet/look";
 @import "./comic.css";
 
+/* The layouts need Tailwind's `@variant`. Its theme brings that without its classes or styles. */
+@import "tailwindcss/theme.css" layer(theme);
+@import "./layouts.css";
+
 @palette { color: #e6ae43; gray: warm }
 
 :root { --font-heading: var(--font-comic); }
@@ -33,30 +37,30 @@
 .table { display: grid; grid-template-columns: minmax(0, 1fr) 23rem; gap: 1.5rem; }
 
 /* However long a turn is, the desk ends on the first screen. */
-@media (width >= 60rem) and (height >= 32rem) {
+@variant wide {
   .table > section { max-height: calc(100svh - 4.5rem); }
 }
 
 /* On a phone or in a narrow window, the ring and the desk share the first screen. */
-@media (width < 60rem) {
+@variant narrow {
   .masthead { height: 2.5rem; }
   .table { display: flex; flex-direction: column; gap: 0; height: clamp(32rem, 100svh - 2.75rem, 54rem); }
   .table > div { display: contents; }
 }
 
 /* The narrowest phone has to keep the title on one line. */
-@media (width < 22.5rem) {
+@variant tiny-phone {
   .masthead { gap: 0; }
   .masthead > button { padding-inline: 0.5rem; }
 }
 
 /* On a short phone, the narrator makes way for the cat's answer, or the note that no change is left. */
-@media (width < 35rem) and (height < 46rem) {
+@variant short-phone {
   .table:has(.cat p, .choice:disabled) .narrator { display: none; }
 }
 
 /* Held sideways, the desk stands beside the ring and the title, and has the whole height. */
-@media (35rem <= width < 60rem) and (height < 32rem) {
+@variant sideways {
   .room { --desk-width: min(26rem, 50vw); }
   .masthead { padding-right: var(--desk-width); }
   .masthead .wide-only { display: none; }
@@ -73,7 +77,7 @@
 }
 
 /* A mid-sized window never crops the twist. If it's too short for that, the desk stands beside it. */
-@media (43.75rem <= width < 60rem) and (32rem <= height < 48rem) {
+@variant mid-beside {
   .table {
     display: grid;
     grid-template: minmax(0, 1fr) / minmax(0, 1fr) 20rem;
@@ -84,7 +88,7 @@
   .table > div { display: block; }
 }
 
-@media (43.75rem <= width < 60rem) and (height >= 48rem) {
+@variant mid-stacked {
   .table { height: min(100svh - 3.25rem, 60vw + 26rem); }
 }
 

@@ -87,7 +87,7 @@ ul, ol { display: grid; margin: 0; padding: 0; list-style: none; }
 .actions button:focus-visible { outline-color: var(--ink); }
 
 /* Side by side, the bays' first planks are level. */
-@media (width >= 72rem) {
+@variant wide-shelf {
   .bays { grid-template: auto 1fr / repeat(5, 1fr); row-gap: 0; }
   .bay { display: grid; grid-row: span 2; grid-template: subgrid / minmax(0, 1fr); }
   .vacant .plank { grid-row: 2; }

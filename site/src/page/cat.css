@@ -5,7 +5,7 @@ svg { width: 2.25rem; height: 2.25rem; }
 p { margin: 0; line-height: 1.3; }
 q { color: var(--text); }
 
-@media (width < 60rem) {
+@variant narrow {
   .cat, button { gap: 0.5rem; font-size: 0.8125rem; }
   button { min-height: 0; }
   svg { width: 2rem; height: 2rem; }

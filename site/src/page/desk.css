@@ -24,7 +24,7 @@ footer button:not(.primary) { background: var(--rule); }
 .below { display: none; }
 
 /* In a narrow or a short window, the ring and all three choices have to share one screen. */
-@media (width < 60rem), (32rem <= height < 44rem) {
+@variant compact {
   .desk { gap: 0.6rem; padding: 0.7rem 0.8rem 0; }
   .turn { gap: 0.5rem; }
   header svg { width: 2.25rem; }
@@ -37,7 +37,7 @@ footer button:not(.primary) { background: var(--rule); }
   .desk:not(.speaking) footer { position: sticky; bottom: 0; }
 }
 
-@media (width < 60rem) {
+@variant narrow {
   .desk { flex: auto; min-height: 0; gap: 0.35rem; padding-top: 0.4rem; }
   h2, .place { line-height: 1.2; }
   .turn { gap: 0.35rem; }
@@ -46,7 +46,7 @@ footer button:not(.primary) { background: var(--rule); }
 }
 
 /* The cue sits on the desk's lower edge, where it takes next to no room from the turn. */
-@media (width < 43.75rem), (width < 60rem) and (height < 32rem) {
+@variant phone {
   .desk { position: relative; }
   footer { padding-bottom: 0.75rem; }
 

@@ -12,7 +12,7 @@ h2 { font: 600 1.6rem var(--font-comic); }
 .offers button:not(.primary) { background: var(--rule); }
 .offers .primary { grid-column: span 2; }
 
-@media (width < 60rem), (32rem <= height < 44rem) {
+@variant compact {
   header { grid-template-columns: auto 1fr; justify-items: start; gap: 0 0.7rem; text-align: start; }
   header svg { grid-row: span 2; align-self: center; width: 3rem; margin: 0; }
   h2 { font-size: 1.3rem; }

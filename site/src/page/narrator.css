@@ -14,22 +14,22 @@ p { margin: 0; text-wrap: balance; }
 .set-aside { font-size: 0.875rem; color: var(--eased); }
 
 /* A phone has room for this only at the start of each lap. */
-@media (width < 43.75rem), (width < 60rem) and (height < 32rem) {
+@variant phone {
   .narrator:not(.at-start) { display: none; }
 }
 
-@media (width < 60rem) {
+@variant narrow {
   .narrator { flex: none; gap: 0.15rem; min-height: 0; margin-bottom: 0.4rem; }
   .narration { font-size: 0.95rem; line-height: 1.2; }
   .closing, .set-aside { font-size: 0.8125rem; line-height: 1.2; }
 }
 
-@media (35rem <= width < 60rem) and (height < 32rem) {
+@variant sideways {
   .narrator { flex: initial; margin-bottom: 0; overflow-y: auto; }
 }
 
 /* There's room to spare when a mid-sized window has the desk beside the ring. */
-@media (43.75rem <= width < 60rem) and (32rem <= height < 48rem) {
+@variant mid-beside {
   .narrator { gap: 0.5rem; }
   .narration { font-size: 1.05rem; line-height: 1.4; }
 }

@@ -11,7 +11,7 @@
 .of-potter { grid-area: potter; }
 .of-apprentice { grid-area: apprentice; }
 
-@media (width < 60rem) {
+@variant narrow {
   .record { grid-template: "conversation" "potter" "apprentice" / 1fr; }
 }
 

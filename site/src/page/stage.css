@@ -18,27 +18,27 @@
 .stand.dragging { cursor: grabbing; }
 
 /* On a phone the sides of the ring run off the screen, so that the front is large enough to read. */
-@container (width < 44rem) {
+@variant small-stage {
   .stand { margin-top: -0.08em; font-size: var(--small-panel); }
 }
 
-@media (width < 60rem) {
+@variant narrow {
   .stage { margin-inline: calc(-1 * var(--gutter)); }
 }
 
 /* Any larger window shows the ring's whole height. */
-@media (width >= 43.75rem) and (height >= 32rem) {
+@variant window {
   .stage { flex: none; }
   .stand { margin-top: 0; }
 }
 
 /* A mid-sized one leaves room for the narrator and the desk, in case that's under the ring. */
-@media (43.75rem <= width < 60rem) and (height >= 32rem) {
+@variant mid {
   .stand { font-size: clamp(13rem, (100svh - 27rem) / 1.62, 37.5cqw); }
 }
 
 /* Where a phone's desk needs the room, the back of the ring gives way first, and the front never does. */
-@media (width < 43.75rem), (width < 60rem) and (height < 32rem) {
+@variant phone {
   .stage {
     display: flex;
     flex: 0 100000 auto;

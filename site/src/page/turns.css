@@ -51,7 +51,7 @@ p, h3 { margin: 0; }
 .touched h3 { font: 600 1.15rem var(--font-comic); }
 .touched p { grid-column: 1 / -1; font: 1rem/1.4 var(--font-comic); }
 
-@media (width < 60rem), (32rem <= height < 44rem) {
+@variant compact {
   .said :is(q, strong) { display: inline; font-size: 1.05rem; }
   .choices { gap: 0.35rem; }
   .choices h3 { display: none; }
@@ -61,7 +61,7 @@ p, h3 { margin: 0; }
   .touched { gap: 0.25rem 0.6rem; padding: 0.6rem 0.8rem; }
 }
 
-@media (width < 60rem) {
+@variant narrow {
   .said, .allowance { line-height: 1.2; }
   .footnotes { display: flex; flex-wrap: wrap; align-items: center; gap: 0.25rem 0.5rem; }
   .allowance { flex: 1 1 12rem; font-size: 0.8125rem; }

@@ -12,10 +12,10 @@
   .guide { display: grid; gap: 1rem; }
   .guide > * { margin: 0; }
   .page { padding: 2%; border-radius: 0.25rem; background: white; }
-}
 
-@media screen and (width < 60rem) {
-  .preview { grid-template-columns: minmax(0, 1fr); }
+  @variant narrow {
+    .preview { grid-template-columns: minmax(0, 1fr); }
+  }
 }
 
 @media print {
