@@ -4,7 +4,8 @@ import random
 import test_tabs { BrowserTab, css }
 import ./game_model { Game, hearer_of, side_on }
 import ./helpers { balloon, link_to, listed, open_page, place, show, start_over, thought, told }
-import ./rules/ending { Ending, script_for }
+import ./rules/ending { Ending }
+import ./rules/samples { ring_for }
 import ./rules/script { Script }
 import ./rules/tale { Tale }
 import ./story/lines { Beat, Line, lines_at }
@@ -235,7 +236,7 @@ test "a whole drawn game shows what the model does after every move, whichever w
   ending = each(Ending.all)
   tab = open_page()
   var game = Game {}
-  play_and_compare(draw_game(u32(Int(ending)), script_for(ending).lines), tab, edit game)
+  play_and_compare(draw_game(u32(Int(ending)), ring_for(ending).lines), tab, edit game)
   expect tab.texts(css(".desk h2")) == [ending.title]
   play_and_compare([:back(:button), :back(:key), :pick(0, :key)], tab, edit game)
   play_and_compare([:go_to(Int(ending), :button), :on(:key)], tab, edit game)
@@ -253,7 +254,7 @@ test "from any point of a drawn game, any moves show what the model does" (
   moves: Moves,
 ) {
   set_time_limit(120s)
-  earlier = draw_game(seed, script_for(ending).lines)
+  earlier = draw_game(seed, ring_for(ending).lines)
   var game = Game {}, tale = Tale()
   for move in earlier[..earlier.size - Int(moves_from_end) % earlier.size] {
     make_in_model(move, edit game)
@@ -275,7 +276,7 @@ test "from any point of a drawn game, any moves show what the model does" (
 
 // There's a ring for each ending, and two more so that groups have several.
 fn some_rings() -> List<Script> {
-  Ending.all.map(script_for) + [Script.opening().saying(:cold), Script.opening().saying(:wood)]
+  Ending.all.map(ring_for) + [Script.opening().saying(:cold), Script.opening().saying(:wood)]
 }
 
 // Plays on until the ring closes on `aim`. All but the last step of each closing is made off the

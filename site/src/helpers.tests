@@ -1,8 +1,9 @@
 import json
 import test_tabs { BrowserTab, css, open_blank_tab, open_tab, wait }
 import ./rules/code { code_of }
+import ./rules/samples { about_to_close }
 import ./rules/script { Script }
-import ./rules/tale { Tale, about_to_close }
+import ./rules/tale { Tale }
 import ./story/lines { Line }
 
 pub fn open_page() -> BrowserTab {

@@ -3,10 +3,10 @@ import test_tabs { BoundingBox, BrowserTab, css, open_blank_tab, wait }
 import ./helpers {
   balloon, close_ring, go_forward, link_to, listed, open_page, play_lap, read_from_shelf, show,
 }
-import ./rules/ending { Ending, script_for }
+import ./rules/ending { Ending }
+import ./rules/samples { about_to_close, after_panels, closed_on, ring_for }
 import ./rules/script { Script }
-import ./rules/shelf { closed_on }
-import ./rules/tale { Tale, about_to_close, after_panels, with_all_heard }
+import ./rules/tale { Tale, with_all_heard }
 import ./story/lines { Line, beat_count }
 
 with test_tabs
@@ -78,7 +78,7 @@ test "every ending is in view when the ring closes, even if the page had been sc
   tab = open_on(phone)
   for ending in Ending.all {
     for scrolled in [0.0, 900.0] {
-      show(tab, about_to_close(script_for(ending)))
+      show(tab, about_to_close(ring_for(ending)))
       tab.scroll_by(css(".stage"), 0.0, scrolled)
       expect (tab.bounding_box(css(".stage")).y < 0.0) == (scrolled > 0.0)
       tab.press("right")
@@ -193,7 +193,7 @@ test "the ending comes into view in a window of any width, from anywhere on the 
   window = Phone { width: each(699, 700, 703, 704, 959, 960, 1400), height: each(520, 720, 768) }
   tab = open_on(window)
   for (ending, scrolled) in [(Ending.whole, 0.0), (:cracked, 300.0), (:truce, 900.0)] {
-    show(tab, about_to_close(script_for(ending)))
+    show(tab, about_to_close(ring_for(ending)))
     tab.scroll_by(css(".stage"), 0.0, scrolled)
     tab.press("right")
     expect tab.texts(css(".turn h2")) == [ending.title]
@@ -297,7 +297,7 @@ test "every ending is in view when its ring is read, and so is the question befo
     each(short, sideways, Phone { width: 700, height: 600 }, Phone { width: 960, height: 704 })
   tab = open_on(phone)
   for ending in Ending.all {
-    tab.visit(link_to(script_for(ending)))
+    tab.visit(link_to(ring_for(ending)))
     boxes = tab.bounding_boxes(css(".doorstep :is(h2, button)"))
     expect boxes.count(box => box.y >= 0.0 and box.y + box.height <= F64(phone.height)) == 3
     tab.click("Read it")
@@ -310,7 +310,7 @@ test "the shelf fits a phone, and neither it nor a copied link hides the ending"
   set_time_limit(120s)
   phone = each(short, sideways)
   tab = open_on(phone)
-  close_ring(tab, script_for(:whole))
+  close_ring(tab, ring_for(:whole))
   tab.click("Shelf")
   expect not tab.overflows_horizontally(css(".cabinet"))
   tab.scroll_by(css(".cabinet"), 0.0, 2000.0)

@@ -2,7 +2,8 @@ import test_tabs { css }
 import ../helpers { go_forward, open_page, play_lap }
 import ../rules/hearing { Exchange }
 import ../rules/hint { Muddle, turns_in }
-import ../rules/tale as rules { with_all_heard }
+import ../rules/samples
+import ../rules/tale { with_all_heard }
 import ../story/lines { Line, beat_count }
 
 test "the cat answers from the third lap, and only for the turn on which she's asked"
@@ -85,9 +86,9 @@ fn advice(tale: Tale) -> Text { "{hint_for(tale).words} {explanation(tale)}" }
 
 test "she doesn't promise a line for your next lap if that lap's changes won't get to it" {
   var tale = Tale()
-  rules.play_lap(edit tale, [:not_slept, :cold])
-  rules.play_lap(edit tale, [:later_boat, :thanks, :nobody_makes])
-  rules.play_lap(edit tale)
+  samples.play_lap(edit tale, [:not_slept, :cold])
+  samples.play_lap(edit tale, [:later_boat, :thanks, :nobody_makes])
+  samples.play_lap(edit tale)
   for line in [Line.packed, :owe, :made_this] {
     tale.say(line)
     for _ in 0..2 { tale.step_on() }
@@ -99,8 +100,8 @@ test "she doesn't promise a line for your next lap if that lap's changes won't g
 test "to keep the ring open, she avoids a line that's marked as hurting if she can" {
   var tale = Tale()
   for last in [Line.go_on, :cold] {
-    rules.play_lap(edit tale, [:not_slept, last])
-    rules.play_lap(edit tale)
+    samples.play_lap(edit tale, [:not_slept, last])
+    samples.play_lap(edit tale)
   }
 
   for _ in 0..9 { tale.step_on() }

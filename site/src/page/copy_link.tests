@@ -1,6 +1,6 @@
 import test_tabs { BrowserTab, css, open_tab, wait }
 import ../helpers { close_ring, go_forward, open_page, read_from_shelf, show, start_over }
-import ../rules/shelf { ring_a, ring_b, ring_c }
+import ../rules/samples { cracked_ring, truce_ring, whole_ring }
 
 // The part of a link that follows its site.
 fn address_in(whole: Str) -> Text {
@@ -20,12 +20,12 @@ fn copy_from(tab: BrowserTab, place: Str) -> Text {
 test "a ring has one link, which opens at once for its maker and asks anyone else" with test_tabs {
   set_time_limit(120s)
   tab = open_page()
-  close_ring(tab, ring_b)
+  close_ring(tab, whole_ring)
   go_forward(tab, 3)
   whole = copy_from(tab, ".turn")
   expect address_in(whole) == "/?ring=2122131332"
   start_over(tab)
-  close_ring(tab, ring_a)
+  close_ring(tab, cracked_ring)
   tab.click("Shelf")
   expect copy_from(tab, ".bay:first-child") == whole
   expect address_in(copy_from(tab, ".bay:last-child")) == "/?ring=2213213231"
@@ -36,7 +36,7 @@ test "a ring has one link, which opens at once for its maker and asks anyone els
   friend = open_tab("{address_in(whole)}&from=a-chat-app", browser: "friend")
   expect not friend.screen().contains("One side, after all")
   friend.click("Read it")
-  expect friend.texts(css(".conversation .words")) == ring_b.lines.map(line => Text(line.words))
+  expect friend.texts(css(".conversation .words")) == whole_ring.lines.map(line => Text(line.words))
 
   // Each of a test's browsers has the page on a site of its own.
   expect address_in(copy_from(friend, ".turn")) == address_in(whole)
@@ -50,7 +50,7 @@ pub Refusing is Copier {
 
 test "a browser that won't copy shows the link to select" with test_tabs, Copier = Refusing {} {
   tab = open_page()
-  close_ring(tab, ring_c)
+  close_ring(tab, truce_ring)
   place = each(".turn", ".pot")
   if each(true, false) { read_from_shelf(tab) }
   if place == ".pot" { tab.click("Shelf") }

@@ -6,8 +6,7 @@ import ../helpers {
   Spot, balloon, finger_down_at, finger_move_to, go_forward, link_to, listed, open_with_touch,
   scrolled, show, tap_at, told,
 }
-import ../rules/shelf { closed_on, ring_a }
-import ../rules/tale { after_panels }
+import ../rules/samples { after_panels, closed_on, cracked_ring }
 import ../story/lines { Line }
 
 with test_tabs
@@ -86,13 +85,13 @@ test "the second half doesn't turn, open or leave a ring that's closed or read" 
   set_time_limit(300s)
   (hand, is_read) = (each(Hand.all), each(false, true))
   tab = open_with_touch(390, 664)
-  show(tab, closed_on(ring_a))
-  if is_read { tab.visit(link_to(ring_a)) }
+  show(tab, closed_on(cracked_ring))
+  if is_read { tab.visit(link_to(cracked_ring)) }
   address = tab.address()
   for target in [css(".stage"), css(".offers > button:last-child"), css(".onward")] {
     press_twice(tab, hand, :made_this, put_over(tab, :made_this, target))
     expect balloon(tab) == "I made you this bowl." and tab.address() == address
-    expect tab.stored(:local, "tale") == json.encode(closed_on(ring_a))
+    expect tab.stored(:local, "tale") == json.encode(closed_on(cracked_ring))
   }
 }
 

@@ -1,7 +1,7 @@
 import test_tabs { BrowserTab, css }
 import ../helpers { balloon, open_page, place, play_lap, go_forward, show, thought }
+import ../rules/samples { about_to_close }
 import ../rules/script { Script }
-import ../rules/tale { about_to_close }
 
 with test_tabs
 

@@ -5,8 +5,7 @@ import ../helpers {
   balloon, close_ring, go_forward, listed, open_page, place, play_lap, read_from_shelf, show,
   start_over, thought,
 }
-import ../rules/shelf { closed_on, ring_a, ring_c }
-import ../rules/tale { after_panels }
+import ../rules/samples { after_panels, closed_on, cracked_ring, truce_ring }
 
 with test_tabs
 
@@ -48,7 +47,7 @@ test "a line can be reached by Tab and pressed by a key, and spends no change" {
 test "the arrows work straight after a line is pressed, on any ring" {
   tab = open_page()
   screen = each("open", "closed", "read")
-  if screen != "open" { close_ring(tab, ring_a) }
+  if screen != "open" { close_ring(tab, cracked_ring) }
   if screen == "read" { read_from_shelf(tab) }
   tab.click(listed(:give_it))
   expect tab.is_focused(css(".desk"))
@@ -84,7 +83,7 @@ test "the lines that you go past are heard, and the rest stay hidden" {
 
 test "on a closed ring a line shows its thought, and Back goes on from there" {
   tab = open_page()
-  close_ring(tab, ring_c)
+  close_ring(tab, truce_ring)
   saved = tab.stored(:local, "tale")
   tab.click(listed(:it_will_do))
   expect balloon(tab) == "It’ll do."
@@ -100,7 +99,7 @@ test "on a closed ring a line shows its thought, and Back goes on from there" {
 
 test "every line of a closed ring shows its thought, whichever side it closed on or was turned to" {
   tab = open_page()
-  script = each(ring_a, ring_a.saying(:cold))
+  script = each(cracked_ring, cracked_ring.saying(:cold))
   show(tab, closed_on(script))
   for exchange in script.exchanges() {
     for _ in 0..exchange.line.beat { tab.press("left") }
@@ -112,7 +111,7 @@ test "every line of a closed ring shows its thought, whichever side it closed on
 
 test "a line of a ring that's read shows its thought, and leaves the tale alone" {
   tab = open_page()
-  close_ring(tab, ring_c)
+  close_ring(tab, truce_ring)
   start_over(tab)
   go_forward(tab, 3)
   read_from_shelf(tab)

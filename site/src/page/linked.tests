@@ -4,8 +4,7 @@ import ../helpers {
   close_ring, link_to, open_page, place, read_from_shelf, shelved, show, start_over,
 }
 import ../rules/ending { Ending }
-import ../rules/shelf { closed_on, ring_a, ring_b, ring_c }
-import ../rules/tale { after_panels }
+import ../rules/samples { after_panels, closed_on, cracked_ring, truce_ring, whole_ring }
 
 with test_tabs
 
@@ -15,7 +14,7 @@ test "a link that doesn't have one line for each panel says so, and leaves the t
   tab = open_page()
   show(tab, after_panels(14))
   saved = tab.stored(:local, "tale")
-  whole = link_to(ring_b)
+  whole = link_to(whole_ring)
   tab.visit(
     each(
       Text(whole.first_bytes(whole.size - 1)),
@@ -53,7 +52,7 @@ fn expect_question_alone(tab: BrowserTab) {
 }
 
 test "a gift asks first each time, and never goes on the shelf" {
-  tab = open_tab(link_to(ring_b))
+  tab = open_tab(link_to(whole_ring))
   expect_question_alone(tab)
   tab.click("Read it")
   expect tab.texts(css(".laps, .desk h2, .epilogue"))
@@ -70,8 +69,8 @@ test "a gift asks first each time, and never goes on the shelf" {
 
 test "a gift asks again when Back or Forward comes to it, even from an open dialog" {
   tab = open_page()
-  close_ring(tab, ring_c)
-  tab.visit(link_to(ring_b))
+  close_ring(tab, truce_ring)
+  tab.visit(link_to(whole_ring))
   tab.click("Read it")
   if each(true, false) { tab.click("Back to my tale") } else { read_from_shelf(tab) }
   tab.click(each("Shelf", "Print the ring"))
@@ -80,7 +79,7 @@ test "a gift asks again when Back or Forward comes to it, even from an open dial
 }
 
 test "a gift asks again when the browser brings back the page that it kept" {
-  tab = open_tab(link_to(ring_b))
+  tab = open_tab(link_to(whole_ring))
   tab.click("Read it")
   tab.fire_event(css("body"), "pagehide")
   expect_question_alone(tab)
@@ -88,24 +87,24 @@ test "a gift asks again when the browser brings back the page that it kept" {
 
 test "a link opens at once only if all ten of its lines are one ring's on the shelf" {
   tab = open_page()
-  close_ring(tab, ring_a)
+  close_ring(tab, cracked_ring)
   start_over(tab)
-  tab.visit(link_to(ring_a))
+  tab.visit(link_to(cracked_ring))
   expect tab.texts(css(".desk h2")) == ["Cracked through"] and not tab.is_visible(question)
-  tab.visit(link_to(ring_a.saying(each(:wood, :cold))))
+  tab.visit(link_to(cracked_ring.saying(each(:wood, :cold))))
   expect_question_alone(tab)
 }
 
 test "a link to the ring of a tale that closed before there was a shelf opens at once" {
   tab = open_page()
-  show(tab, closed_on(ring_c))
-  tab.visit(link_to(ring_c))
+  show(tab, closed_on(truce_ring))
+  tab.visit(link_to(truce_ring))
   expect tab.texts(css(".laps, .desk h2")) == ["Closed after 4 laps", "It holds water"]
 }
 
 test "a ring that's removed while it's being read stays open, and is a gift from then on" {
   tab = open_page()
-  close_ring(tab, ring_c)
+  close_ring(tab, truce_ring)
   start_over(tab)
   read_from_shelf(tab)
   for button in ["Shelf", "Remove", "Remove it", "Close"] { tab.click(button) }
@@ -117,7 +116,7 @@ test "a ring that's removed while it's being read stays open, and is a gift from
 test "opening a link leaves an unreadable tale for the tale's own screen to tell of" {
   tab = open_page()
   tab.store(:local, "tale", "not a tale")
-  tab.visit(link_to(ring_b))
+  tab.visit(link_to(whole_ring))
   tab.click("Read it")
   tab.click("Next")
   expect tab.stored(:local, "tale") == "not a tale" and tab.count(css(".set-aside")) == 0
@@ -133,14 +132,14 @@ test "a double click or tap on the way back doesn't land on the tale" {
     ("Play first", after_panels(1), 1366),
     ("Play first", after_panels(1), 390),
     ("Back to my tale", after_panels(1), 390),
-    ("Back to my tale", closed_on(ring_b), 390),
+    ("Back to my tale", closed_on(whole_ring), 390),
   )
 
   is_touch = each(true, false)
   tab = open_blank_tab()
   tab.add_touch_screen()
   tab.store(:local, "tale", json.encode(tale))
-  tab.visit(link_to(ring_c))
+  tab.visit(link_to(truce_ring))
   tab.resize(width, 664)
   if button != "Play first" { tab.click("Read it") }
   box = tab.bounding_box(button)

@@ -2,7 +2,7 @@ import json
 import random
 import test_tabs { BrowserTab, css }
 import ../helpers { balloon, listed, open_page, place, play_lap, go_forward, show }
-import ../rules/tale { after_panels }
+import ../rules/samples { after_panels }
 
 with test_tabs
 

@@ -4,14 +4,13 @@ import ../helpers {
   show, start_over, thought,
 }
 import ../rules/ending { Ending }
-import ../rules/shelf { closed_on, ring_a, ring_b, ring_c }
-import ../rules/tale { after_panels }
+import ../rules/samples { after_panels, closed_on, cracked_ring, truce_ring, whole_ring }
 
 with test_tabs
 
-fn reading_c() -> BrowserTab {
+fn reading_truce() -> BrowserTab {
   tab = open_page()
-  close_ring(tab, ring_c)
+  close_ring(tab, truce_ring)
   show(tab, after_panels(14))
   read_from_shelf(tab)
   tab
@@ -46,7 +45,7 @@ test "a ring from the shelf shows all that it holds, and leaves the tale where i
   tab.click("Print the ring")
   expect tab.texts(css(".cut-out > .lettering text"))[0] == "The One-Sided Quarrel: It holds water"
   expect tab.texts(css(".cut-out .side-potter .speech")).join(" ")
-    == ring_c.lines.map(line => line.words).join(" ")
+    == truce_ring.lines.map(line => line.words).join(" ")
   tab.click("Done")
 
   tab.click("Back to my tale")
@@ -56,22 +55,22 @@ test "a ring from the shelf shows all that it holds, and leaves the tale where i
 }
 
 test "reading offers nothing that plays, whatever the tale is doing" {
-  tab = reading_c()
-  show(tab, each(after_panels(14), after_panels(19), closed_on(ring_a)))
+  tab = reading_truce()
+  show(tab, each(after_panels(14), after_panels(19), closed_on(cracked_ring)))
   saved = tab.stored(:local, "tale")
   expect tab.texts(css("button:not(.conversation *)"))
     == ["Shelf", "How to play", "Print the ring", "Copy link", "Back to my tale", "Back", "Next"]
   for key in ["1", "2", "3", "right", "right", "left"] { tab.press(key) }
   expect balloon(tab) == "Nobody asked you to." and tab.stored(:local, "tale") == saved
   expect tab.count(css(".conversation button")) == 10
-  for line in ring_c.lines {
+  for line in truce_ring.lines {
     tab.click(listed(line))
     expect balloon(tab) == line.words and tab.stored(:local, "tale") == saved
   }
 }
 
 test "a ring that's read turns freely both ways, and another tab's play doesn't move it" {
-  tab = reading_c()
+  tab = reading_truce()
   tab.click("Back")
   expect balloon(tab) == "It’ll be cold on the water." and tab.count(css(".front .thought")) == 1
   show(tab, after_panels(15))
@@ -84,7 +83,7 @@ test "a ring that's read turns freely both ways, and another tab's play doesn't 
 
 test "a ring that's read can be pulled round by several panels, and tapped on either side" {
   set_time_limit(120s)
-  tab = reading_c()
+  tab = reading_truce()
   saved = tab.stored(:local, "tale")
   for (from, to, words) in [
     (700.0, 200.0, "I make up my own mind."),
@@ -103,8 +102,8 @@ test "a ring that's read can be pulled round by several panels, and tapped on ei
 }
 
 test "a reload stays on the ring, and the browser's Back leaves it" {
-  tab = reading_c()
-  expect tab.address() == link_to(ring_c) and tab.is_focused(css(".desk"))
+  tab = reading_truce()
+  expect tab.address() == link_to(truce_ring) and tab.is_focused(css(".desk"))
   if each(true, false) { tab.reload() }
   expect tab.texts(css(".desk h2")) == ["It holds water"]
   tab.back()
@@ -117,7 +116,7 @@ test "each reading starts on Berit's first panel, even of the ring that's open a
   tab = open_page()
 
   // This one closes on Jun's side.
-  close_ring(tab, ring_a.saying(:cold))
+  close_ring(tab, cracked_ring.saying(:cold))
   go_forward(tab, 3)
   for _ in 0..2 {
     read_from_shelf(tab)
@@ -131,8 +130,8 @@ test "each reading starts on Berit's first panel, even of the ring that's open a
 }
 
 test "one ring can be read after another" {
-  tab = reading_c()
-  show(tab, closed_on(ring_b))
+  tab = reading_truce()
+  show(tab, closed_on(whole_ring))
   go_forward(tab, 4)
   read_from_shelf(tab)
   expect tab.texts(css(".desk h2")) == ["One side, after all"]
@@ -143,7 +142,7 @@ test "one ring can be read after another" {
 
 test "a tale that can't be saved is still there after a ring is read" {
   tab = open_page()
-  close_ring(tab, ring_c)
+  close_ring(tab, truce_ring)
   start_over(tab)
   tab.set_storage_full(true)
   go_forward(tab, 3)
@@ -154,7 +153,7 @@ test "a tale that can't be saved is still there after a ring is read" {
 
 test "a closed tale stays where it was turned to while a ring is read" {
   tab = open_page()
-  close_ring(tab, ring_c)
+  close_ring(tab, truce_ring)
   go_forward(tab, 3)
   read_from_shelf(tab)
   go_forward(tab, 5)

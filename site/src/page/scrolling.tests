@@ -4,7 +4,7 @@ import json
 import random
 import test_tabs { BrowserTab, css, wait }
 import ../helpers { Spot, finger_down_at, finger_move_to, open_with_touch, scrolled, show, tap_at }
-import ../rules/tale { after_panels }
+import ../rules/samples { after_panels }
 
 with test_tabs
 

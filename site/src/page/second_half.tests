@@ -2,8 +2,7 @@
 import random
 import test_tabs { BrowserTab, css, wait }
 import ../helpers { Spot, close_ring, link_to, listed, open_with_touch, show, tap_at }
-import ../rules/shelf { ring_b, ring_c }
-import ../rules/tale { after_panels }
+import ../rules/samples { after_panels, truce_ring, whole_ring }
 import ./copy_link { Copier, Refusing }
 
 with test_tabs, Copier = Refusing {}
@@ -19,7 +18,7 @@ fn ways() -> List<Way> {
   [
     Way { screen: :open, presses: [listed(:go_on)] },
     Way { screen: :closed, presses: [listed(:ferry)] },
-    Way { screen: :gift, presses: ["Read it", listed(ring_b.lines[3])] },
+    Way { screen: :gift, presses: ["Read it", listed(whole_ring.lines[3])] },
     Way { screen: :gift, presses: ["Read it", "Back to my tale"] },
     Way { screen: :gift, presses: ["Play first"] },
     Way { screen: :broken_link, presses: ["Back to my tale"] },
@@ -39,9 +38,9 @@ fn ways() -> List<Way> {
 // The open tale is on its last panel, and the shelf has one ring.
 fn open_on(screen: Screen) -> BrowserTab {
   tab = open_with_touch(390, 664)
-  close_ring(tab, ring_c)
+  close_ring(tab, truce_ring)
   if screen != :closed { show(tab, after_panels(9)) }
-  if screen == :gift { tab.visit(link_to(ring_b)) }
+  if screen == :gift { tab.visit(link_to(whole_ring)) }
   if screen == :broken_link { tab.visit("/?ring=") }
   tab
 }

@@ -1,14 +1,15 @@
 import json
 import test_tabs { BrowserTab, css, open_blank_tab }
 import ../helpers { close_ring, go_forward, open_page, place, play_lap, shelved, show, start_over }
-import ../rules/ending { Ending, script_for }
-import ../rules/shelf { closed_on, ring_a, ring_b, ring_c }
-import ../rules/tale { about_to_close, after_panels }
+import ../rules/ending { Ending }
+import ../rules/samples {
+  about_to_close, after_panels, closed_on, cracked_ring, ring_for, truce_ring, whole_ring,
+}
 
 with test_tabs
 
-const only_a: List<Text> = ["Endings found: 1 of 5", "Cracked through", "Closed after 2 laps"]
-const only_c: List<Text> = ["Endings found: 1 of 5", "It holds water", "Closed after 4 laps"]
+const only_cracked: List<Text> = ["Endings found: 1 of 5", "Cracked through", "Closed after 2 laps"]
+const only_truce: List<Text> = ["Endings found: 1 of 5", "It holds water", "Closed after 4 laps"]
 
 fn go_round_twice(tab: BrowserTab) {
   for _ in 0..2 { play_lap(tab) }
@@ -44,7 +45,7 @@ test "the shelf starts with five blank places, and keeps rings through starting 
   tab.click("Shelf")
   expect tab.count(css(".vacant")) == 3
   expect tab.texts(css(".pot .words"))
-    == (ring_b.lines + ring_a.lines).map(line => Text(line.words))
+    == (whole_ring.lines + cracked_ring.lines).map(line => Text(line.words))
 }
 
 test "the same lines are shelved once, with their fewest laps, and the newest ring comes first" {
@@ -53,7 +54,7 @@ test "the same lines are shelved once, with their fewest laps, and the newest ri
   go_round_twice(tab)
   tab.click("Open it again")
   go_round_twice(tab)
-  expect shelved(tab) == only_a
+  expect shelved(tab) == only_cracked
 
   tab.click("Open it again")
   play_lap(tab, [:cold])
@@ -72,7 +73,7 @@ test "the groups go from the best ending to the worst, and each has its epilogue
   set_time_limit(120s)
   tab = open_page()
   for ending in [Ending.truce, :cracked, :potter_pays, :whole, :apprentice_pays] {
-    close_ring(tab, script_for(ending))
+    close_ring(tab, ring_for(ending))
   }
 
   tab.click("Shelf")
@@ -92,58 +93,58 @@ test "the groups go from the best ending to the worst, and each has its epilogue
 
 test "a tale that closed before there was a shelf is shelved, whatever happens to it first" {
   tab = open_blank_tab()
-  tab.store(:local, "tale", json.encode(closed_on(ring_c)))
+  tab.store(:local, "tale", json.encode(closed_on(truce_ring)))
   tab.visit("/")
   expect tab.texts(css(".desk h2")) == ["It holds water"]
   match each(0..4) {
-    0 => expect shelved(tab) == only_c
+    0 => expect shelved(tab) == only_truce
     1 => tab.click("Open it again")
     2 => start_over(tab)
     else => tab.store(:local, "tale", "not a tale")
   }
 
   tab.reload()
-  expect shelved(tab) == only_c
+  expect shelved(tab) == only_truce
 }
 
 test "a ring that a tab of the last build closes is shelved too" {
   tab = open_page()
-  show(tab, closed_on(ring_c))
-  expect shelved(tab) == only_c
+  show(tab, closed_on(truce_ring))
+  expect shelved(tab) == only_truce
   if each(true, false) { tab.click("Open it again") } else { start_over(tab) }
   tab.reload()
-  expect shelved(tab) == only_c
+  expect shelved(tab) == only_truce
 }
 
 test "the shelf outlasts an unreadable tale" {
   tab = open_page()
-  close_ring(tab, ring_a)
+  close_ring(tab, cracked_ring)
   if each(true, false) { show(tab, after_panels(14)) }
   tab.store(:local, "tale", "not a tale", is_heard: false)
   tab.reload()
   expect tab.is_visible("Your saved tale couldn’t be read, so a new one has begun.")
-  expect place(tab).ends_with("Lap 1, panel 1 of 10") and shelved(tab) == only_a
+  expect place(tab).ends_with("Lap 1, panel 1 of 10") and shelved(tab) == only_cracked
 }
 
 test "a ring that there was no room to save is on the shelf, and is saved when there is" {
   tab = open_page()
-  show(tab, about_to_close(ring_a))
+  show(tab, about_to_close(cracked_ring))
   tab.set_storage_full(true)
   tab.click("Close the ring")
-  expect shelved(tab) == only_a
+  expect shelved(tab) == only_cracked
   tab.set_storage_full(false)
   if each(true, false) { tab.click("Open it again") } else { start_over(tab) }
   tab.reload()
-  expect shelved(tab) == only_a
+  expect shelved(tab) == only_cracked
 }
 
 test "a tab that has missed another's ring doesn't save over it" {
   tab = open_page()
-  close_ring(tab, ring_a)
-  with_a = tab.stored(:local, "shelf")
+  close_ring(tab, cracked_ring)
+  with_cracked = tab.stored(:local, "shelf")
   tab.store(:local, "shelf", none)
-  show(tab, about_to_close(ring_c))
-  tab.store(:local, "shelf", with_a, is_heard: false)
+  show(tab, about_to_close(truce_ring))
+  tab.store(:local, "shelf", with_cracked, is_heard: false)
   tab.click("Close the ring")
   expect shelved(tab)[0] == "Endings found: 2 of 5"
 }
@@ -158,7 +159,7 @@ test "tabs share the shelf, and a ring is removed after a question, unless the t
   start_over(first)
   second.click("Remove")
   second.click("Cancel")
-  expect second.count(css(".pot")) == 1 and shelved(first) == only_a
+  expect second.count(css(".pot")) == 1 and shelved(first) == only_cracked
 
   second.click("Remove")
   second.click("Remove it")
@@ -171,33 +172,33 @@ test "tabs share the shelf, and a ring is removed after a question, unless the t
 
 test "removing takes off that ring alone, and the keys still leave the tale alone" {
   tab = open_page()
-  for ring in [ring_a, ring_b, ring_c] { close_ring(tab, ring) }
+  for ring in [cracked_ring, whole_ring, truce_ring] { close_ring(tab, ring) }
   tab.click("Open it again")
   tab.click("Shelf")
   tab.click(css(".bay:first-child button", text: "Remove"))
   tab.click("Remove it")
   tab.press("right")
   tab.click("Close")
-  expect shelved(tab) == ["Endings found: 2 of 5"] + only_c[1..] + only_a[1..]
+  expect shelved(tab) == ["Endings found: 2 of 5"] + only_truce[1..] + only_cracked[1..]
   expect place(tab).ends_with("Lap 5, panel 1 of 10")
 }
 
 test "a ring stays if another tab closes the tale on it while the question is open" {
   tab = open_page()
-  close_ring(tab, ring_a)
+  close_ring(tab, cracked_ring)
   start_over(tab)
   tab.click("Shelf")
   tab.click("Remove")
-  tab.store(:local, "tale", json.encode(closed_on(ring_a)), is_heard: each(true, false))
+  tab.store(:local, "tale", json.encode(closed_on(cracked_ring)), is_heard: each(true, false))
   tab.click("Remove it")
   show(tab, after_panels(1))
   tab.reload()
-  expect shelved(tab) == only_a
+  expect shelved(tab) == only_cracked
 }
 
 test "a tab that slept through a removal doesn't bring the ring back" {
   tab = open_page()
-  close_ring(tab, ring_a)
+  close_ring(tab, cracked_ring)
   tab.store(:local, "tale", json.encode(after_panels(1)), is_heard: false)
   tab.store(:local, "shelf", none, is_heard: false)
   if each(true, false) { tab.click("Open it again") } else { start_over(tab) }
@@ -214,7 +215,7 @@ fn says_damaged(tab: BrowserTab) -> Bool {
 
 test "a damaged shelf is set aside and says so, and the tale goes on" {
   tab = open_page()
-  close_ring(tab, ring_a)
+  close_ring(tab, cracked_ring)
   show(tab, after_panels(14))
   expect not says_damaged(tab)
   honest = tab.stored(:local, "shelf") else panic("it has a ring")
@@ -228,17 +229,17 @@ test "a damaged shelf is set aside and says so, and the tale goes on" {
 
   go_forward(tab, 6)
   tab.reload()
-  expect not says_damaged(tab) and shelved(tab) == only_a
+  expect not says_damaged(tab) and shelved(tab) == only_cracked
   expect tab.stored(:local, "shelf.unread") == damaged
 }
 
 test "the shelf says that it was damaged, though a ring was shelved before anyone looked" {
   tab = open_page()
-  if each(true, false) { show(tab, closed_on(ring_a)) }
+  if each(true, false) { show(tab, closed_on(cracked_ring)) }
   tab.store(:local, "shelf", "not a shelf", is_heard: false)
   if each(true, false) { tab.reload() }
-  close_ring(tab, ring_a)
-  close_ring(tab, ring_c)
+  close_ring(tab, cracked_ring)
+  close_ring(tab, truce_ring)
   tab.reload()
   expect says_damaged(tab) and shelved(tab)[0] == "Endings found: 2 of 5"
   expect tab.stored(:local, "shelf.unread") == "not a shelf"
@@ -254,15 +255,15 @@ test "a shelf that's already saved still opens" {
   tab = open_page()
   tab.store(:local, "shelf", parts.join(""))
   tab.reload()
-  expect shelved(tab) == only_a and not says_damaged(tab)
+  expect shelved(tab) == only_cracked and not says_damaged(tab)
 }
 
 test "a tab that's open when the shelf is damaged saves the rings that it knew" {
   tab = open_page()
-  close_ring(tab, ring_a)
+  close_ring(tab, cracked_ring)
   start_over(tab)
   tab.store(:local, "shelf", "not a shelf")
-  expect says_damaged(tab) and shelved(tab) == only_a
+  expect says_damaged(tab) and shelved(tab) == only_cracked
   tab.reload()
-  expect shelved(tab) == only_a and tab.stored(:local, "shelf.unread") == "not a shelf"
+  expect shelved(tab) == only_cracked and tab.stored(:local, "shelf.unread") == "not a shelf"
 }

@@ -3,13 +3,13 @@ import test_tabs { css }
 import ../helpers {
   balloon, go_forward, link_to, listed, open_page, read_from_shelf, show, thought, told,
 }
-import ../rules/shelf { closed_on, ring_a, ring_c }
+import ../rules/samples { closed_on, cracked_ring, truce_ring }
 
 with test_tabs
 
 test "a gift tells of each panel that it turns to, with the thought if that side has one" {
   tab = open_page()
-  tab.visit(link_to(ring_c))
+  tab.visit(link_to(truce_ring))
   tab.click("Read it")
   tab.click(listed(:ferry))
   expect told(tab)
@@ -32,7 +32,7 @@ test "all the way round, a screen reader gets each line and thought that's drawn
   set_time_limit(120s)
 
   // The second closes on Jun's side.
-  (script, key) = each((ring_c, "right"), (ring_a.saying(:cold), "left"))
+  (script, key) = each((truce_ring, "right"), (cracked_ring.saying(:cold), "left"))
   tab = open_page()
   show(tab, closed_on(script))
   if each(false, true) { read_from_shelf(tab) }

@@ -1,7 +1,8 @@
 import json
 import test_tabs { BrowserTab, css, open_blank_tab, wait }
 import ../helpers { balloon, go_forward, open_page, place, show }
-import ../rules/tale { Tale, after_panels }
+import ../rules/samples { after_panels }
+import ../rules/tale { Tale }
 
 with test_tabs
 

@@ -2,8 +2,7 @@
 import random
 import test_tabs { BrowserTab, css, open_blank_tab, wait }
 import ../helpers { balloon, close_ring, listed, read_from_shelf, show }
-import ../rules/shelf { ring_c }
-import ../rules/tale { after_panels }
+import ../rules/samples { after_panels, truce_ring }
 
 with test_tabs
 
@@ -152,7 +151,7 @@ test "a tap on a ring that's read is no part of a run on the tale" {
   set_time_limit(120s)
   tap = each(Tap.all)
   tab = open_with_touch()
-  close_ring(tab, ring_c)
+  close_ring(tab, truce_ring)
   show(tab, after_panels(9))
   read_from_shelf(tab)
   wait(1s)

@@ -1,7 +1,6 @@
 import test_tabs { BrowserTab, css }
 import ../helpers { open_page, play_lap, show }
-import ../rules/ending { script_of, truce_lines, whole_lines }
-import ../rules/tale { about_to_close }
+import ../rules/samples { about_to_close, other_whole_ring, script_of, truce_ring }
 import ../story/lines { lines_at }
 import ../story/people { Role, touch }
 import ../story/readings { reading }
@@ -46,7 +45,7 @@ test "the fold puts what each line touched directly behind it" {
 
 test "the best ending's sheet reads right, through all twenty panels" {
   set_time_limit(120s)
-  tab = preview_of(script_of(whole_lines))
+  tab = preview_of(other_whole_ring)
   var round = List<Text>()
   for row in 0..2 {
     for beat in 0..10 { round.push(printed(tab, beat / 5 + 1, row, beat % 5)) }
@@ -110,10 +109,10 @@ test "the sheet is titled with its own ending" {
   set_time_limit(120s)
   (script, title) = each(
     (Script.opening(), "Cracked through"),
-    (script_of(whole_lines).saying(:will_write), "One-sided, against Berit"),
-    (script_of(whole_lines).saying(:go_on), "One-sided, against Jun"),
-    (script_of(truce_lines), "It holds water"),
-    (script_of(whole_lines), "One side, after all"),
+    (other_whole_ring.saying(:will_write), "One-sided, against Berit"),
+    (other_whole_ring.saying(:go_on), "One-sided, against Jun"),
+    (truce_ring, "It holds water"),
+    (other_whole_ring, "One side, after all"),
   )
 
   expect preview_of(script).texts(css(".cut-out > .lettering text"))[0]
@@ -164,7 +163,7 @@ test "a sheet that another tab took away doesn't come back over the next ending"
   set_time_limit(120s)
   tab = preview_of(Script.opening())
   expect tab.is_visible("Make the ring")
-  show(tab, about_to_close(script_of(whole_lines)))
+  show(tab, about_to_close(other_whole_ring))
   tab.click("Close the ring")
   expect not tab.is_visible("Make the ring")
 }

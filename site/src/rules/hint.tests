@@ -1,4 +1,4 @@
-import ./tale { play_lap }
+import ./samples { play_lap }
 
 // These were counted apart from this code, by trying all 59,049 conversations.
 test "38 conversations can be lived with, and 13 of those ease every memory" {

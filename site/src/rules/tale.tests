@@ -1,32 +1,6 @@
 import json
 import ../story/lines { lines_at }
-
-// Plays one lap from its start, and tries to say each of these lines as its beat comes up.
-pub fn play_lap(edit tale: Tale, lines: [Line] = []) {
-  for beat in 0..beat_count {
-    for line in lines {
-      if line.beat == beat { tale.say(line) }
-    }
-
-    tale.step_on()
-  }
-}
-
-pub fn after_panels(count: Int) -> Tale {
-  var tale = Tale()
-  for _ in 0..count { tale.step_on() }
-  tale
-}
-
-pub fn about_to_close(script: Script) -> Tale {
-  var tale = Tale()
-  while not (tale.is_at_seam() and tale.is_closing()) {
-    tale.step_on()
-    for line in script.lines { tale.say(line) }
-  }
-
-  tale
-}
+import ./samples { after_panels, play_lap }
 
 // Twelve laps that take every beat through its other two lines, and back to where it began.
 fn detour(from: Script, first_lap: Int) -> List<Script> {
