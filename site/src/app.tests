@@ -1,12 +1,12 @@
 import test_tabs { css, open_tab, wait }
-import ./helpers { balloon, open_page, place, go_forward, show, thought }
+import ./helpers { balloon, go_forward, heading, open_page, place, show, thought }
 import ./rules/tale { Tale }
 
 with test_tabs
 
 test "the tale opens on Berit's side, with what she makes of Jun's first line" {
   tab = open_page()
-  expect place(tab) == "You are Berit, the potter. Lap 1, panel 1 of 10"
+  expect (heading(tab), place(tab)) == ("You are Berit, the potter", "Lap 1, panel 1 of 10")
   expect balloon(tab) == "I’ve packed my things."
   expect thought(tab)
     == "He was only waiting to be told. He can’t get out of this shed fast enough."
@@ -22,7 +22,7 @@ test "a line shows nothing from the front, and what it touched from behind" {
   expect tab.count(css("#face-apprentice-1 .thought")) == 0
   go_forward(tab, 8)
   tab.click("Become Jun")
-  expect place(tab) == "You are Jun, the apprentice. Lap 2, panel 1 of 10"
+  expect (heading(tab), place(tab)) == ("You are Jun, the apprentice", "Lap 2, panel 1 of 10")
   expect tab.is_disabled("Back")
   tab.click("Next")
   expect balloon(tab) == "I managed before you came."

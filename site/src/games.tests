@@ -3,7 +3,10 @@ import json
 import random
 import test_tabs { BrowserTab, css }
 import ./game_model { Game, hearer_of, side_on }
-import ./helpers { balloon, link_to, listed, open_page, place, show, start_over, thought, told }
+import ./helpers {
+  balloon, damage_tale, heading, link_to, listed, open_page, picked, place, show, start_over,
+  thought, told,
+}
 import ./rules/ending { Ending }
 import ./rules/samples { ring_for }
 import ./rules/script { Script }
@@ -55,7 +58,7 @@ fn expect_speaking(tab: BrowserTab, game: Game) {
   choices = lines_at(game.beat)
   expect tab.texts(css(".said q, .choice .words"))
     == ([game.before(game.beat)] + choices).map(line => Text(line.words))
-  expect tab.texts(css(".choice[aria-pressed=true] .words")) == [game.lines[game.beat].words]
+  expect picked(tab) == game.lines[game.beat].words
   expect tab.texts(css(".choice:disabled .words"))
     == choices.filter(line => not game.allows(line)).map(line => Text(line.words))
   expect tab.count(css(".cat")) == Int(game.lap >= 2)
@@ -98,8 +101,8 @@ fn expect_desk(tab: BrowserTab, game: Game) {
   }
 
   role = side_on(game.lap)
-  expect place(tab)
-    == "You are {role.person}, {role.trade}. Lap {game.lap + 1}, panel {game.beat + 1} of 10"
+  expect heading(tab) == "You are {role.person}, {role.trade}"
+  expect place(tab) == "Lap {game.lap + 1}, panel {game.beat + 1} of 10"
   onward: Text = if game.beat < 9 {
     "Next"
   } else if game.would_close() {
@@ -237,7 +240,7 @@ test "a whole drawn game shows what the model does after every move, whichever w
   tab = open_page()
   var game = Game {}
   play_and_compare(draw_game(u32(Int(ending)), ring_for(ending).lines), tab, edit game)
-  expect tab.texts(css(".desk h2")) == [ending.title]
+  expect heading(tab) == ending.title
   play_and_compare([:back(:button), :back(:key), :pick(0, :key)], tab, edit game)
   play_and_compare([:go_to(Int(ending), :button), :on(:key)], tab, edit game)
   play_and_compare([:on(:key), :reopen] + List.filled(11, Move.on(:key)), tab, edit game)
@@ -327,7 +330,7 @@ fn read_and_compare(ring: Script, beat: Beat, keys: [Str], tab: BrowserTab, game
     if key == "left" { read.go_back() }
   }
 
-  expect tab.texts(css(".desk h2")) == [read.ending_title()]
+  expect heading(tab) == read.ending_title()
   expect_record(tab, read)
   expect_ring(tab, read)
   expect_front(tab, read)
@@ -362,7 +365,7 @@ test "whatever two tabs do with the tale, the shelf and links, both show what th
       }
       else => {
         // A tab that's open goes on with the last tale that it could read.
-        tab.store(:local, "tale", "not a tale")
+        damage_tale(tab)
         for either in tabs { either.reload() }
         game.start_over()
         expect tab.count(css(".narrator .set-aside")) == 1

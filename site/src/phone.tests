@@ -1,7 +1,8 @@
 // What a phone or a small window has to show at once.
-import test_tabs { BoundingBox, BrowserTab, css, open_blank_tab, wait }
+import test_tabs { BoundingBox, BrowserTab, css, wait }
 import ./helpers {
-  balloon, close_ring, go_forward, link_to, listed, open_page, play_lap, read_from_shelf, show,
+  Spot, balloon, close_ring, go_forward, link_to, listed, load_damaged_tale, new_tale_notice,
+  open_sized, open_with_touch, picked, place, play_lap, read_from_shelf, show, tap_at,
 }
 import ./rules/ending { Ending }
 import ./rules/samples { about_to_close, after_panels, closed_on, ring_for }
@@ -18,12 +19,7 @@ const short = Phone { width: 390, height: 664 }
 const tall = Phone { width: 390, height: 800 }
 const sideways = Phone { width: 844, height: 390 }
 
-fn open_on(phone: Phone) -> BrowserTab {
-  tab = open_page()
-  tab.resize(phone.width, phone.height)
-  tab.set_reduced_motion(true)
-  tab
-}
+fn open_in(phone: Phone) -> BrowserTab { open_sized(phone.width, phone.height) }
 
 fn is_inside(box: BoundingBox, frame: BoundingBox) -> Bool {
   box.x >= frame.x
@@ -57,8 +53,8 @@ fn expect_in_view(
   }
 }
 
-fn expect_ending_in_view(tab: BrowserTab, phone: Phone, way_on: Str = "Open it again") {
-  expect tab.texts(css(".turn button")) == ["Print the ring", "Copy link", way_on]
+fn expect_ending_in_view(tab: BrowserTab, phone: Phone, way_out: Str = "Open it again") {
+  expect tab.texts(css(".turn button")) == ["Print the ring", "Copy link", way_out]
   expect not tab.overflows_horizontally(css(".turn"))
   expect_in_view(tab, phone, [".front", ".turn h2", ".epilogue", ".turn button", "footer button"])
 }
@@ -66,7 +62,7 @@ fn expect_ending_in_view(tab: BrowserTab, phone: Phone, way_on: Str = "Open it a
 test "going round twice unchanged shows the ending without scrolling" {
   set_time_limit(180s)
   phone = each(short, tall)
-  tab = open_on(phone)
+  tab = open_in(phone)
   for _ in 0..2 { play_lap(tab) }
   expect tab.texts(css(".turn h2")) == ["Cracked through"]
   expect_ending_in_view(tab, phone)
@@ -75,7 +71,7 @@ test "going round twice unchanged shows the ending without scrolling" {
 test "every ending is in view when the ring closes, even if the page had been scrolled" {
   set_time_limit(240s)
   phone = each(short, tall, sideways)
-  tab = open_on(phone)
+  tab = open_in(phone)
   for ending in Ending.all {
     for scrolled in [0.0, 900.0] {
       show(tab, about_to_close(ring_for(ending)))
@@ -99,7 +95,7 @@ fn expect_turn_in_view(tab: BrowserTab, phone: Phone) {
 test "the panel, the choices, Back and Next are in view together on the first two laps" {
   set_time_limit(180s)
   phone = each(sideways, short)
-  tab = open_on(phone)
+  tab = open_in(phone)
   go_forward(tab, 1)
   expect_turn_in_view(tab, phone)
   go_forward(tab, 11)
@@ -135,10 +131,10 @@ fn every_kind_of_turn() -> List<Tale> {
 test "every kind of turn fits, and so does the cat's answer" {
   set_time_limit(1200s)
   phone = each(sideways, short)
-  tab = open_on(phone)
+  tab = open_in(phone)
   for turn in every_kind_of_turn() {
     show(tab, turn)
-    expect tab.texts(css(".place")) == ["Lap {turn.lap() + 1}, panel {turn.beat + 1} of 10"]
+    expect place(tab) == "Lap {turn.lap() + 1}, panel {turn.beat + 1} of 10"
     expect_turn_in_view(tab, phone)
     if turn.lap() >= 2 and tab.count(css(".cat q")) == 0 {
       tab.click("Ask the cat")
@@ -149,14 +145,14 @@ test "every kind of turn fits, and so does the cat's answer" {
 
 test "How to play opens at its first rule" {
   set_time_limit(120s)
-  tab = open_on(sideways)
+  tab = open_in(sideways)
   tab.click("How to play")
   expect is_inside(tab.bounding_boxes(css("dialog li"))[0], tab.bounding_box(css("dialog[open]")))
 }
 
 test "a turn opens at the line that it answers, though the last one had to be scrolled" {
   set_time_limit(120s)
-  tab = open_on(tiny)
+  tab = open_in(tiny)
   tab.scroll_by(css(".turn"), 0.0, 200.0)
   tab.click("Next")
   expect is_inside(tab.bounding_box(css(".said")), tab.bounding_box(css(".turn")))
@@ -170,7 +166,7 @@ fn read_from_start(tab: BrowserTab, box: Str, first: Str) {
 
 test "every turn and dialog opens at its start, however far the last was scrolled" {
   set_time_limit(300s)
-  tab = open_on(each(tiny, short, sideways))
+  tab = open_in(each(tiny, short, sideways))
   for key in List.filled(9, "right") + ["left"] + List.filled(12, "right") {
     read_from_start(tab, ".turn", ".said")
     tab.press(key)
@@ -191,7 +187,7 @@ test "every turn and dialog opens at its start, however far the last was scrolle
 test "the ending comes into view in a window of any width, from anywhere on the page" {
   set_time_limit(300s)
   window = Phone { width: each(699, 700, 703, 704, 959, 960, 1400), height: each(520, 720, 768) }
-  tab = open_on(window)
+  tab = open_in(window)
   for (ending, scrolled) in [(Ending.whole, 0.0), (:cracked, 300.0), (:truce, 900.0)] {
     show(tab, about_to_close(ring_for(ending)))
     tab.scroll_by(css(".stage"), 0.0, scrolled)
@@ -205,7 +201,7 @@ test "the ending comes into view in a window of any width, from anywhere on the 
 test "a new tale shows its panel, the narrator and Next in half a screen" {
   set_time_limit(120s)
   window = Phone { width: 900, height: 600 }
-  tab = open_on(window)
+  tab = open_in(window)
   expect balloon(tab) == "I’ve packed my things."
   expect tab.has_text(css(".narration"), "After seven years")
   expect_in_view(tab, window, [".front", ".narration", "footer button"], frames: [".stage"])
@@ -215,12 +211,12 @@ test "half a screen shows the panel, the choices, Back and Next, with or without
   set_time_limit(300s)
   (width, height) = each((700, 600), (720, 790), (768, 730), (900, 600), (950, 900), (1280, 600))
   window = Phone { width, height }
-  tab = open_on(window)
+  tab = open_in(window)
   play_lap(tab, [:nobody_asked])
   tab.click("I could take a later boat.")
   expect_turn_in_view(tab, window)
   go_forward(tab, 13)
-  expect tab.texts(css(".place")) == ["Lap 3, panel 4 of 10"]
+  expect place(tab) == "Lap 3, panel 4 of 10"
   expect_turn_in_view(tab, window)
   tab.click("Ask the cat")
   expect_turn_in_view(tab, window)
@@ -242,7 +238,7 @@ fn expect_window_shows_all(tab: BrowserTab, window: Phone) {
 test "every window from 700 by 600 shows the panel, the twist, the choices, Back and Next" {
   set_time_limit(600s)
   width = each(700, 830, 959, 960, 1280, 2560)
-  tab = open_on(Phone { width, height: 600 })
+  tab = open_in(Phone { width, height: 600 })
   for height in [600, 703, 704, 767, 768, 900, 1440] {
     tab.resize(width, height)
 
@@ -265,7 +261,7 @@ test "every kind of turn fits the smallest window of each layout" {
   set_time_limit(1200s)
   (width, height) = each((700, 600), (700, 768), (960, 600), (960, 704))
   window = Phone { width, height }
-  tab = open_on(window)
+  tab = open_in(window)
   for turn in every_kind_of_turn() {
     show(tab, turn)
     if turn.lap() >= 2 and tab.count(css(".cat q")) == 0 { tab.click("Ask the cat") }
@@ -277,15 +273,14 @@ test "the notice of an unreadable tale is in view, even if the page had been scr
   set_time_limit(120s)
   (width, height) = each((320, 568), (390, 664), (844, 390), (700, 600), (700, 768), (1280, 600))
   window = Phone { width, height }
-  tab = open_on(window)
+  tab = open_in(window)
   for scrolled in [0.0, 900.0] {
     show(tab, Tale())
     tab.scroll_by(css(".stage"), 0.0, scrolled)
-    tab.store(:local, "tale", "not a tale", is_heard: false)
-    tab.reload()
+    load_damaged_tale(tab, is_heard: false)
     expect balloon(tab) == "I’ve packed my things."
-    expect tab.texts(css(".set-aside, .place"))
-      == ["Your saved tale couldn’t be read, so a new one has begun.", "Lap 1, panel 1 of 10"]
+    expect tab.texts(css(".set-aside")) == [new_tale_notice]
+      and place(tab) == "Lap 1, panel 1 of 10"
     targets = [".set-aside", ".front", "footer button"]
     expect_in_view(tab, window, targets, frames: [".stage", ".narrator"])
   }
@@ -295,21 +290,21 @@ test "every ending is in view when its ring is read, and so is the question befo
   set_time_limit(300s)
   phone =
     each(short, sideways, Phone { width: 700, height: 600 }, Phone { width: 960, height: 704 })
-  tab = open_on(phone)
+  tab = open_in(phone)
   for ending in Ending.all {
     tab.visit(link_to(ring_for(ending)))
     boxes = tab.bounding_boxes(css(".doorstep :is(h2, button)"))
     expect boxes.count(box => box.y >= 0.0 and box.y + box.height <= F64(phone.height)) == 3
     tab.click("Read it")
     expect tab.texts(css(".turn h2, .epilogue")) == [ending.title, ending.epilogue()]
-    expect_ending_in_view(tab, phone, way_on: "Back to my tale")
+    expect_ending_in_view(tab, phone, way_out: "Back to my tale")
   }
 }
 
 test "the shelf fits a phone, and neither it nor a copied link hides the ending" {
   set_time_limit(120s)
   phone = each(short, sideways)
-  tab = open_on(phone)
+  tab = open_in(phone)
   close_ring(tab, ring_for(:whole))
   tab.click("Shelf")
   expect not tab.overflows_horizontally(css(".cabinet"))
@@ -317,7 +312,7 @@ test "the shelf fits a phone, and neither it nor a copied link hides the ending"
   expect is_inside(tab.bounding_box("Close"), tab.bounding_box(css(".cabinet")))
   tab.click("Close")
   read_from_shelf(tab)
-  expect_ending_in_view(tab, phone, way_on: "Back to my tale")
+  expect_ending_in_view(tab, phone, way_out: "Back to my tale")
   tab.click("Copy link")
   expect_in_view(tab, phone, [".toast", ".masthead button", ".front", ".desk"], frames: [".stage"])
 }
@@ -325,7 +320,7 @@ test "the shelf fits a phone, and neither it nor a copied link hides the ending"
 test "only a phone has the cue that more lies below, and it covers nothing" {
   set_time_limit(120s)
   phone = each(tiny, short, tall, sideways)
-  tab = open_on(phone)
+  tab = open_in(phone)
   for panels in [0, 1, 20] {
     show(tab, after_panels(panels))
     expect tab.texts(css(".below")) == ["Conversation and histories below"]
@@ -350,7 +345,7 @@ test "pressing a line brings its turn into view, even if you were at that panel 
   set_time_limit(300s)
   (width, height) = each((390, 664), (844, 390), (700, 600), (700, 768), (960, 600), (1280, 720))
   window = Phone { width, height }
-  tab = open_on(window)
+  tab = open_in(window)
   show(tab, after_panels(15))
   for line in [Line.packed, :packed, :ferry, :ferry] {
     press_from_below(tab, line)
@@ -361,24 +356,19 @@ test "pressing a line brings its turn into view, even if you were at that panel 
 
 test "pressing a line twice over on a phone shows its turn, and so does a later tap" {
   set_time_limit(120s)
-  tab = open_blank_tab()
-  tab.add_touch_screen()
-  tab.visit("/")
-  tab.set_frame_rate(4)
-  tab.resize(short.width, short.height)
+  tab = open_with_touch(short.width, short.height)
+  tab.set_reduced_motion(false)
   go_forward(tab, 9)
   for taps in [2, 1] {
     tab.scroll_by(css(".stage"), 0.0, 650.0)
     box = tab.bounding_box(listed(:give_it))
     for _ in 0..taps {
-      tab.finger_down(css("body"), box.x + 20.0, box.y + 20.0 - tab.bounding_box(css("body")).y)
-      tab.finger_up()
+      tap_at(tab, Spot { x: box.x + 20.0, y: box.y + 20.0 })
       wait(150ms)
     }
 
     expect balloon(tab) == "Give it here."
-    expect tab.texts(css(".place, .choice[aria-pressed=true] .words"))
-      == ["Lap 1, panel 6 of 10", "Give it here."]
+    expect (place(tab), picked(tab)) == ("Lap 1, panel 6 of 10", "Give it here.")
     expect_turn_in_view(tab, short)
   }
 }
@@ -386,18 +376,18 @@ test "pressing a line twice over on a phone shows its turn, and so does a later 
 test "pressing a line of a ring that's closed or read brings its panel and ending into view" {
   set_time_limit(300s)
   phone = each(short, sideways, Phone { width: 960, height: 704 })
-  tab = open_on(phone)
+  tab = open_in(phone)
   show(tab, closed_on(Script.opening()))
   press_from_below(tab, :go_on)
   expect_ending_in_view(tab, phone)
   read_from_shelf(tab)
   press_from_below(tab, :go_on)
-  expect_ending_in_view(tab, phone, way_on: "Back to my tale")
+  expect_ending_in_view(tab, phone, way_out: "Back to my tale")
 }
 
 test "pressing the line that you're at opens its turn at the start again" {
   set_time_limit(120s)
-  tab = open_on(tiny)
+  tab = open_in(tiny)
   tab.scroll_by(css(".turn"), 0.0, 200.0)
   expect not is_inside(tab.bounding_boxes(css(".said"))[0], tab.bounding_box(css(".turn")))
   press_from_below(tab, :packed)

@@ -1,5 +1,5 @@
 import test_tabs { css }
-import ../helpers { go_forward, open_page, play_lap }
+import ../helpers { go_forward, heading, open_page, play_lap }
 import ../rules/hearing { Exchange }
 import ../rules/hint { Muddle, turns_in }
 import ../rules/samples
@@ -42,7 +42,7 @@ test "a stuck player who does as she says gets the best ending, and asking chang
     go_forward(tab, 1)
   }
 
-  expect tab.texts(css(".desk h2")) == ["One side, after all"]
+  expect heading(tab) == "One side, after all"
 }
 
 test "she says that a greyed-out line is for your next lap, and then it is" with test_tabs {

@@ -1,5 +1,5 @@
-import test_tabs { BrowserTab, css, open_tab, wait }
-import ../helpers { close_ring, go_forward, open_page, read_from_shelf, show, start_over }
+import test_tabs { BrowserTab, css, open_tab }
+import ../helpers { close_ring, go_forward, heading, open_page, read_from_shelf, start_over }
 import ../rules/samples { cracked_ring, truce_ring, whole_ring }
 
 // The part of a link that follows its site.
@@ -9,9 +9,9 @@ fn address_in(whole: Str) -> Text {
   "/{address}"
 }
 
-fn copy_from(tab: BrowserTab, place: Str) -> Text {
+fn copy_from(tab: BrowserTab, area: Str) -> Text {
   tab.set_clipboard("")
-  tab.click(css("{place} button", text: "Copy link"))
+  tab.click(css("{area} button", text: "Copy link"))
   expect tab.is_visible("Link copied.") and tab.count(css("dialog input")) == 0
   tab.click("Dismiss")
   tab.copied() else panic("it says that it was copied")
@@ -31,7 +31,7 @@ test "a ring has one link, which opens at once for its maker and asks anyone els
   expect address_in(copy_from(tab, ".bay:last-child")) == "/?ring=2213213231"
 
   tab.visit(address_in(whole))
-  expect tab.texts(css(".desk h2")) == ["One side, after all"] and copy_from(tab, ".turn") == whole
+  expect heading(tab) == "One side, after all" and copy_from(tab, ".turn") == whole
 
   friend = open_tab("{address_in(whole)}&from=a-chat-app", browser: "friend")
   expect not friend.screen().contains("One side, after all")
@@ -51,12 +51,12 @@ pub Refusing is Copier {
 test "a browser that won't copy shows the link to select" with test_tabs, Copier = Refusing {} {
   tab = open_page()
   close_ring(tab, truce_ring)
-  place = each(".turn", ".pot")
+  area = each(".turn", ".pot")
   if each(true, false) { read_from_shelf(tab) }
-  if place == ".pot" { tab.click("Shelf") }
-  tab.click(css("{place} button", text: "Copy link"))
+  if area == ".pot" { tab.click("Shelf") }
+  tab.click(css("{area} button", text: "Copy link"))
   expect address_in(tab.value(css("dialog input"))) == "/?ring=2122223132"
   expect tab.is_focused(css("dialog input")) and not tab.screen().contains("Link copied.")
   tab.click("Done")
-  expect tab.count(css("dialog")) == Int(place == ".pot")
+  expect tab.count(css("dialog")) == Int(area == ".pot")
 }

@@ -4,7 +4,7 @@ import json
 import test_tabs { BoundingBox, BrowserTab, css, wait }
 import ../helpers {
   Spot, balloon, finger_down_at, finger_move_to, go_forward, link_to, listed, open_with_touch,
-  scrolled, show, tap_at, told,
+  picked, place, scrolled, show, tap_at, told,
 }
 import ../rules/samples { after_panels, closed_on, cracked_ring }
 import ../story/lines { Line }
@@ -78,7 +78,7 @@ test "the second half doesn't press another line, in a window that's tall enough
   tab = open_with_touch(1280, 1200)
   spot = put_over(tab, :give_it, listed(:cheap))
   press_twice(tab, each(Hand.all), :give_it, spot)
-  expect tab.texts(css(".place")) == ["Lap 1, panel 6 of 10"]
+  expect place(tab) == "Lap 1, panel 6 of 10"
 }
 
 test "the second half doesn't turn, open or leave a ring that's closed or read" {
@@ -100,15 +100,15 @@ test "after a line's press, keys, scrolling and one click work at once, and a ta
   tab = open_with_touch(390, 664)
   tap_at(tab, put_over(tab, :give_it, css(".stage")))
   tab.press("2")
-  expect tab.texts(css(".choice[aria-pressed=true] .words")) == ["It’ll do."]
+  expect picked(tab) == "It’ll do."
   tab.tap("Next")
-  expect tab.texts(css(".place")) == ["Lap 1, panel 6 of 10"]
+  expect place(tab) == "Lap 1, panel 6 of 10"
   tab.press_in("Next", "enter")
   tab.click("Next")
-  expect tab.texts(css(".place")) == ["Lap 1, panel 8 of 10"]
+  expect place(tab) == "Lap 1, panel 8 of 10"
   wait(500ms)
   tap_at(tab, Spot { x: 370.0, y: 200.0 })
-  expect tab.texts(css(".place")) == ["Lap 1, panel 9 of 10"]
+  expect place(tab) == "Lap 1, panel 9 of 10"
 
   tab.click(listed(:ferry))
   finger_down_at(tab, Spot { x: 340.0, y: 550.0 })
@@ -125,11 +125,7 @@ test "a line's press doesn't keep a run of taps on Next from stopping at the end
     tab.tap(css(".onward"))
   }
 
-  expect tab.texts(css(".place")) == ["Lap 1, panel 10 of 10"]
-}
-
-fn place_and_line(tab: BrowserTab) -> List<Text> {
-  tab.texts(css(".place, .laps, .choice[aria-pressed=true] .words"))
+  expect place(tab) == "Lap 1, panel 10 of 10"
 }
 
 fn middle_of(box: BoundingBox) -> Spot {
@@ -148,10 +144,10 @@ test "a double tap on a line picks no other if the finger moves, but a later tap
   tab = open_with_touch(390, 664)
   show(tab, after_panels(9))
   double_tap_line(tab, :give_it, Spot { x: 115.0, y: 555.0 })
-  expect place_and_line(tab) == ["Lap 1, panel 6 of 10", "Give it here."]
+  expect (place(tab), picked(tab)) == ("Lap 1, panel 6 of 10", "Give it here.")
   wait(1s)
   tap_at(tab, Spot { x: 145.0, y: 555.0 })
-  expect place_and_line(tab) == ["Lap 1, panel 6 of 10", "Take it with you."]
+  expect (place(tab), picked(tab)) == ("Lap 1, panel 6 of 10", "Take it with you.")
 }
 
 test "a double tap on the last line doesn't close the ring if the finger moves" {
@@ -159,7 +155,8 @@ test "a double tap on the last line doesn't close the ring if the finger moves" 
   tab = open_with_touch(390, 664)
   show(tab, after_panels(13))
   double_tap_line(tab, :go_on, Spot { x: 145.0, y: 625.0 })
-  expect place_and_line(tab) == ["Lap 2, panel 10 of 10"] and tab.stored(:local, "shelf") is none
+  expect (place(tab), picked(tab)) == ("Lap 2, panel 10 of 10", "")
+    and tab.stored(:local, "shelf") is none
 }
 
 test "a double click on either answer to Start over is only that answer" {
@@ -173,9 +170,9 @@ test "a double click on either answer to Start over is only that answer" {
   show(tab, after_panels(panels))
   tab.click("Start over")
   tab.double_click(answer)
-  expect place_and_line(tab) == [shown] and tab.stored(:local, "shelf") is none
+  expect (place(tab), picked(tab)) == (shown, "") and tab.stored(:local, "shelf") is none
   tab.press("right")
-  expect place_and_line(tab)[0] == after_key
+  expect place(tab) == after_key
 }
 
 test "a double tap or click on the shelf's Close doesn't end the lap" {
@@ -194,7 +191,7 @@ test "a double tap or click on the shelf's Close doesn't end the lap" {
     :mouse => tab.double_click("Close")
   }
 
-  expect place_and_line(tab) == ["Lap 1, panel 10 of 10", "Go on, then."]
+  expect (place(tab), picked(tab)) == ("Lap 1, panel 10 of 10", "Go on, then.")
 }
 
 test "Read it doesn't start the half second, and a run of taps goes right round what's read" {
@@ -221,5 +218,5 @@ test "Open it again doesn't start the half second" {
   tab.tap("Open it again")
   wait(300ms)
   tap_at(tab, Spot { x: 360.0, y: 120.0 })
-  expect tab.texts(css(".place")) == ["Lap 3, panel 2 of 10"]
+  expect place(tab) == "Lap 3, panel 2 of 10"
 }

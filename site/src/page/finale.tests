@@ -1,5 +1,5 @@
 import test_tabs { BrowserTab, css }
-import ../helpers { balloon, open_page, place, play_lap, go_forward, show, thought }
+import ../helpers { balloon, go_forward, heading, open_page, place, play_lap, show, thought }
 import ../rules/samples { about_to_close }
 import ../rules/script { Script }
 
@@ -19,7 +19,7 @@ test "the ring closes only when both sides have gone round unchanged" {
   tab.click("Become Jun")
   go_forward(tab, 9)
   tab.click("Close the ring")
-  expect tab.texts(css(".laps, .desk h2")) == ["Closed after 4 laps", "Cracked through"]
+  expect (place(tab), heading(tab)) == ("Closed after 4 laps", "Cracked through")
   expect tab.count(css(".choice")) == 0 and tab.count(css(".desk header .fine")) == 2
 }
 
@@ -39,7 +39,7 @@ test "the quarrel can be mended from both sides, and the narrator keeps count" {
   play_lap(tab)
   expect tab.is_visible("Nothing hurts now. This is a conversation that both can live with.")
   play_lap(tab)
-  expect tab.texts(css(".laps, .desk h2")) == ["Closed after 6 laps", "One side, after all"]
+  expect (place(tab), heading(tab)) == ("Closed after 6 laps", "One side, after all")
 }
 
 test "an ending that hurts only Berit says so, and can be reopened and mended" {
@@ -49,7 +49,7 @@ test "an ending that hurts only Berit says so, and can be reopened and mended" {
   play_lap(tab, [:own_mind, :nobody_makes])
   play_lap(tab)
   play_lap(tab)
-  expect tab.texts(css(".desk h2")) == ["One-sided, against Berit"]
+  expect heading(tab) == "One-sided, against Berit"
   expect tab.count(css(".desk header .fine")) == 1
 
   tab.click("Open it again")
@@ -57,7 +57,7 @@ test "an ending that hurts only Berit says so, and can be reopened and mended" {
   play_lap(tab, [:made_this])
   play_lap(tab)
   play_lap(tab)
-  expect tab.texts(css(".laps, .desk h2")) == ["Closed after 8 laps", "It holds water"]
+  expect (place(tab), heading(tab)) == ("Closed after 8 laps", "It holds water")
   expect tab.count(css(".desk header .fine")) == 0
 }
 
@@ -71,7 +71,7 @@ test "a closed ring turns freely both ways, and opens again where it closed" {
   go_forward(tab, 10)
   expect balloon(tab) == "Go on, then." and thought(tab) == ""
   tab.click("Open it again")
-  expect place(tab) == "You are Berit, the potter. Lap 3, panel 1 of 10"
+  expect (heading(tab), place(tab)) == ("You are Berit, the potter", "Lap 3, panel 1 of 10")
   expect balloon(tab) == "I’ve packed my things."
 }
 
@@ -80,7 +80,7 @@ test "a double click doesn't carry you over the seam" {
   tab = open_page()
   go_forward(tab, 8)
   tab.double_click("Next")
-  expect place(tab) == "You are Berit, the potter. Lap 1, panel 10 of 10"
+  expect (heading(tab), place(tab)) == ("You are Berit, the potter", "Lap 1, panel 10 of 10")
 }
 
 test "closing the ring in a narrow window doesn't scroll away from the ending" {

@@ -1,31 +1,29 @@
 // Going to a panel by pressing its line in the conversation.
 import json
-import test_tabs { BrowserTab, css }
+import test_tabs { css }
 import ../helpers {
-  balloon, close_ring, go_forward, listed, open_page, place, play_lap, read_from_shelf, show,
-  start_over, thought,
+  balloon, close_ring, damaged_text, go_forward, heading, listed, load_damaged_tale, open_page,
+  picked, place, play_lap, read_from_shelf, show, start_over, thought, way_on,
 }
 import ../rules/samples { after_panels, closed_on, cracked_ring, truce_ring }
 
 with test_tabs
-
-fn picked(tab: BrowserTab) -> List<Text> { tab.texts(css(".choice[aria-pressed=true] .words")) }
 
 test "a line takes you to its panel, earlier or later, and a reload keeps the place" {
   tab = open_page()
   go_forward(tab, 7)
   tab.click(listed(:managed))
   for _ in 0..2 {
-    expect place(tab) == "You are Berit, the potter. Lap 1, panel 2 of 10"
+    expect (heading(tab), place(tab)) == ("You are Berit, the potter", "Lap 1, panel 2 of 10")
     expect tab.texts(css(".choice .words"))
       == ["Nobody asked you to.", "I managed before you came.", "That’s just like you."]
-    expect picked(tab) == ["I managed before you came."]
+    expect picked(tab) == "I managed before you came."
     expect balloon(tab) == "I managed before you came."
     tab.reload()
   }
 
   tab.click(listed(:know_by_now))
-  expect place(tab).ends_with("Lap 1, panel 8 of 10")
+  expect place(tab) == "Lap 1, panel 8 of 10"
 }
 
 test "a line can be reached by Tab and pressed by a key, and spends no change" {
@@ -34,13 +32,13 @@ test "a line can be reached by Tab and pressed by a key, and spends no change" {
   for _ in 0..3 { tab.press("tab") }
   expect tab.is_focused(listed(:owe))
   tab.press(each("enter", "space"))
-  expect place(tab).ends_with("Lap 2, panel 3 of 10")
+  expect place(tab) == "Lap 2, panel 3 of 10"
   expect tab.is_focused(css(".desk"))
   tab.press("2")
   tab.click(listed(:packed))
-  expect place(tab).ends_with("Lap 2, panel 1 of 10")
+  expect place(tab) == "Lap 2, panel 1 of 10"
   tab.click(listed(:own_mind))
-  expect place(tab).ends_with("Lap 2, panel 3 of 10") and picked(tab) == ["I make up my own mind."]
+  expect place(tab) == "Lap 2, panel 3 of 10" and picked(tab) == "I make up my own mind."
   expect tab.is_visible("You can change 2 more lines on this lap.")
 }
 
@@ -61,21 +59,21 @@ test "the tenth line doesn't end the lap, and a lap that's skipped still counts"
   tab.click("Open it again")
   for _ in 0..2 {
     tab.click(listed(:go_on))
-    expect tab.texts(css(".place, .onward")) == ["Lap 3, panel 10 of 10", "Become Jun"]
+    expect (place(tab), way_on(tab)) == ("Lap 3, panel 10 of 10", "Become Jun")
   }
 
   tab.click("Become Jun")
   tab.click(listed(:go_on))
-  expect place(tab).ends_with("Lap 4, panel 10 of 10")
+  expect place(tab) == "Lap 4, panel 10 of 10"
   tab.click("Close the ring")
-  expect tab.texts(css(".laps, .desk h2")) == ["Closed after 4 laps", "Cracked through"]
+  expect (place(tab), heading(tab)) == ("Closed after 4 laps", "Cracked through")
 }
 
 test "the lines that you go past are heard, and the rest stay hidden" {
   tab = open_page()
   tab.click(listed(:give_it))
   tab.reload()
-  expect place(tab).ends_with("Lap 1, panel 6 of 10")
+  expect place(tab) == "Lap 1, panel 6 of 10"
   expect tab.texts(css(".conversation li:has(.hurt) .words"))
     == ["I’ve packed my things.", "I owe you everything.", "I made you this bowl."]
   expect tab.count(css("defs .thought")) == 3 and tab.count(css(".of-apprentice .unknown")) == 3
@@ -120,7 +118,7 @@ test "a line of a ring that's read shows its thought, and leaves the tale alone"
   tab.click("Next")
   expect balloon(tab) == "I’ve packed my things." and tab.count(css(".room.side-potter")) == 1
   tab.click("Back to my tale")
-  expect place(tab).ends_with("Lap 1, panel 4 of 10")
+  expect place(tab) == "Lap 1, panel 4 of 10"
   expect tab.count(css(".of-apprentice .unknown")) == 3
 }
 
@@ -130,15 +128,14 @@ test "a line that's pressed in a tab that has fallen behind doesn't undo another
   (panels, shown) = each((12, "Lap 2, panel 6 of 10"), (20, "Closed after 2 laps"))
   tab.store(:local, "tale", json.encode(after_panels(panels)), is_heard: false)
   tab.click(listed(:give_it))
-  expect tab.texts(css(".place, .laps")) == [shown]
+  expect place(tab) == shown
 }
 
 test "the notice of an unreadable tale outlasts the first line, but no other" {
   tab = open_page()
-  tab.store(:local, "tale", "not a tale")
-  tab.reload()
+  load_damaged_tale(tab)
   tab.click(listed(:packed))
   expect tab.count(css(".set-aside")) == 1
   tab.click(listed(:owe))
-  expect tab.count(css(".set-aside")) == 0 and tab.stored(:local, "tale.unread") == "not a tale"
+  expect tab.count(css(".set-aside")) == 0 and tab.stored(:local, "tale.unread") == damaged_text
 }

@@ -1,5 +1,5 @@
 import test_tabs { css }
-import ../helpers { balloon, open_page, place }
+import ../helpers { balloon, heading, open_page, place }
 
 with test_tabs
 
@@ -19,9 +19,9 @@ test "a held arrow stops at the seam" {
   tab.key_down("right")
   for _ in 0..15 { tab.key_repeat("right") }
   tab.key_up("right")
-  expect place(tab) == "You are Berit, the potter. Lap 1, panel 10 of 10"
+  expect (heading(tab), place(tab)) == ("You are Berit, the potter", "Lap 1, panel 10 of 10")
   tab.press("right")
-  expect place(tab) == "You are Jun, the apprentice. Lap 2, panel 1 of 10"
+  expect (heading(tab), place(tab)) == ("You are Jun, the apprentice", "Lap 2, panel 1 of 10")
 }
 
 test "the keys leave the ring alone while the help is open" {
@@ -33,7 +33,7 @@ test "the keys leave the ring alone while the help is open" {
   expect tab.has_text(css("dialog"), "Press a line in the conversation")
   tab.press("right")
   tab.click("Back to the ring")
-  expect place(tab) == "You are Berit, the potter. Lap 1, panel 1 of 10"
+  expect (heading(tab), place(tab)) == ("You are Berit, the potter", "Lap 1, panel 1 of 10")
 }
 
 test "the keys still work when the button that had the focus has gone or is disabled" {
@@ -44,5 +44,5 @@ test "the keys still work when the button that had the focus has gone or is disa
   tab.click("Nobody asked you to.")
   tab.press("right")
   tab.press("right")
-  expect place(tab) == "You are Berit, the potter. Lap 1, panel 4 of 10"
+  expect (heading(tab), place(tab)) == ("You are Berit, the potter", "Lap 1, panel 4 of 10")
 }

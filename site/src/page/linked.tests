@@ -1,7 +1,8 @@
 import json
-import test_tabs { BrowserTab, css, open_blank_tab, open_tab, wait }
+import test_tabs { BrowserTab, css, open_tab, wait }
 import ../helpers {
-  close_ring, link_to, open_page, place, read_from_shelf, shelved, show, start_over,
+  Spot, close_ring, damage_tale, damaged_text, heading, link_to, new_tale_notice, open_page,
+  open_with_touch, place, read_from_shelf, shelved, show, start_over, tap_at,
 }
 import ../rules/ending { Ending }
 import ../rules/samples { after_panels, closed_on, cracked_ring, truce_ring, whole_ring }
@@ -31,7 +32,7 @@ test "a link that doesn't have one line for each panel says so, and leaves the t
   expect tab.is_visible("This link doesn’t hold a ring.") and tab.count(css(".ring")) == 0
   for key in ["1", "right"] { tab.press(key) }
   tab.click("Back to my tale")
-  expect place(tab).ends_with("Lap 2, panel 5 of 10") and tab.stored(:local, "tale") == saved
+  expect place(tab) == "Lap 2, panel 5 of 10" and tab.stored(:local, "tale") == saved
 }
 
 // The page has nothing but these, whether hidden or not, so it has nothing to give away.
@@ -62,7 +63,7 @@ test "a gift asks first each time, and never goes on the shelf" {
   tab.reload()
   expect_question_alone(tab)
   tab.click("Play first")
-  expect place(tab).ends_with("Lap 1, panel 1 of 10")
+  expect place(tab) == "Lap 1, panel 1 of 10"
   expect tab.texts(css(".history h3")) == ["The blue jug sore"]
   expect shelved(tab) == ["Endings found: 0 of 5"] and tab.stored_keys(:local).is_empty()
 }
@@ -90,7 +91,7 @@ test "a link opens at once only if all ten of its lines are one ring's on the sh
   close_ring(tab, cracked_ring)
   start_over(tab)
   tab.visit(link_to(cracked_ring))
-  expect tab.texts(css(".desk h2")) == ["Cracked through"] and not tab.is_visible(question)
+  expect heading(tab) == "Cracked through" and not tab.is_visible(question)
   tab.visit(link_to(cracked_ring.saying(each(:wood, :cold))))
   expect_question_alone(tab)
 }
@@ -99,7 +100,7 @@ test "a link to the ring of a tale that closed before there was a shelf opens at
   tab = open_page()
   show(tab, closed_on(truce_ring))
   tab.visit(link_to(truce_ring))
-  expect tab.texts(css(".laps, .desk h2")) == ["Closed after 4 laps", "It holds water"]
+  expect (place(tab), heading(tab)) == ("Closed after 4 laps", "It holds water")
 }
 
 test "a ring that's removed while it's being read stays open, and is a gift from then on" {
@@ -108,20 +109,20 @@ test "a ring that's removed while it's being read stays open, and is a gift from
   start_over(tab)
   read_from_shelf(tab)
   for button in ["Shelf", "Remove", "Remove it", "Close"] { tab.click(button) }
-  expect tab.texts(css(".desk h2")) == ["It holds water"]
+  expect heading(tab) == "It holds water"
   tab.reload()
   expect_question_alone(tab)
 }
 
 test "opening a link leaves an unreadable tale for the tale's own screen to tell of" {
   tab = open_page()
-  tab.store(:local, "tale", "not a tale")
+  damage_tale(tab)
   tab.visit(link_to(whole_ring))
   tab.click("Read it")
   tab.click("Next")
-  expect tab.stored(:local, "tale") == "not a tale" and tab.count(css(".set-aside")) == 0
+  expect tab.stored(:local, "tale") == damaged_text and tab.count(css(".set-aside")) == 0
   tab.click("Back to my tale")
-  expect tab.is_visible("Your saved tale couldn’t be read, so a new one has begun.")
+  expect tab.is_visible(new_tale_notice)
 }
 
 // Each of these buttons makes way for something that would change the tale: the ring's right side,
@@ -136,18 +137,16 @@ test "a double click or tap on the way back doesn't land on the tale" {
   )
 
   is_touch = each(true, false)
-  tab = open_blank_tab()
-  tab.add_touch_screen()
-  tab.store(:local, "tale", json.encode(tale))
+  tab = open_with_touch(width, 664)
+  tab.set_reduced_motion(false)
+  show(tab, tale)
   tab.visit(link_to(truce_ring))
-  tab.resize(width, 664)
   if button != "Play first" { tab.click("Read it") }
   box = tab.bounding_box(button)
-  (x, y) = (box.x + box.width / 2.0, box.y + 4.0)
+  spot = Spot { x: box.x + box.width / 2.0, y: box.y + 4.0 }
   if is_touch {
     for _ in 0..2 {
-      tab.finger_down(css("body"), x, y)
-      tab.finger_up()
+      tap_at(tab, spot)
       wait(150ms)
     }
   } else {

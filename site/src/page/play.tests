@@ -1,20 +1,24 @@
 import json
 import random
 import test_tabs { BrowserTab, css }
-import ../helpers { balloon, listed, open_page, place, play_lap, go_forward, show }
+import ../helpers {
+  balloon, damage_tale, damaged_text, go_forward, heading, listed, load_damaged_tale,
+  new_tale_notice, open_page, place, play_lap, show,
+}
 import ../rules/samples { after_panels }
 
 with test_tabs
 
-const first_panel = "You are Berit, the potter. Lap 1, panel 1 of 10"
-const notice = "Your saved tale couldn’t be read, so a new one has begun."
+fn is_at_first_panel(tab: BrowserTab) -> Bool {
+  (heading(tab), place(tab)) == ("You are Berit, the potter", "Lap 1, panel 1 of 10")
+}
 
 test "a reload keeps your place, your lines and the changes that you've used" {
   tab = open_page()
   play_lap(tab, [:kiln])
   tab.click("I could take a later boat.")
   tab.reload()
-  expect place(tab) == "You are Jun, the apprentice. Lap 2, panel 1 of 10"
+  expect (heading(tab), place(tab)) == ("You are Jun, the apprentice", "Lap 2, panel 1 of 10")
   expect balloon(tab) == "I could take a later boat."
   expect tab.texts(css(".said q")) == ["Who’s going to light the kiln?"]
   expect tab.is_visible("You can change 2 more lines on this lap.")
@@ -27,7 +31,7 @@ test "two tabs play one tale" {
   expect balloon(first) == "Nobody asked you to."
   go_forward(second, 1)
   go_forward(first, 1)
-  expect place(second) == "You are Berit, the potter. Lap 1, panel 4 of 10"
+  expect (heading(second), place(second)) == ("You are Berit, the potter", "Lap 1, panel 4 of 10")
 }
 
 test "a saved tale that's damaged, or that breaks a rule, is set aside" {
@@ -37,10 +41,10 @@ test "a saved tale that's damaged, or that breaks a rule, is set aside" {
   tab = open_page()
   tab.store(:local, "tale", honest)
   tab.reload()
-  expect place(tab) != first_panel and not tab.is_visible(notice)
+  expect not is_at_first_panel(tab) and not tab.is_visible(new_tale_notice)
 
   forged = each(
-    "not a tale",
+    damaged_text,
     honest.replace(`"is_closed":false`, `"is_closed":true`),
     honest.replace(`"script":{"lines":["packed"`, `"script":{"lines":["wood"`),
     honest.replace(`"beat":1`, `"beat":10`),
@@ -51,26 +55,25 @@ test "a saved tale that's damaged, or that breaks a rule, is set aside" {
 
   tab.store(:local, "tale", forged)
   tab.reload()
-  expect place(tab) == first_panel and tab.is_visible(notice)
+  expect is_at_first_panel(tab) and tab.is_visible(new_tale_notice)
 }
 
 fn open_unreadable() -> BrowserTab {
   tab = open_page()
-  tab.store(:local, "tale", "not a tale")
-  tab.reload()
-  expect tab.is_visible(notice)
+  load_damaged_tale(tab)
+  expect tab.is_visible(new_tale_notice)
   tab
 }
 
 test "the notice goes for good when you leave the first panel, and the old text is kept" {
   tab = open_unreadable()
   tab.click("Next")
-  expect not tab.is_visible(notice)
+  expect not tab.is_visible(new_tale_notice)
   tab.click("Back")
-  expect place(tab) == first_panel and not tab.is_visible(notice)
+  expect is_at_first_panel(tab) and not tab.is_visible(new_tale_notice)
   tab.reload()
-  expect place(tab) == first_panel and not tab.is_visible(notice)
-  expect tab.stored(:local, "tale.unread") == "not a tale"
+  expect is_at_first_panel(tab) and not tab.is_visible(new_tale_notice)
+  expect tab.stored(:local, "tale.unread") == damaged_text
 }
 
 test "the notice outlasts a key that goes nowhere, but not Next, even if nothing can be saved" {
@@ -78,48 +81,47 @@ test "the notice outlasts a key that goes nowhere, but not Next, even if nothing
   tab.set_storage_full(each(false, true))
   for key in ["left", "1"] {
     tab.press(key)
-    expect tab.is_visible(notice)
+    expect tab.is_visible(new_tale_notice)
   }
 
   for key in ["right", "left"] {
     tab.press(key)
-    expect not tab.is_visible(notice)
+    expect not tab.is_visible(new_tale_notice)
   }
 }
 
 test "there's no notice on a first visit, after a reload or after starting over" {
   tab = open_page()
-  expect not tab.is_visible(notice)
+  expect not tab.is_visible(new_tale_notice)
   play_lap(tab, [:kiln])
   play_lap(tab)
   tab.reload()
-  expect place(tab).ends_with("Lap 3, panel 1 of 10") and not tab.is_visible(notice)
+  expect place(tab) == "Lap 3, panel 1 of 10" and not tab.is_visible(new_tale_notice)
   tab.click("Start over")
   tab.click("Forget it all")
-  expect place(tab) == first_panel and not tab.is_visible(notice)
+  expect is_at_first_panel(tab) and not tab.is_visible(new_tale_notice)
 }
 
 test "starting over takes the notice away" {
   tab = open_unreadable()
-  tab.click("Start over")
-  tab.click("Forget it all")
-  expect not tab.is_visible(notice) and tab.stored(:local, "tale.unread") == "not a tale"
+  helpers.start_over(tab)
+  expect not tab.is_visible(new_tale_notice) and tab.stored(:local, "tale.unread") == damaged_text
   tab.reload()
-  expect place(tab) == first_panel and not tab.is_visible(notice)
+  expect is_at_first_panel(tab) and not tab.is_visible(new_tale_notice)
 }
 
 test "the notice comes to each tab as it loads, and goes from them all at a step" {
   (first, second) = (open_page(), open_page())
   go_forward(first, each(0, 2))
-  first.store(:local, "tale", "not a tale")
+  damage_tale(first)
   for tab in [first, second] {
-    expect not tab.is_visible(notice)
+    expect not tab.is_visible(new_tale_notice)
     tab.reload()
   }
 
-  expect first.is_visible(notice) and second.is_visible(notice)
+  expect first.is_visible(new_tale_notice) and second.is_visible(new_tale_notice)
   go_forward(second, 1)
-  expect not first.is_visible(notice) and not second.is_visible(notice)
+  expect not first.is_visible(new_tale_notice) and not second.is_visible(new_tale_notice)
 }
 
 test "starting over asks first, and then forgets everything" {
@@ -127,10 +129,10 @@ test "starting over asks first, and then forgets everything" {
   play_lap(tab, [:kiln])
   tab.click("Start over")
   tab.click("Cancel")
-  expect place(tab) == "You are Jun, the apprentice. Lap 2, panel 1 of 10"
+  expect (heading(tab), place(tab)) == ("You are Jun, the apprentice", "Lap 2, panel 1 of 10")
   tab.click("Start over")
   tab.click("Forget it all")
-  expect place(tab) == first_panel
+  expect is_at_first_panel(tab)
   expect tab.texts(css(".said q")) == ["Go on, then.", "I’ve packed my things."]
   expect tab.count(css("defs .thought")) == 1
 }
@@ -139,7 +141,7 @@ test "the tale can still be played when nothing can be saved" {
   tab = open_page()
   tab.set_storage_full(true)
   go_forward(tab, 2)
-  expect place(tab) == "You are Berit, the potter. Lap 1, panel 3 of 10"
+  expect (heading(tab), place(tab)) == ("You are Berit, the potter", "Lap 1, panel 3 of 10")
 }
 
 // These are all the things that a tab shows of a tale but doesn't save.
@@ -181,24 +183,23 @@ test "a tale that's already saved opens in the same place, and isn't called unre
   tab = open_page()
   tab.store(:local, "tale", parts.join(""))
   tab.reload()
-  expect place(tab) == "You are Jun, the apprentice. Lap 2, panel 2 of 10"
+  expect (heading(tab), place(tab)) == ("You are Jun, the apprentice", "Lap 2, panel 2 of 10")
   expect tab.texts(css(".said q")) == ["I could take a later boat.", "Nobody asked you to."]
-  expect not tab.is_visible(notice)
+  expect not tab.is_visible(new_tale_notice)
 }
 
 test "a tab whose saved tale is damaged carries on with no notice, and saves at its next move" {
   tab = open_page()
   go_forward(tab, 14)
-  tab.store(:local, "tale", "not a tale")
-  expect place(tab).ends_with("Lap 2, panel 5 of 10") and not tab.is_visible(notice)
+  damage_tale(tab)
+  expect place(tab) == "Lap 2, panel 5 of 10" and not tab.is_visible(new_tale_notice)
   go_forward(tab, 1)
   tab.reload()
-  expect place(tab).ends_with("Lap 2, panel 6 of 10") and not tab.is_visible(notice)
-  expect tab.stored(:local, "tale.unread") == "not a tale"
+  expect place(tab) == "Lap 2, panel 6 of 10" and not tab.is_visible(new_tale_notice)
+  expect tab.stored(:local, "tale.unread") == damaged_text
 
-  tab.store(:local, "tale", "not a tale")
-  tab.reload()
-  expect place(tab) == first_panel and tab.is_visible(notice)
+  load_damaged_tale(tab)
+  expect is_at_first_panel(tab) and tab.is_visible(new_tale_notice)
 }
 
 type Happening = damage | unheard_damage | other_tale | on | back | load | start_again
@@ -213,7 +214,7 @@ test "the notice shows only while the tale is one that a load has begun in place
     before = copy model
     match happening {
       :damage | :unheard_damage => {
-        tab.store(:local, "tale", "not a tale", is_heard: happening == :damage)
+        damage_tale(tab, is_heard: happening == :damage)
         is_damaged = true
       }
       :other_tale => {
@@ -243,8 +244,8 @@ test "the notice shows only while the tale is one that a load has begun in place
       expect json.decode<Tale>(tab.stored(:local, "tale") else json.encode(Tale())) == model
     }
 
-    expect place(tab).ends_with("Lap {model.lap() + 1}, panel {model.beat + 1} of 10")
-    expect (happening, tab.is_visible(notice)) == (happening, has_begun)
+    expect place(tab) == "Lap {model.lap() + 1}, panel {model.beat + 1} of 10"
+    expect (happening, tab.is_visible(new_tale_notice)) == (happening, has_begun)
   }
 }
 
@@ -262,9 +263,9 @@ test "each kind of move saves the tale that the tab had in place of the damaged 
   tab.click(button)
   expected = tab.stored(:local, "tale")
   show(tab, after_panels(panels))
-  tab.store(:local, "tale", "not a tale", is_heard: each(true, false))
+  damage_tale(tab, is_heard: each(true, false))
   tab.click(button)
-  expect tab.stored(:local, "tale") == expected and not tab.is_visible(notice)
+  expect tab.stored(:local, "tale") == expected and not tab.is_visible(new_tale_notice)
 }
 
 test "a tale that's damaged while a link is open is still there afterward, with no notice" {
@@ -272,7 +273,8 @@ test "a tale that's damaged while a link is open is still there afterward, with 
   panels = each(0, 14)
   go_forward(tab, panels)
   tab.visit("/?ring=")
-  tab.store(:local, "tale", "not a tale")
+  damage_tale(tab)
   tab.click("Back to my tale")
-  expect place(tab).ends_with("panel {panels % 10 + 1} of 10") and not tab.is_visible(notice)
+  expect place(tab).ends_with("panel {panels % 10 + 1} of 10")
+    and not tab.is_visible(new_tale_notice)
 }

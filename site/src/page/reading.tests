@@ -1,7 +1,7 @@
 import test_tabs { BrowserTab, css }
 import ../helpers {
-  balloon, close_ring, go_forward, link_to, listed, open_page, place, play_lap, read_from_shelf,
-  show, start_over, thought,
+  balloon, close_ring, go_forward, heading, link_to, listed, open_page, picked, place, play_lap,
+  read_from_shelf, show, start_over, thought,
 }
 import ../rules/ending { Ending }
 import ../rules/samples { after_panels, closed_on, cracked_ring, truce_ring, whole_ring }
@@ -49,8 +49,8 @@ test "a ring from the shelf shows all that it holds, and leaves the tale where i
   tab.click("Done")
 
   tab.click("Back to my tale")
-  expect place(tab).ends_with("Lap 1, panel 4 of 10") and balloon(tab) == "I was your age once."
-  expect tab.texts(css(".choice[aria-pressed=true] .words")) == ["I was your age once."]
+  expect place(tab) == "Lap 1, panel 4 of 10" and balloon(tab) == "I was your age once."
+  expect picked(tab) == "I was your age once."
   expect tab.count(css(".of-apprentice .unknown")) == 3 and tab.stored(:local, "tale") == saved
 }
 
@@ -105,11 +105,11 @@ test "a reload stays on the ring, and the browser's Back leaves it" {
   tab = reading_truce()
   expect tab.address() == link_to(truce_ring) and tab.is_focused(css(".desk"))
   if each(true, false) { tab.reload() }
-  expect tab.texts(css(".desk h2")) == ["It holds water"]
+  expect heading(tab) == "It holds water"
   tab.back()
-  expect tab.address() == "/" and place(tab).ends_with("Lap 2, panel 5 of 10")
+  expect tab.address() == "/" and place(tab) == "Lap 2, panel 5 of 10"
   tab.press("right")
-  expect place(tab).ends_with("Lap 2, panel 6 of 10")
+  expect place(tab) == "Lap 2, panel 6 of 10"
 }
 
 test "each reading starts on Berit's first panel, even of the ring that's open already" {
@@ -134,10 +134,10 @@ test "one ring can be read after another" {
   show(tab, closed_on(whole_ring))
   go_forward(tab, 4)
   read_from_shelf(tab)
-  expect tab.texts(css(".desk h2")) == ["One side, after all"]
+  expect heading(tab) == "One side, after all"
   expect balloon(tab) == "I’ve packed my things."
   tab.back()
-  expect tab.texts(css(".desk h2")) == ["It holds water"]
+  expect heading(tab) == "It holds water"
 }
 
 test "a tale that can't be saved is still there after a ring is read" {
@@ -148,7 +148,7 @@ test "a tale that can't be saved is still there after a ring is read" {
   go_forward(tab, 3)
   read_from_shelf(tab)
   tab.click("Back to my tale")
-  expect place(tab).ends_with("Lap 1, panel 4 of 10")
+  expect place(tab) == "Lap 1, panel 4 of 10"
 }
 
 test "a closed tale stays where it was turned to while a ring is read" {

@@ -3,7 +3,9 @@
 import json
 import random
 import test_tabs { BrowserTab, css, wait }
-import ../helpers { Spot, finger_down_at, finger_move_to, open_with_touch, scrolled, show, tap_at }
+import ../helpers {
+  Spot, finger_down_at, finger_move_to, open_with_touch, place, scrolled, show, tap_at,
+}
 import ../rules/samples { after_panels }
 
 with test_tabs
@@ -26,10 +28,10 @@ test "touching the ring just after a flick doesn't end the lap or go back, but a
   flick_back_up(tab)
   wait(60ms)
   tap_at(tab, each(right_side, left_side))
-  expect tab.texts(css(".place")) == ["Lap 1, panel 10 of 10"]
+  expect place(tab) == "Lap 1, panel 10 of 10"
   wait(1s)
   tap_at(tab, right_side)
-  expect tab.texts(css(".place")) == ["Lap 2, panel 1 of 10"]
+  expect place(tab) == "Lap 2, panel 1 of 10"
 }
 
 // Turns of the wheel stand in for the glide, which can go on long after the finger has lifted.
@@ -72,11 +74,11 @@ test "keys and the mouse don't wait for a scroll, and a finger only waits for a 
   tab.point_at(css(".stand"), right_side.x, 200.0)
   tab.pointer_down()
   tab.pointer_up()
-  expect tab.texts(css(".place")) == ["Lap 1, panel 3 of 10"]
+  expect place(tab) == "Lap 1, panel 3 of 10"
 
   wait(500ms)
   tap_at(tab, right_side)
   glide(tab, 1)
   tap_at(tab, right_side)
-  expect tab.texts(css(".place")) == ["Lap 1, panel 5 of 10"]
+  expect place(tab) == "Lap 1, panel 5 of 10"
 }

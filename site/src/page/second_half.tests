@@ -36,7 +36,7 @@ fn ways() -> List<Way> {
 }
 
 // The open tale is on its last panel, and the shelf has one ring.
-fn open_on(screen: Screen) -> BrowserTab {
+fn open_screen(screen: Screen) -> BrowserTab {
   tab = open_with_touch(390, 664)
   close_ring(tab, truce_ring)
   if screen != :closed { show(tab, after_panels(9)) }
@@ -88,7 +88,7 @@ test "for half a second after a line, a way back or a dialog's button, no tap do
   set_time_limit(600s)
   number = each(0..ways().size)
   way = ways()[number]
-  tab = open_on(way.screen)
+  tab = open_screen(way.screen)
   for press in way.presses {
     wait(500ms)
     tab.tap(press)
@@ -100,7 +100,7 @@ test "for half a second after a line, a way back or a dialog's button, no tap do
 test "the half second also follows a key, the mouse, or a tap outside a dialog" {
   set_time_limit(300s)
   number = each(0..4)
-  tab = open_on(:open)
+  tab = open_screen(:open)
   if number > 0 { tab.click("How to play") }
   wait(1s)
   match number {
@@ -118,7 +118,7 @@ test "a double click on any of them does what one click does" {
   way = each(ways())
   var outcomes = List<List<Text?>>()
   for is_double in [false, true] {
-    tab = open_on(way.screen)
+    tab = open_screen(way.screen)
     tab.resize(800, 1000)
     for i, press in way.presses {
       is_last = i == way.presses.size - 1
@@ -134,7 +134,7 @@ test "a double click on any of them does what one click does" {
 
 test "a second half doesn't dismiss the notice that saving has failed" {
   set_time_limit(120s)
-  tab = open_on(:open)
+  tab = open_screen(:open)
   tab.set_storage_full(true)
   tab.tap(listed(:give_it))
   for (gap, notices) in [(499ms, 1), (1ms, 0)] {

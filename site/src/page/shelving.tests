@@ -1,6 +1,9 @@
 import json
 import test_tabs { BrowserTab, css, open_blank_tab }
-import ../helpers { close_ring, go_forward, open_page, place, play_lap, shelved, show, start_over }
+import ../helpers {
+  close_ring, damage_tale, go_forward, heading, load_damaged_tale, new_tale_notice, open_page,
+  place, play_lap, shelved, show, start_over,
+}
 import ../rules/ending { Ending }
 import ../rules/samples {
   about_to_close, after_panels, closed_on, cracked_ring, ring_for, truce_ring, whole_ring,
@@ -95,12 +98,12 @@ test "a tale that closed before there was a shelf is shelved, whatever happens t
   tab = open_blank_tab()
   tab.store(:local, "tale", json.encode(closed_on(truce_ring)))
   tab.visit("/")
-  expect tab.texts(css(".desk h2")) == ["It holds water"]
+  expect heading(tab) == "It holds water"
   match each(0..4) {
     0 => expect shelved(tab) == only_truce
     1 => tab.click("Open it again")
     2 => start_over(tab)
-    else => tab.store(:local, "tale", "not a tale")
+    else => damage_tale(tab)
   }
 
   tab.reload()
@@ -120,10 +123,9 @@ test "the shelf outlasts an unreadable tale" {
   tab = open_page()
   close_ring(tab, cracked_ring)
   if each(true, false) { show(tab, after_panels(14)) }
-  tab.store(:local, "tale", "not a tale", is_heard: false)
-  tab.reload()
-  expect tab.is_visible("Your saved tale couldn’t be read, so a new one has begun.")
-  expect place(tab).ends_with("Lap 1, panel 1 of 10") and shelved(tab) == only_cracked
+  load_damaged_tale(tab, is_heard: false)
+  expect tab.is_visible(new_tale_notice)
+  expect place(tab) == "Lap 1, panel 1 of 10" and shelved(tab) == only_cracked
 }
 
 test "a ring that there was no room to save is on the shelf, and is saved when there is" {
@@ -180,7 +182,7 @@ test "removing takes off that ring alone, and the keys still leave the tale alon
   tab.press("right")
   tab.click("Close")
   expect shelved(tab) == ["Endings found: 2 of 5"] + only_truce[1..] + only_cracked[1..]
-  expect place(tab).ends_with("Lap 5, panel 1 of 10")
+  expect place(tab) == "Lap 5, panel 1 of 10"
 }
 
 test "a ring stays if another tab closes the tale on it while the question is open" {
@@ -222,7 +224,7 @@ test "a damaged shelf is set aside and says so, and the tale goes on" {
   damaged = each("not a shelf", "", `{}`, honest.first_bytes(60), honest.replace("owe", "wood"))
   tab.store(:local, "shelf", damaged, is_heard: false)
   tab.reload()
-  expect place(tab).ends_with("Lap 2, panel 5 of 10") and tab.count(css(".set-aside")) == 0
+  expect place(tab) == "Lap 2, panel 5 of 10" and tab.count(css(".set-aside")) == 0
   expect says_damaged(tab) and shelved(tab) == ["Endings found: 0 of 5"]
   tab.reload()
   expect says_damaged(tab) and tab.stored(:local, "shelf.unread") == damaged

@@ -1,6 +1,6 @@
 import json
-import test_tabs { BrowserTab, css, open_blank_tab, wait }
-import ../helpers { balloon, go_forward, open_page, place, show }
+import test_tabs { BrowserTab, css, wait }
+import ../helpers { balloon, go_forward, heading, open_page, open_with_touch, place, show }
 import ../rules/samples { after_panels }
 import ../rules/tale { Tale }
 
@@ -44,10 +44,8 @@ test "a tap beside the front panel goes to that neighbor" {
 
 test "a pull that the browser interrupts is let go" {
   set_time_limit(120s)
-  tab = open_blank_tab()
-  tab.add_touch_screen()
-  tab.visit("/")
-  tab.set_frame_rate(4)
+  tab = open_with_touch(1280, 800)
+  tab.set_reduced_motion(false)
   tab.finger_down(css(".stand"), 500.0, 300.0)
   tab.finger_move(css(".stand"), 300.0, 300.0)
   expect tab.count(css(".front")) == 0
@@ -61,14 +59,14 @@ test "a right click beside the last panel doesn't end the lap" {
   go_forward(tab, 9)
   tab.point_at(css(".stand"), 700.0, 300.0)
   tab.right_click(css(".stand"))
-  expect place(tab) == "You are Berit, the potter. Lap 1, panel 10 of 10"
+  expect (heading(tab), place(tab)) == ("You are Berit, the potter", "Lap 1, panel 10 of 10")
 }
 
 test "quick pulls each go on by a panel, though the ring hasn't come to rest" {
   set_time_limit(120s)
   tab = open_page()
   for _ in 0..4 { pull_by(tab, -90.0) }
-  expect place(tab) == "You are Berit, the potter. Lap 1, panel 5 of 10"
+  expect (heading(tab), place(tab)) == ("You are Berit, the potter", "Lap 1, panel 5 of 10")
 }
 
 test "letting go doesn't play the laps that another tab has just forgotten" {
@@ -79,7 +77,7 @@ test "letting go doesn't play the laps that another tab has just forgotten" {
   pull_and_hold(tab, -30.0)
   show(tab, Tale())
   tab.pointer_up()
-  expect place(tab) == "You are Berit, the potter. Lap 1, panel 1 of 10"
+  expect (heading(tab), place(tab)) == ("You are Berit, the potter", "Lap 1, panel 1 of 10")
 }
 
 fn saved_tale(tab: BrowserTab) -> Tale {

@@ -1,21 +1,14 @@
 // A run of quick taps stops at the end of a lap.
 import random
-import test_tabs { BrowserTab, css, open_blank_tab, wait }
-import ../helpers { balloon, close_ring, listed, read_from_shelf, show }
+import test_tabs { BrowserTab, css, wait }
+import ../helpers {
+  balloon, close_ring, listed, open_with_touch, place, read_from_shelf, show, way_on,
+}
 import ../rules/samples { after_panels, truce_ring }
 
 with test_tabs
 
 type Tap = ring_by_finger | ring_by_mouse | next_by_finger
-
-fn open_with_touch() -> BrowserTab {
-  tab = open_blank_tab()
-  tab.add_touch_screen()
-  tab.visit("/")
-  tab.set_frame_rate(4)
-  tab.set_reduced_motion(true)
-  tab
-}
 
 fn click_ring(tab: BrowserTab, x: F64) {
   tab.point_at(css(".stand"), x, 300.0)
@@ -41,21 +34,19 @@ fn tap_often(tab: BrowserTab, tap: Tap, times: Int, gap: Duration) {
   }
 }
 
-fn place_and_button(tab: BrowserTab) -> List<Text> { tab.texts(css(".place, .onward")) }
-
 test "quick taps wait at the end of each lap for a pause, and turn a closed ring freely" {
   set_time_limit(300s)
   tap = each(Tap.all)
-  tab = open_with_touch()
+  tab = open_with_touch(1280, 800)
   tap_often(tab, tap, 25, 200ms)
-  expect place_and_button(tab) == ["Lap 1, panel 10 of 10", "Become Jun"]
+  expect (place(tab), way_on(tab)) == ("Lap 1, panel 10 of 10", "Become Jun")
   wait(1s)
-  expect place_and_button(tab) == ["Lap 1, panel 10 of 10", "Become Jun"]
+  expect (place(tab), way_on(tab)) == ("Lap 1, panel 10 of 10", "Become Jun")
   tap_often(tab, tap, 1, 200ms)
-  expect place_and_button(tab) == ["Lap 2, panel 1 of 10", "Next"]
+  expect (place(tab), way_on(tab)) == ("Lap 2, panel 1 of 10", "Next")
 
   tap_often(tab, tap, 14, 200ms)
-  expect place_and_button(tab) == ["Lap 2, panel 10 of 10", "Close the ring"]
+  expect (place(tab), way_on(tab)) == ("Lap 2, panel 10 of 10", "Close the ring")
   wait(1s)
   tap_often(tab, tap, 1, 200ms)
   expect tab.texts(css(".turn h2")) == ["Cracked through"]
@@ -65,9 +56,9 @@ test "quick taps wait at the end of each lap for a pause, and turn a closed ring
 
 test "unhurried taps go on into the next lap" {
   set_time_limit(120s)
-  tab = open_with_touch()
+  tab = open_with_touch(1280, 800)
   tap_often(tab, each(Tap.all), 14, 600ms)
-  expect place_and_button(tab) == ["Lap 2, panel 5 of 10", "Next"]
+  expect (place(tab), way_on(tab)) == ("Lap 2, panel 5 of 10", "Next")
 }
 
 // Every way to travel, and a tap that goes nowhere.
@@ -96,7 +87,7 @@ const ways_on: List<Input> = taps + [:next_by_mouse, :next_by_enter, :arrow, :pu
 test "of any two ways on, the second ends the lap unless both are taps, under 400 ms apart" {
   set_time_limit(300s)
   first = each(ways_on)
-  tab = open_with_touch()
+  tab = open_with_touch(1280, 800)
   for second in ways_on {
     for gap in [399ms, 400ms] {
       show(tab, after_panels(8))
@@ -105,8 +96,7 @@ test "of any two ways on, the second ends the lap unless both are taps, under 40
       wait(gap)
       give(tab, second)
       is_stopped = taps.has(first) and taps.has(second) and gap < 400ms
-      expect tab.texts(css(".place"))
-        == [if is_stopped { "Lap 1, panel 10 of 10" } else { "Lap 2, panel 1 of 10" }]
+      expect place(tab) == if is_stopped { "Lap 1, panel 10 of 10" } else { "Lap 2, panel 1 of 10" }
     }
   }
 }
@@ -116,12 +106,12 @@ test "no run of quick taps ends a lap, however they're mixed, and each moves a p
   set_time_limit(300s)
   start = each(0, 8, 10, 17)
   var rng = random.new(u32(start)), panel = start % 10 + 1
-  tab = open_with_touch()
+  tab = open_with_touch(1280, 800)
   show(tab, after_panels(start))
   for _ in 0..30 {
     give(tab, taps[rng.below(taps.size)])
     panel = min(panel + 1, 10)
-    expect tab.texts(css(".place")) == ["Lap {start / 10 + 1}, panel {panel} of 10"]
+    expect place(tab) == "Lap {start / 10 + 1}, panel {panel} of 10"
 
     // A stray tap elsewhere on the ring doesn't break the run.
     stray = rng.below(8)
@@ -138,19 +128,19 @@ test "no run of quick taps ends a lap, however they're mixed, and each moves a p
 test "a run that begins too soon after a line's press still waits at the end of the lap" {
   set_time_limit(120s)
   tap = each(Tap.all)
-  tab = open_with_touch()
+  tab = open_with_touch(1280, 800)
   tab.click(listed(:go_on))
   tap_often(tab, tap, 4, 300ms)
-  expect place_and_button(tab) == ["Lap 1, panel 10 of 10", "Become Jun"]
+  expect (place(tab), way_on(tab)) == ("Lap 1, panel 10 of 10", "Become Jun")
   wait(100ms)
   tap_once(tab, tap)
-  expect place_and_button(tab) == ["Lap 2, panel 1 of 10", "Next"]
+  expect (place(tab), way_on(tab)) == ("Lap 2, panel 1 of 10", "Next")
 }
 
 test "a tap on a ring that's read is no part of a run on the tale" {
   set_time_limit(120s)
   tap = each(Tap.all)
-  tab = open_with_touch()
+  tab = open_with_touch(1280, 800)
   close_ring(tab, truce_ring)
   show(tab, after_panels(9))
   read_from_shelf(tab)
@@ -160,5 +150,5 @@ test "a tap on a ring that's read is no part of a run on the tale" {
 
   // Stet itself would drop a tap on the tale's Next, which is another button in the same place.
   tap_once(tab, :ring_by_finger)
-  expect place_and_button(tab) == ["Lap 2, panel 1 of 10", "Next"]
+  expect (place(tab), way_on(tab)) == ("Lap 2, panel 1 of 10", "Next")
 }

@@ -1,5 +1,5 @@
 import test_tabs { css }
-import ../helpers { balloon, open_page, play_lap, go_forward }
+import ../helpers { balloon, go_forward, open_page, play_lap }
 
 with test_tabs
 
