@@ -51,18 +51,6 @@ test "the ring doesn't swing for someone who has asked for less motion" {
   expect tab.texts(css(".front .speech")) == ["I managed before", "you came."]
 }
 
-test "a phone shows the panel, all three choices and the way on, without scrolling" {
-  set_time_limit(120s)
-  tab = open_page()
-  tab.resize(390, 800)
-  go_forward(tab, 12)
-  expect balloon(tab) == "I owe you everything."
-  expect not tab.overflows_horizontally(css("html"))
-  onward = tab.bounding_box("Next")
-  expect tab.bounding_box(css(".front")).y > 0.0 and onward.y + onward.height <= 800.0
-  expect tab.bounding_boxes(css(".choice")).count(box => box.y + box.height <= onward.y) == 3
-}
-
 test "no amount of clicking about breaks the page" {
   set_time_limit(120s)
   open_page().run_random_steps(80)

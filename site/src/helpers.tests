@@ -13,14 +13,6 @@ pub fn open_page() -> BrowserTab {
   tab
 }
 
-// These two have a ring that doesn't swing, so it can be measured at once.
-pub fn open_sized(width: Int, height: Int) -> BrowserTab {
-  tab = open_page()
-  tab.resize(width, height)
-  tab.set_reduced_motion(true)
-  tab
-}
-
 pub fn open_with_touch(width: Int, height: Int) -> BrowserTab {
   tab = open_blank_tab()
   tab.add_touch_screen()

@@ -6,6 +6,7 @@ import ../helpers {
   Spot, balloon, finger_down_at, finger_move_to, go_forward, link_to, listed, open_with_touch,
   picked, place, scrolled, show, tap_at, told,
 }
+import ../in_view { expect_turn_in_view, short_phone }
 import ../rules/samples { after_panels, closed_on, cracked_ring }
 import ../story/lines { Line }
 
@@ -219,4 +220,23 @@ test "Open it again doesn't start the half second" {
   wait(300ms)
   tap_at(tab, Spot { x: 360.0, y: 120.0 })
   expect place(tab) == "Lap 3, panel 2 of 10"
+}
+
+test "pressing a line twice over on a phone shows its turn, and so does a later tap" {
+  set_time_limit(120s)
+  tab = open_with_touch(short_phone.width, short_phone.height)
+  tab.set_reduced_motion(false)
+  go_forward(tab, 9)
+  for taps in [2, 1] {
+    tab.scroll_by(css(".stage"), 0.0, 650.0)
+    box = tab.bounding_box(listed(:give_it))
+    for _ in 0..taps {
+      tap_at(tab, Spot { x: box.x + 20.0, y: box.y + 20.0 })
+      wait(150ms)
+    }
+
+    expect balloon(tab) == "Give it here."
+    expect (place(tab), picked(tab)) == ("Lap 1, panel 6 of 10", "Give it here.")
+    expect_turn_in_view(tab, short_phone)
+  }
 }

@@ -1,7 +1,5 @@
 import test_tabs { BrowserTab, css }
-import ../helpers { balloon, go_forward, heading, open_page, place, play_lap, show, thought }
-import ../rules/samples { about_to_close }
-import ../rules/script { Script }
+import ../helpers { balloon, go_forward, heading, open_page, place, play_lap, thought }
 
 with test_tabs
 
@@ -81,16 +79,6 @@ test "a double click doesn't carry you over the seam" {
   go_forward(tab, 8)
   tab.double_click("Next")
   expect (heading(tab), place(tab)) == ("You are Berit, the potter", "Lap 1, panel 10 of 10")
-}
-
-test "closing the ring in a narrow window doesn't scroll away from the ending" {
-  set_time_limit(120s)
-  tab = open_page()
-  tab.resize(900, 600)
-  show(tab, about_to_close(Script.opening()))
-  tab.click("Close the ring")
-  title = tab.bounding_box(css(".desk h2", text: "Cracked through"))
-  expect title.y >= 0.0 and title.y + title.height <= 600.0
 }
 
 test "a closed tale is told that it could go another way, and a ring that's read isn't" {

@@ -1,11 +1,16 @@
 // Going to a panel by pressing its line in the conversation.
 import json
-import test_tabs { css }
+import test_tabs { BrowserTab, css }
 import ../helpers {
   balloon, close_ring, damaged_text, go_forward, heading, listed, load_damaged_tale, open_page,
   picked, place, play_lap, read_from_shelf, show, start_over, thought, way_on,
 }
+import ../in_view {
+  WindowSize, expect_ending_in_view, expect_turn_in_view, expect_window_shows_all, is_inside,
+  open_in, read_from_start, short_phone, sideways_phone, tiny_phone,
+}
 import ../rules/samples { after_panels, closed_on, cracked_ring, truce_ring }
+import ../story/lines { Line }
 
 with test_tabs
 
@@ -138,4 +143,45 @@ test "the notice of an unreadable tale outlasts the first line, but no other" {
   expect tab.count(css(".set-aside")) == 1
   tab.click(listed(:owe))
   expect tab.count(css(".set-aside")) == 0 and tab.stored(:local, "tale.unread") == damaged_text
+}
+
+fn press_from_below(tab: BrowserTab, line: Line) {
+  tab.scroll_by(css(".stage"), 0.0, 700.0)
+  expect tab.bounding_box(css(".stage")).y < 0.0
+  tab.click(listed(line))
+  expect balloon(tab) == line.words
+}
+
+test "pressing a line brings its turn into view, even if you were at that panel already" {
+  set_time_limit(300s)
+  (width, height) = each((390, 664), (844, 390), (700, 600), (700, 768), (960, 600), (1280, 720))
+  size = WindowSize { width, height }
+  tab = open_in(size)
+  show(tab, after_panels(15))
+  for line in [Line.packed, :packed, :ferry, :ferry] {
+    press_from_below(tab, line)
+    expect_turn_in_view(tab, size)
+    if height >= 600 and width >= 700 { expect_window_shows_all(tab, size) }
+  }
+}
+
+test "pressing a line of a ring that's closed or read brings its panel and ending into view" {
+  set_time_limit(300s)
+  size = each(short_phone, sideways_phone, WindowSize { width: 960, height: 704 })
+  tab = open_in(size)
+  show(tab, closed_on(cracked_ring))
+  press_from_below(tab, :go_on)
+  expect_ending_in_view(tab, size)
+  read_from_shelf(tab)
+  press_from_below(tab, :go_on)
+  expect_ending_in_view(tab, size, way_out: "Back to my tale")
+}
+
+test "pressing the line that you're at opens its turn at the start again" {
+  set_time_limit(120s)
+  tab = open_in(tiny_phone)
+  tab.scroll_by(css(".turn"), 0.0, 200.0)
+  expect not is_inside(tab.bounding_boxes(css(".said"))[0], tab.bounding_box(css(".turn")))
+  press_from_below(tab, :packed)
+  read_from_start(tab, ".turn", ".said")
 }
