@@ -73,14 +73,6 @@ test "a closed ring turns freely both ways, and opens again where it closed" {
   expect balloon(tab) == "I’ve packed my things."
 }
 
-test "a double click doesn't carry you over the seam" {
-  set_time_limit(120s)
-  tab = open_page()
-  go_forward(tab, 8)
-  tab.double_click("Next")
-  expect (heading(tab), place(tab)) == ("You are Berit, the potter", "Lap 1, panel 10 of 10")
-}
-
 test "a closed tale is told that it could go another way, and a ring that's read isn't" {
   tab = open_page()
   turn_freely = "Turn it as far as you like, either way."

@@ -14,16 +14,6 @@ test "the arrows travel, and the numbers pick a line only on your own turn" {
   expect balloon(tab) == "I’ve packed my things."
 }
 
-test "a held arrow stops at the seam" {
-  tab = open_page()
-  tab.key_down("right")
-  for _ in 0..15 { tab.key_repeat("right") }
-  tab.key_up("right")
-  expect (heading(tab), place(tab)) == ("You are Berit, the potter", "Lap 1, panel 10 of 10")
-  tab.press("right")
-  expect (heading(tab), place(tab)) == ("You are Jun, the apprentice", "Lap 2, panel 1 of 10")
-}
-
 test "the keys leave the ring alone while the help is open" {
   tab = open_page()
   tab.click("How to play")

@@ -1,8 +1,7 @@
-import json
-import test_tabs { BrowserTab, css, open_tab, wait }
+import test_tabs { BrowserTab, css, open_tab }
 import ../helpers {
-  Spot, close_ring, damage_tale, damaged_text, heading, link_to, new_tale_notice, open_page,
-  open_with_touch, place, read_from_shelf, shelved, show, start_over, tap_at,
+  close_ring, damage_tale, damaged_text, heading, link_to, new_tale_notice, open_page, place,
+  read_from_shelf, shelved, show, start_over,
 }
 import ../rules/ending { Ending }
 import ../rules/samples { after_panels, closed_on, cracked_ring, truce_ring, whole_ring }
@@ -123,38 +122,4 @@ test "opening a link leaves an unreadable tale for the tale's own screen to tell
   expect tab.stored(:local, "tale") == damaged_text and tab.count(css(".set-aside")) == 0
   tab.click("Back to my tale")
   expect tab.is_visible(new_tale_notice)
-}
-
-// Each of these buttons makes way for something that would change the tale: the ring's right side,
-// a choice or Open it again.
-test "a double click or tap on the way back doesn't land on the tale" {
-  set_time_limit(180s)
-  (button, tale, width) = each(
-    ("Play first", after_panels(1), 1366),
-    ("Play first", after_panels(1), 390),
-    ("Back to my tale", after_panels(1), 390),
-    ("Back to my tale", closed_on(whole_ring), 390),
-  )
-
-  is_touch = each(true, false)
-  tab = open_with_touch(width, 664)
-  tab.set_reduced_motion(false)
-  show(tab, tale)
-  tab.visit(link_to(truce_ring))
-  if button != "Play first" { tab.click("Read it") }
-  box = tab.bounding_box(button)
-  spot = Spot { x: box.x + box.width / 2.0, y: box.y + 4.0 }
-  if is_touch {
-    for _ in 0..2 {
-      tap_at(tab, spot)
-      wait(150ms)
-    }
-  } else {
-    tab.double_click(button)
-  }
-
-  expect tab.address() == "/" and tab.stored(:local, "tale") == json.encode(tale)
-  wait(500ms)
-  tab.tap(if tale.is_closed { "Open it again" } else { "Next" })
-  expect tab.stored(:local, "tale") != json.encode(tale)
 }

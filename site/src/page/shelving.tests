@@ -110,7 +110,7 @@ test "a tale that closed before there was a shelf is shelved, whatever happens t
   expect shelved(tab) == only_truce
 }
 
-test "a ring that a tab of the last build closes is shelved too" {
+test "a ring is shelved though the tab that closed it saved only the tale" {
   tab = open_page()
   show(tab, closed_on(truce_ring))
   expect shelved(tab) == only_truce

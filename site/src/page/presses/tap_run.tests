@@ -1,10 +1,11 @@
-// A run of quick taps stops at the end of a lap.
+// A run of quick taps stops at the end of a lap, and so do a double click and a held key.
 import random
 import test_tabs { BrowserTab, css, wait }
-import ../helpers {
-  balloon, close_ring, listed, open_with_touch, place, read_from_shelf, show, way_on,
+import ../../helpers {
+  balloon, close_ring, go_forward, heading, listed, open_page, open_with_touch, place,
+  read_from_shelf, show, way_on,
 }
-import ../rules/samples { after_panels, truce_ring }
+import ../../rules/samples { after_panels, truce_ring }
 
 with test_tabs
 
@@ -151,4 +152,35 @@ test "a tap on a ring that's read is no part of a run on the tale" {
   // Stet itself would drop a tap on the tale's Next, which is another button in the same place.
   tap_once(tab, :ring_by_finger)
   expect (place(tab), way_on(tab)) == ("Lap 2, panel 1 of 10", "Next")
+}
+
+test "a run on Next whose first tap is ignored after a line's press goes on, but only to panel 10" {
+  set_time_limit(120s)
+  tab = open_with_touch(390, 664)
+  tab.tap(listed(:ferry))
+
+  // The first is in the half second, the second goes on, and the third would end the lap.
+  for panel in [9, 10, 10] {
+    wait(300ms)
+    tab.tap(css(".onward"))
+    expect place(tab) == "Lap 1, panel {panel} of 10"
+  }
+}
+
+test "a double click on Next stops at the end of the lap" {
+  set_time_limit(120s)
+  tab = open_page()
+  go_forward(tab, 8)
+  tab.double_click("Next")
+  expect (heading(tab), place(tab)) == ("You are Berit, the potter", "Lap 1, panel 10 of 10")
+}
+
+test "a held arrow stops at the end of the lap" {
+  tab = open_page()
+  tab.key_down("right")
+  for _ in 0..15 { tab.key_repeat("right") }
+  tab.key_up("right")
+  expect (heading(tab), place(tab)) == ("You are Berit, the potter", "Lap 1, panel 10 of 10")
+  tab.press("right")
+  expect (heading(tab), place(tab)) == ("You are Jun, the apprentice", "Lap 2, panel 1 of 10")
 }

@@ -3,10 +3,10 @@
 import json
 import random
 import test_tabs { BrowserTab, css, wait }
-import ../helpers {
+import ../../helpers {
   Spot, finger_down_at, finger_move_to, open_with_touch, place, scrolled, show, tap_at,
 }
-import ../rules/samples { after_panels }
+import ../../rules/samples { after_panels }
 
 with test_tabs
 
