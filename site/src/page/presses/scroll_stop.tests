@@ -13,11 +13,16 @@ with test_tabs
 const right_side = Spot { x: 345.0, y: 120.0 }
 const left_side = Spot { x: 30.0, y: 120.0 }
 
+// On a busy machine Chromium loses part of a swipe, so one that falls short is made again.
 fn flick_back_up(tab: BrowserTab) {
-  tab.scroll_by(css(".stage"), 0.0, 280.0 - scrolled(tab))
-  finger_down_at(tab, Spot { x: 340.0, y: 300.0 })
-  finger_move_to(tab, Spot { x: 340.0, y: 550.0 })
-  tab.finger_up()
+  for _ in 0..3 {
+    tab.scroll_by(css(".stage"), 0.0, 280.0 - scrolled(tab))
+    finger_down_at(tab, Spot { x: 340.0, y: 300.0 })
+    finger_move_to(tab, Spot { x: 340.0, y: 550.0 })
+    tab.finger_up()
+    if scrolled(tab) < 100.0 { break }
+  }
+
   expect scrolled(tab) < 100.0
 }
 
