@@ -238,8 +238,8 @@ test "a double click or tap on the way back doesn't land on the tale" {
   expect tab.stored(:local, "tale") != json.encode(tale)
 }
 
-// The rest try every press that starts the half second against all that a second half could land
-// on.
+// The next four try every press that starts the half second against all that a second half could
+// land on.
 
 type Screen = open | closed | gift | broken_link
 
