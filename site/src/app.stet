@@ -36,6 +36,14 @@ claim never uses shelving.keep except [
 
 claim never uses Shelf.remove except [shelving.remove]
 
+// Only the screen that plays the tale can change it, so a ring that's read has no way to.
+claim never uses play.step_on except [Playing]
+claim never uses play.step_back except [Playing]
+claim never uses play.go_to except [Playing]
+claim never uses play.say except [Playing]
+claim never uses play.reopen except [Playing]
+claim never uses play.start_over except [Playing]
+
 // Every dialog guards against a double press as it closes.
 claim never uses dialog.Dialog except [modal.Modal]
 claim never uses dialog.confirm except [modal.confirm]
