@@ -88,3 +88,14 @@ test "a right click does nothing, on any control or any part of the ring" {
     expect (tab.screen(), balloon(tab)) == before
   }
 }
+
+test "the first game in README.md goes as it's told there" {
+  tab = open_page()
+  expect heading(tab) == "You are Berit, the potter" and balloon(tab) == "I’ve packed my things."
+  for button in ["Next", "That’s just like you.", "Next"] { tab.click(button) }
+  expect balloon(tab) == "I owe you everything."
+  expect tab.texts(css(".gist, .touched h3")) == ["This is good.", "It eases: the blue jug"]
+  for button in List.filled(7, "Next") + ["Become Jun", "Next"] { tab.click(button) }
+  expect heading(tab) == "You are Jun, the apprentice" and balloon(tab) == "That’s just like you."
+  expect tab.texts(css(".gist, .touched h3")) == ["Something is owed.", "It hurts: the letter"]
+}
