@@ -6,10 +6,8 @@ import ./tale { role_on }
 
 pub fn beat_at(position: Int) -> Beat { position.floor_mod(beat_count) }
 
-pub fn lap_at(position: Int) -> Int { position.floor_div(beat_count) }
-
 // The side of the paper that's in front.
-pub fn side_at(position: Int) -> Role { role_on(lap_at(position)) }
+pub fn side_at(position: Int) -> Role { role_on(position.floor_div(beat_count)) }
 
 // Where a closed ring has this beat's thought in front.
 pub fn position_of_thought(beat: Beat) -> Int {

@@ -1,5 +1,5 @@
 // The rule of a run of taps. A forward tap that comes soon after the one before is a repeat, like a
-// held key, and a repeat never ends a lap.
+// held key, and play.travel never lets a repeat end a lap.
 
 const pause_ms = 400.0
 
