@@ -31,7 +31,7 @@ The rules of the game are proved for every tale. That covers whose lines you can
 The page around those rules is almost all only tested. That includes what it draws, saves and prints, which presses count, and how it fits a screen. No real phone, screen reader or glued paper ring has been tried. [The checks in detail](#the-checks-in-detail) has the exact lists.
 
     stet prove --thorough             # takes about a minute
-    stet test --thorough --scripts    # takes about ten minutes
+    stet test --thorough --scripts    # takes ten to fifteen minutes
 
 Those times are for a first run on four cores. The tests need Node and Chromium, which has to be on the PATH as `chromium`, or be named by `CHROME_PATH`. To run just one file's tests, name it, as in `stet test site/src/page/keys.tests`.
 
